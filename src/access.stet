@@ -1,0 +1,60 @@
+// Who is calling, and in which role. Every token comes from the operator's settings, so no caller
+// can make a referee.
+import error
+import settings
+import server/auth
+import server/config { Tokens }
+import server/http
+import server/saved_state { Tx }
+
+// A role's number only tells it from the others. No role includes another's rights.
+pub table Role | number: Int {
+  station      | 1
+  organizer    | 2
+  referee      | 3
+}
+
+// Whether a change is being made by a caller who signed in with this role.
+pub fn is_by(tx: Tx, role: Role) -> Bool { tx.role == role.number }
+
+pub fn permit(tx: Tx, role: Role) {
+  claim succeeds == is_by(tx, role)
+
+  if not is_by(tx, role) {
+    fail error.forbidden("Only the {role} role may do this.", code: "wrong_role")
+  }
+}
+
+pub type Credentials { organizers: Tokens, referees: Tokens, stations: Tokens }
+
+pub fn Credentials.from_settings() -> Credentials {
+  organizers = config.tokens_from_env("ORGANIZER_TOKENS")
+  referees = config.tokens_from_env("REFEREE_TOKENS")
+  stations = config.tokens_from_env("STATION_TOKENS")
+  if referees.overlaps(organizers) or referees.overlaps(stations) {
+    fail settings.invalid("REFEREE_TOKENS", "shares a token with another role")
+  }
+
+  if stations.overlaps(organizers) {
+    fail settings.invalid("STATION_TOKENS", "shares a token with another role")
+  }
+
+  Credentials { organizers, referees, stations }
+}
+
+pub fn Credentials.sign_in(self, request: http.SignInRequest) -> auth.SignIn<Text> {
+  for role in Role.all {
+    holder = auth.verify_token(request.bearer(), @tokens_of(role)) else continue
+    return auth.by_proof(holder, role.number)
+  }
+
+  :unknown
+}
+
+fn Credentials.tokens_of(self, role: Role) -> read Tokens {
+  match role {
+    :station => @stations
+    :organizer => @organizers
+    :referee => @referees
+  }
+}

@@ -1,0 +1,15 @@
+// The kinds of text that callers send.
+import unicode
+
+const code_characters = ascii_set_where(c => c is 'a'..='z' | 'A'..='Z' | '0'..='9' | '-' | '_')
+
+// What identifies a race, a mat or a chip. It's compared exactly, and is safe in a path.
+pub type Code = Text
+  where 1 <= it.size <= 64 and it.bytes.all(c => code_characters.has(c)),
+    "must be 1 to 64 letters, digits, hyphens or underscores"
+
+// What people call a race or a runner.
+pub type Name = Text
+  where it.size <= 200 and not is_blank(it), "must be 1 to 200 bytes, and not blank"
+
+fn is_blank(text: Str) -> Bool { unicode.trim(text).is_empty() }

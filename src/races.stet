@@ -1,0 +1,29 @@
+// The routes that set up a race and its course.
+import json { Json }
+import server/http { Request, Response, SignedIn }
+import server/verbs { Verbs }
+import ./access
+import ./course { Course }
+import ./names { Code, Name }
+import ./state { database, Race }
+
+pub fn add_routes(edit router: http.Router<Text>) {
+  router.write("PUT /races/:race", set_up)
+  router.read("GET /races/:race", show)
+}
+
+data RaceBody is Json { name: Name, course: Course }
+
+fn set_up(caller: SignedIn<Text>, request: Request, race: Code, body: RaceBody) -> Response {
+  database.write(request, caller, (state, tx) => {
+    access.permit(tx, :organizer)
+    is_new = not state.races.has(race)
+    state.races.put(race, Race { name: body.name, course: body.course })
+    http.json_of(if is_new { 201 } else { 200 }, body)
+  })
+}
+
+fn show(_: SignedIn<Text>, race: Code) -> RaceBody {
+  Race { name, course } = database.state().race(race)
+  RaceBody { name, course }
+}
