@@ -1,0 +1,146 @@
+// Decides whether one runner's reads earn a time, and which crossings count.
+//
+// Here a mat is its position on the course, and `reads[mat]` is when the runner's chip was read
+// there, in any order. A *run* is one read from each mat, each later than the one before. Of all
+// the runs in the reads, the one that counts finishes first, and of those it starts last. So
+// neither warming up over the start nor walking back over the finish adds to a time.
+
+pub type Fault =
+  | missing(mat: Size)
+  // The mat has reads, but none is later than the runner's crossing of the earlier mat `after`.
+  | out_of_sequence(mat: Size, after: Size)
+
+pub type Timing = timed(run: List<Moment>) | untimed(faults: List<Fault>)
+
+pub spec fn is_run(reads: [List<Moment>], run: [Moment]) -> Bool {
+  run.size == reads.size
+    and (every mat in 0..run.size { reads[mat].has(run[mat]) })
+    and (every mat in 1..run.size { run[mat - 1] < run[mat] })
+}
+
+spec fn is_true(fault: Fault, reads: [List<Moment>]) -> Bool {
+  match fault {
+    :missing(mat) => mat < reads.size and reads[mat].size == 0
+    :out_of_sequence(mat, after) => after < mat < reads.size
+      and reads[mat].size > 0
+      and any crossing in reads[after] {
+        every at in reads[mat] { at <= crossing }
+      }
+  }
+}
+
+// Every fault is true, and each of the first `mats` mats that has no read is among them.
+spec fn explains(faults: [Fault], reads: [List<Moment>], mats: Int) -> Bool {
+  (every fault in faults { is_true(fault, reads) }) and every mat, times in reads {
+    if mat < mats and times.size == 0 { faults.has(:missing(mat)) }
+  }
+}
+
+pub fn judge(reads: [List<Moment>]) -> Timing {
+  require reads.size >= 2
+
+  // A time is only given for a run, and always if there is one.
+  claim if result is :timed(run) { is_run(reads, run) }
+  claim every other: [Moment] {
+    if is_run(reads, other) { result is :timed(_) }
+  }
+
+  // No run finishes sooner, and none that finishes with it starts later.
+  claim if result is :timed(run) {
+    every other: [Moment] {
+      if is_run(reads, other) {
+        run[reads.size - 1] <= other[reads.size - 1]
+          and (run[reads.size - 1] < other[reads.size - 1] or other[0] <= run[0])
+      }
+    }
+  }
+
+  // A runner without a time is told why, truthfully, and of every mat that missed them.
+  claim if result is :untimed(faults) { faults.size > 0 and explains(faults, reads, reads.size) }
+
+  (earliest, faults) = walk_forward(reads)
+  if faults.is_empty() { :timed(walk_back(reads, earliest)) } else { :untimed(faults) }
+}
+
+// Takes each mat's first read after the crossing before. With no faults, that's the earliest run.
+fn walk_forward(reads: [List<Moment>]) -> (List<Moment>, List<Fault>) {
+  claim if result.1.size == 0 { is_run(reads, result.0) }
+  claim every other: [Moment] {
+    if is_run(reads, other) { result.1.size == 0 and is_no_later(result.0, other) }
+  }
+
+  claim explains(result.1, reads, reads.size)
+
+  var crossings = List<Moment>(), faults = List<Fault>(), last_crossed: Size = 0
+  for mat, times in reads {
+    invariant crossings.size + faults.size == mat
+    invariant if faults.size == 0 { is_run(reads[..mat], crossings) }
+    invariant every other: [Moment] {
+      if is_run(reads, other) { faults.size == 0 and is_no_later(crossings, other) }
+    }
+
+    invariant if crossings.last() is some(last) {
+      last_crossed < mat and reads[last_crossed].has(last)
+    }
+
+    invariant explains(faults, reads, mat)
+
+    if first_after(times, crossings.last()) is some(crossing) {
+      crossings.push(crossing)
+      last_crossed = mat
+    } else if times.is_empty() {
+      faults.push(:missing(mat))
+    } else {
+      faults.push(:out_of_sequence(mat, after: last_crossed))
+    }
+  }
+
+  (crossings, faults)
+}
+
+// Keeps a run's finish, and moves each crossing before it as late as it can go.
+fn walk_back(reads: [List<Moment>], earliest: [Moment]) -> List<Moment> {
+  proved require reads.size >= 1 and is_run(reads, earliest)
+
+  spec finish = reads.size - 1
+  claim is_run(reads, result) and result[finish] == earliest[finish]
+  claim every other: [Moment] {
+    if is_run(reads, other) and other[finish] <= result[finish] { other[0] <= result[0] }
+  }
+
+  var run = copy earliest
+  for mat in reverse 0..reads.size - 1 {
+    invariant is_run(reads, run) and run[finish] == earliest[finish]
+    invariant every other: [Moment] {
+      if is_run(reads, other) and other[finish] <= run[finish] { other[mat] <= run[mat] }
+    }
+
+    run[mat] = last_before(reads[mat], run[mat + 1]) else panic("the run's own crossing is one")
+  }
+
+  run
+}
+
+fn first_after(times: [Moment], previous: Moment?) -> Moment? {
+  claim if result is some(first) { times.has(first) and follows(first, previous) }
+  claim every at in times {
+    if follows(at, previous) { result is some(first) and first <= at }
+  }
+
+  times.filter(at => follows(at, previous)).min()
+}
+
+fn last_before(times: [Moment], next: Moment) -> Moment? {
+  claim if result is some(last) { times.has(last) and last < next }
+  claim every at in times {
+    if at < next { result is some(last) and at <= last }
+  }
+
+  times.filter(at => at < next).max()
+}
+
+fn follows(at: Moment, previous: Moment?) -> Bool { previous is not some(bound) or bound < at }
+
+spec fn is_no_later(crossings: [Moment], run: [Moment]) -> Bool {
+  crossings.size <= run.size and every mat in 0..crossings.size { crossings[mat] <= run[mat] }
+}
