@@ -6,11 +6,13 @@ import server/config
 import server/http
 import server/saved_state
 import ./access { Credentials }
+import ./entrants
 import ./races
 import ./state { database }
 
 fn add_routes(edit router: http.Router<Text>) {
   races.add_routes(edit router)
+  entrants.add_routes(edit router)
   router.health("/healthz", () => true)
 }
 
@@ -19,7 +21,7 @@ fn main() {
   host = settings.host("HOST") else "127.0.0.1"
   port = settings.port("PORT") else 8080
   credentials = Credentials.from_settings()
-  http_config = http.Config { max_body: 65_536, logged_params: ["race"] }
+  http_config = http.Config { max_body: 65_536, logged_params: ["race", "bib"] }
 
   // Check the settings first, since opening the data may upgrade it, and that can't be undone.
   http_config.validate(host)

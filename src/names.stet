@@ -1,4 +1,4 @@
-// The kinds of text that callers send.
+// The names and numbers that callers send.
 import unicode
 
 const code_characters = ascii_set_where(c => c is 'a'..='z' | 'A'..='Z' | '0'..='9' | '-' | '_')
@@ -7,6 +7,9 @@ const code_characters = ascii_set_where(c => c is 'a'..='z' | 'A'..='Z' | '0'..=
 pub type Code = Text
   where 1 <= it.size <= 64 and it.bytes.all(c => code_characters.has(c)),
     "must be 1 to 64 letters, digits, hyphens or underscores"
+
+// The number that identifies a runner within a race.
+pub type Bib = Int where 0 <= it <= 999_999_999
 
 // What people call a race or a runner.
 pub type Name = Text

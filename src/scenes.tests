@@ -1,5 +1,6 @@
 // What the tests of routes share. They run the real server on a simulated network, disk and clock.
-import server/scenarios { TestClient, as_user }
+import json
+import server/scenarios { Reply, TestClient, as_user }
 import ./main
 
 pub const tokens: [Str] = [
@@ -20,3 +21,20 @@ pub fn station() -> TestClient { signed_in("van") }
 
 pub const city_race =
   `{"name":"City 15K","course":{"start":"start","checkpoints":["5k","10k"],"finish":"finish"}}`
+
+// Sets up the race "city", with Ann, Bo and Cy as bibs 1 to 3, wearing chips A, B and C.
+pub fn set_up_city() {
+  expect organizer().put("/races/city", city_race).status() == 201
+  expect enter([(1, "Ann", "A"), (2, "Bo", "B"), (3, "Cy", "C")]).status() == 200
+}
+
+pub fn enter(entries: [(Int, Str, Str)], client: TestClient = organizer()) -> Reply {
+  items = entries.map(
+    ((bib, name, chip)) => json.object()
+      .put("bib", bib)
+      .put("name", name)
+      .put("chip", chip)
+      .finish()
+  )
+  client.post("/races/city/entrants", `{"entrants":[` + items.join(",") + "]}")
+}

@@ -4,11 +4,24 @@ import server/saved_state { Tx }
 import server/store
 import ./access
 import ./course { Course }
-import ./names { Code, Name }
+import ./names { Bib, Code, Name }
 
 pub data Race { name: Name, course: Course }
 
-pub type State { pub races: store.Table<Text, Race> = store.Table() }
+pub data Entrant { name: Name, chip: Code }
+pub data EntrantIndexes { chip: store.Index<(Text, Text)> }
+
+pub EntrantIndexes is store.Indexes<(Text, Int), Entrant> {
+  fn add_keys(edit self, key: (Text, Int), entrant: Entrant) {
+    @chip.add_unique((key.0, entrant.chip))  // No two runners in a race wear the same chip.
+  }
+}
+
+pub type State {
+  pub races: store.Table<Text, Race> = store.Table(),
+  // By race and bib.
+  pub entrants: store.Table<(Text, Int), Entrant, store.InMemory, EntrantIndexes> = store.Table(),
+}
 
 pub State is store.Tables
 
@@ -18,12 +31,18 @@ pub fn State.race(self, race: Str) -> Race {
   @races.get(race) else fail error.new(404, "There's no such race.", code: "unknown_race")
 }
 
+pub fn State.entrant(self, race: Str, bib: Bib) -> Entrant {
+  _ = @race(race)
+  @entrants.get((race, bib)) else fail error.new(404, "Nobody has bib {bib}.", code: "unknown_bib")
+}
+
 pub State is saved_state.Stored {
   fn rules(before: State, after: State, edit tx: Tx) {
     // A new table won't compile until it's listed here.
-    State { races } = after
+    State { races, entrants } = after
 
     organizer_sets_up = races.all_changes(before.races, (_, _, _) => access.is_by(tx, :organizer))
+      and entrants.all_changes(before.entrants, (_, _, _) => access.is_by(tx, :organizer))
     tx.guard_rule("only an organizer sets up a race", organizer_sets_up)
   }
 }

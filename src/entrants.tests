@@ -1,0 +1,61 @@
+import tasks
+import server/scenarios
+import ./scenes { city_race, organizer, referee, set_up_city, station, with_server }
+
+with scenarios
+
+fn chip_of(bib: Int) -> Text { referee().get("/races/city/entrants/{bib}").text_at("chip") }
+
+test "entering a bib again corrects it, and two runners can swap chips" {
+  with_server(() => {
+    set_up_city()
+    expect scenes.enter([(1, "Anne", "B"), (2, "Bo", "A")]).int_at("field_size") == 3
+    expect referee().get("/races/city/entrants/1").body == `{"bib":1,"name":"Anne","chip":"B"}`
+    expect chip_of(2) == "A"
+  })
+}
+
+test "a list with a shared chip or a repeated bib is refused whole" {
+  with_server(() => {
+    set_up_city()
+    expect scenes.enter([(4, "Di", "D"), (5, "Ed", "A")]).text_at("error") == "chip_taken"
+    expect scenes.enter([(4, "Di", "D"), (5, "Ed", "D")]).text_at("error") == "chip_taken"
+    expect scenes.enter([(4, "Di", "D"), (4, "Ed", "E")]).status() == 400
+    expect referee().get("/races/city/entrants/4").text_at("error") == "unknown_bib"
+  })
+}
+
+test "when two requests give out one chip, only one succeeds" {
+  with_server(() => {
+    set_up_city()
+    statuses =
+      simulate(only: [], () => tasks.map_index(2, i => scenes.enter([(4 + i, "Di", "D")]).status()))
+    expect statuses.sorted() == [200, 409]
+  })
+}
+
+test "a chip can be used again in another race, or once its runner is withdrawn" {
+  with_server(() => {
+    set_up_city()
+    di = `{"entrants":[{"bib":4,"name":"Di","chip":"A"}]}`
+    expect organizer().post("/races/park/entrants", di).text_at("error") == "unknown_race"
+    expect organizer().put("/races/park", city_race).status() == 201
+    expect organizer().post("/races/park/entrants", di).int_at("field_size") == 1
+
+    expect organizer().delete("/races/city/entrants/1").status() == 204
+    expect organizer().delete("/races/city/entrants/1").status() == 404
+    expect organizer().post("/races/city/entrants", di).int_at("field_size") == 3
+  })
+}
+
+test "only an organizer enters or withdraws a runner" {
+  with_server(() => {
+    set_up_city()
+    for client in [referee(), station()] {
+      expect scenes.enter([(1, "Ann", "Z")], client).status() == 403
+      expect client.delete("/races/city/entrants/1").status() == 403
+    }
+
+    expect chip_of(1) == "A"
+  })
+}
