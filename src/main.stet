@@ -8,11 +8,13 @@ import server/saved_state
 import ./access { Credentials }
 import ./entrants
 import ./races
+import ./reads
 import ./state { database }
 
 fn add_routes(edit router: http.Router<Text>) {
   races.add_routes(edit router)
   entrants.add_routes(edit router)
+  reads.add_routes(edit router)
   router.health("/healthz", () => true)
 }
 

@@ -1,4 +1,5 @@
 // The routes that set up a race and its course.
+import error
 import json { Json }
 import server/http { Request, Response, SignedIn }
 import server/verbs { Verbs }
@@ -17,9 +18,13 @@ data RaceBody is Json { name: Name, course: Course }
 fn set_up(caller: SignedIn<Text>, request: Request, race: Code, body: RaceBody) -> Response {
   database.write(request, caller, (state, tx) => {
     access.permit(tx, :organizer)
-    is_new = not state.races.has(race)
+    current = state.races.get(race)
+    if current?.course != some(body.course) and state.reads.count_under(race) > 0 {
+      fail error.conflict("The course can't change once it has reads.", code: "course_fixed")
+    }
+
     state.races.put(race, Race { name: body.name, course: body.course })
-    http.json_of(if is_new { 201 } else { 200 }, body)
+    http.json_of(if current is none { 201 } else { 200 }, body)
   })
 }
 

@@ -38,3 +38,15 @@ pub fn enter(entries: [(Int, Str, Str)], client: TestClient = organizer()) -> Re
   )
   client.post("/races/city/entrants", `{"entrants":[` + items.join(",") + "]}")
 }
+
+// Each read is a chip, a mat and a time of day on race day.
+pub fn upload(reads: [(Str, Str, Str)], client: TestClient = station()) -> Reply {
+  items = reads.map(
+    ((chip, mat, at)) => json.object()
+      .put("chip", chip)
+      .put("mat", mat)
+      .put("at", "2027-03-01T{at}Z")
+      .finish()
+  )
+  client.post("/races/city/reads", `{"reads":[` + items.join(",") + "]}")
+}

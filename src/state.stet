@@ -17,10 +17,15 @@ pub EntrantIndexes is store.Indexes<(Text, Int), Entrant> {
   }
 }
 
+// A read's race, chip, mat and time. That's all that is kept of it, so the table of reads is a set,
+// with no trace of when or how often each was uploaded.
+pub type ReadKey = (Text, Text, Text, Moment)
+
 pub type State {
   pub races: store.Table<Text, Race> = store.Table(),
   // By race and bib.
   pub entrants: store.Table<(Text, Int), Entrant, store.InMemory, EntrantIndexes> = store.Table(),
+  pub reads: store.Table<ReadKey, ()> = store.Table(),
 }
 
 pub State is store.Tables
@@ -39,10 +44,22 @@ pub fn State.entrant(self, race: Str, bib: Bib) -> Entrant {
 pub State is saved_state.Stored {
   fn rules(before: State, after: State, edit tx: Tx) {
     // A new table won't compile until it's listed here.
-    State { races, entrants } = after
+    State { races, entrants, reads } = after
 
     organizer_sets_up = races.all_changes(before.races, (_, _, _) => access.is_by(tx, :organizer))
       and entrants.all_changes(before.entrants, (_, _, _) => access.is_by(tx, :organizer))
     tx.guard_rule("only an organizer sets up a race", organizer_sets_up)
+
+    stations_upload = reads.all_changes(before.reads, (_, _, _) => access.is_by(tx, :station))
+    tx.guard_rule("only a station uploads reads", stations_upload)
+
+    reads_are_kept = reads.all_old_rows(before.reads, _ => false)
+    tx.guard_rule("no read is ever removed", reads_are_kept)
+
+    course_is_fixed = races.all_changes(before.races, (race, old_race, new_race) => {
+      old_race?.course == new_race?.course or before.reads.count_under(race) == 0
+    })
+
+    tx.guard_rule("a course is fixed once it has reads", course_is_fixed)
   }
 }

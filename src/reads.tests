@@ -1,0 +1,59 @@
+import server/scenarios { kill, start }
+import ./scenes { city_race, organizer, referee, set_up_city, station, with_server }
+
+with scenarios
+
+test "a read is stored once, however often it's sent, and outlasts a crash" {
+  with_server(() => {
+    set_up_city()
+    first = ("A", "start", "08:00:00")
+    expect scenes.upload([first, first]).body == `{"added":1,"duplicates":1}`
+
+    kill()
+    start([])
+    expect scenes.upload([("A", "start", "08:00:01"), first]).body == `{"added":1,"duplicates":1}`
+    expect scenes.upload([]).body == `{"added":0,"duplicates":0}`
+  })
+}
+
+test "a read is the same in any time zone, and below a millisecond" {
+  with_server(() => {
+    set_up_city()
+    expect scenes.upload([("A", "start", "08:00:00.250")]).int_at("added") == 1
+    again = `{"reads":[{"chip":"A","mat":"start","at":"2027-03-01T09:00:00.2509+01:00"}]}`
+    expect station().post("/races/city/reads", again).int_at("added") == 0
+  })
+}
+
+test "an upload with a bad read is refused whole" {
+  with_server(() => {
+    good = ("A", "start", "08:00:00")
+    expect scenes.upload([good]).text_at("error") == "unknown_race"
+
+    set_up_city()
+    refusal = scenes.upload([good, ("A", "7k", "08:30:00")])
+    expect refusal.status() == 422 and refusal.contains("reads[1]")
+    expect scenes.upload([good, ("A", "5k", "25:00:00")]).status() == 400
+    expect scenes.upload([good]).int_at("added") == 1
+  })
+}
+
+test "only a station uploads" {
+  with_server(() => {
+    set_up_city()
+    for client in [organizer(), referee()] {
+      expect scenes.upload([("A", "start", "08:00:00")], client).status() == 403
+    }
+  })
+}
+
+test "the first read fixes a race's course, but not its name" {
+  with_server(() => {
+    set_up_city()
+    expect scenes.upload([("A", "start", "08:00:00")]).status() == 200
+    expect organizer().put("/races/city", city_race.replace(`"5k",`, "")).text_at("error")
+      == "course_fixed"
+    expect organizer().put("/races/city", city_race.replace("City", "Town")).status() == 200
+    expect organizer().put("/races/cit", city_race).status() == 201
+  })
+}
