@@ -9,12 +9,14 @@ import ./access { Credentials }
 import ./entrants
 import ./races
 import ./reads
+import ./results
 import ./state { database }
 
 fn add_routes(edit router: http.Router<Text>) {
   races.add_routes(edit router)
   entrants.add_routes(edit router)
   reads.add_routes(edit router)
+  results.add_routes(edit router)
   router.health("/healthz", () => true)
 }
 

@@ -50,3 +50,27 @@ pub fn upload(reads: [(Str, Str, Str)], client: TestClient = station()) -> Reply
   )
   client.post("/races/city/reads", `{"reads":[` + items.join(",") + "]}")
 }
+
+// Uploads a whole run that passes the checkpoints at 08:20 and 08:40.
+pub fn upload_run(chip: Str, started: Str, finished: Str) {
+  run: List<(Str, Str, Str)> = [
+    (chip, "start", started),
+    (chip, "5k", "08:20:00"),
+    (chip, "10k", "08:40:00"),
+    (chip, "finish", finished),
+  ]
+  expect upload(run).status() == 200
+}
+
+pub fn result_for(bib: Int) -> Reply { referee().get("/races/city/results/{bib}") }
+
+// The results in their order, each written as bib:place.
+pub fn places(query: Str = "") -> Text {
+  page = referee().get("/races/city/results{query}")
+  var words = List<Text>()
+  for i in 0..page.int_at("results.size") {
+    words.push("{page.int_at("results.{i}.bib")}:{page.json_at("results.{i}.place")}")
+  }
+
+  words.join(" ")
+}

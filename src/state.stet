@@ -11,8 +11,8 @@ pub data Race { name: Name, course: Course }
 pub data Entrant { name: Name, chip: Code }
 pub data EntrantIndexes { chip: store.Index<(Text, Text)> }
 
-pub EntrantIndexes is store.Indexes<(Text, Int), Entrant> {
-  fn add_keys(edit self, key: (Text, Int), entrant: Entrant) {
+pub EntrantIndexes is store.Indexes<(Text, Bib), Entrant> {
+  fn add_keys(edit self, key: (Text, Bib), entrant: Entrant) {
     @chip.add_unique((key.0, entrant.chip))  // No two runners in a race wear the same chip.
   }
 }
@@ -24,7 +24,7 @@ pub type ReadKey = (Text, Text, Text, Moment)
 pub type State {
   pub races: store.Table<Text, Race> = store.Table(),
   // By race and bib.
-  pub entrants: store.Table<(Text, Int), Entrant, store.InMemory, EntrantIndexes> = store.Table(),
+  pub entrants: store.Table<(Text, Bib), Entrant, store.InMemory, EntrantIndexes> = store.Table(),
   pub reads: store.Table<ReadKey, ()> = store.Table(),
 }
 

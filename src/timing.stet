@@ -12,6 +12,11 @@ pub type Fault =
 
 pub type Timing = timed(run: List<Moment>) | untimed(faults: List<Fault>)
 
+pub fn Timing.chip_time(self) -> Duration? {
+  :timed(run) = self else return none
+  run[run.size - 1] - run[0]
+}
+
 pub spec fn is_run(reads: [List<Moment>], run: [Moment]) -> Bool {
   run.size == reads.size
     and (every mat in 0..run.size { reads[mat].has(run[mat]) })
@@ -53,6 +58,13 @@ pub fn judge(reads: [List<Moment>]) -> Timing {
           and (run[reads.size - 1] < other[reads.size - 1] or other[0] <= run[0])
       }
     }
+  }
+
+  // The time runs from that start to that finish, and is never zero or less.
+  claim match result {
+    :timed(run) =>
+      result.chip_time() is some(time) and time > 0s and run[0] + time == run[reads.size - 1]
+    :untimed(_) => result.chip_time() is none
   }
 
   // A runner without a time is told why, truthfully, and of every mat that missed them.
