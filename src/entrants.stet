@@ -32,9 +32,7 @@ fn enter(caller: SignedIn<Text>, request: Request, race: Code, list: EntryList) 
   database.write(request, caller, (state, tx) => {
     access.permit(tx, :organizer)
     _ = state.race(race)
-    for entry in list.entrants {
-      state.entrants.put((race, entry.bib), Entrant { name: entry.name, chip: entry.chip })
-    }
+    for entry in list.entrants { save(edit state, race, entry) }
 
     // This comes after all of the edits, so that two runners can swap chips.
     for entry in list.entrants { check_chip(state, race, entry) }
@@ -46,6 +44,19 @@ fn enter(caller: SignedIn<Text>, request: Request, race: Code, list: EntryList) 
 
     http.json_of(200, FieldSize { field_size })
   })
+}
+
+fn save(edit state: State, race: Str, entry: Entry) {
+  entrant = Entrant { name: entry.name, chip: entry.chip }
+  if state.entrants.get((race, entry.bib)) == some(entrant) { return }
+  if state.is_disqualified(race, entry.bib) {
+    fail error.conflict(
+      "Bib {entry.bib} can't change while it's disqualified.",
+      code: "disqualified",
+    )
+  }
+
+  state.entrants.put((race, entry.bib), entrant)
 }
 
 fn check_chip(state: State, race: Str, entry: Entry) {
@@ -63,6 +74,10 @@ fn withdraw(caller: SignedIn<Text>, request: Request, race: Code, bib: Bib) -> R
   database.write(request, caller, (state, tx) => {
     access.permit(tx, :organizer)
     _ = state.entrant(race, bib)
+    if state.rulings.has((race, bib)) {
+      fail error.conflict("Bib {bib} has a ruling, which has to stay on record.", code: "ruled_on")
+    }
+
     state.entrants.remove((race, bib))
     http.empty(204)
   })

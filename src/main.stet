@@ -10,6 +10,7 @@ import ./entrants
 import ./races
 import ./reads
 import ./results
+import ./rulings
 import ./state { database }
 
 fn add_routes(edit router: http.Router<Text>) {
@@ -17,6 +18,7 @@ fn add_routes(edit router: http.Router<Text>) {
   entrants.add_routes(edit router)
   reads.add_routes(edit router)
   results.add_routes(edit router)
+  rulings.add_routes(edit router)
   router.health("/healthz", () => true)
 }
 

@@ -5,7 +5,7 @@ import server/http { Request, SignedIn }
 import server/verbs { Verbs }
 import ./names { Bib, Code }
 import ./ranking { Leaderboard, Standing }
-import ./state { database, State }
+import ./state { database, Ruling, State }
 import ./timing { Fault, Timing }
 
 pub fn add_routes(edit router: http.Router<Text>) {
@@ -13,7 +13,7 @@ pub fn add_routes(edit router: http.Router<Text>) {
   router.read("GET /races/:race/results/:bib", show)
 }
 
-type Status = finished | no_time
+type Status = finished | no_time | disqualified
 
 // `after` is the earlier mat that an out-of-sequence one should have followed.
 data Problem is Json { kind: ProblemKind, mat: Text, after: Text? }
@@ -29,6 +29,7 @@ data RunnerResult {
   started_at: Moment?,
   finished_at: Moment?,
   problems: List<Problem>,
+  ruling: Ruling?,  // The latest one.
 }
 
 RunnerResult is Json { writes_null = true }
@@ -57,7 +58,12 @@ fn show(_: SignedIn<Text>, request: Request, race: Code, bib: Bib) -> RunnerResu
 
 fn field_of(state: State, race: Str, mats: [Code]) -> List<Standing> {
   state.entrants.all().under(race).map(row => {
-    standing_of(row.key().1, timing.judge(reads_of(state, race, row.value().chip, mats)))
+    standing_of(
+      state,
+      race,
+      row.key().1,
+      timing.judge(reads_of(state, race, row.value().chip, mats)),
+    )
   })
 }
 
@@ -73,14 +79,14 @@ fn reads_of(state: State, race: Str, chip: Str, mats: [Code]) -> List<List<Momen
   mats.map(mat => state.reads.all().under((race, chip, mat)).keys().map(key => key.3))
 }
 
-fn standing_of(bib: Bib, judged: Timing) -> Standing {
-  Standing { bib, chip_time: judged.chip_time(), is_disqualified: false }
+fn standing_of(state: State, race: Str, bib: Bib, judged: Timing) -> Standing {
+  Standing { bib, chip_time: judged.chip_time(), is_disqualified: state.is_disqualified(race, bib) }
 }
 
 fn result_of(state: State, race: Str, mats: [Code], board: Leaderboard, bib: Bib) -> RunnerResult {
   entrant = state.entrant(race, bib)
   judged = timing.judge(reads_of(state, race, entrant.chip, mats))
-  standing = standing_of(bib, judged)
+  standing = standing_of(state, race, bib, judged)
   (started_at, finished_at, problems): (Moment?, Moment?, List<Problem>) = match judged {
     :timed(run) => (run.first(), run.last(), [])
     :untimed(faults) => (none, none, faults.map(fault => problem_of(fault, mats)))
@@ -90,12 +96,23 @@ fn result_of(state: State, race: Str, mats: [Code], board: Leaderboard, bib: Bib
     place: board.place_of(standing),
     bib,
     name: entrant.name,
-    status: if standing.chip_time is none { :no_time } else { :finished },
+    status: status_of(standing),
     chip_time: standing.chip_time.map(clock_text),
     chip_time_ms: standing.chip_time.map(time => time.ms()),
     started_at,
     finished_at,
     problems,
+    ruling: state.latest_ruling(race, bib),
+  }
+}
+
+fn status_of(runner: Standing) -> Status {
+  if runner.is_disqualified {
+    :disqualified
+  } else if runner.chip_time is none {
+    :no_time
+  } else {
+    :finished
   }
 }
 

@@ -13,7 +13,7 @@ test "the field is ranked by chip time, and not by who crossed the line first" w
     expect result_for(3).body
       == `{"place":1,"bib":3,"name":"Cy","status":"finished",`
         + `"chip_time":"0:59:59.750","chip_time_ms":3599750,"started_at":"2027-03-01T08:05:00.000Z",`
-        + `"finished_at":"2027-03-01T09:04:59.750Z","problems":[]}`
+        + `"finished_at":"2027-03-01T09:04:59.750Z","problems":[],"ruling":null}`
   })
 }
 
@@ -24,7 +24,8 @@ test "a result says what's missing or out of sequence, until late reads mend it"
     expect result_for(1).body
       == `{"place":null,"bib":1,"name":"Ann","status":"no_time",`
         + `"chip_time":null,"chip_time_ms":null,"started_at":null,"finished_at":null,"problems":[`
-        + `{"kind":"missing","mat":"start"},{"kind":"out_of_sequence","mat":"10k","after":"5k"}]}`
+        + `{"kind":"missing","mat":"start"},{"kind":"out_of_sequence","mat":"10k","after":"5k"}],`
+        + `"ruling":null}`
 
     _ = upload([("A", "start", "08:00:00"), ("A", "10k", "08:40:00")])
     expect result_for(1).text_at("chip_time") == "1:00:00.000"

@@ -74,3 +74,8 @@ pub fn places(query: Str = "") -> Text {
 
   words.join(" ")
 }
+
+pub fn rule_on(bib: Int, decision: Str, reason: Str, client: TestClient = referee()) -> Reply {
+  body = json.object().put("decision", decision).put("reason", reason).finish()
+  client.post("/races/city/entrants/{bib}/rulings", body)
+}

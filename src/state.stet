@@ -1,10 +1,11 @@
 // The stored data, and the rules that every change to it has to pass.
 import error
+import json { Json }
 import server/saved_state { Tx }
 import server/store
 import ./access
 import ./course { Course }
-import ./names { Bib, Code, Name }
+import ./names { Bib, Code, Name, Reason }
 
 pub data Race { name: Name, course: Course }
 
@@ -21,11 +22,17 @@ pub EntrantIndexes is store.Indexes<(Text, Bib), Entrant> {
 // with no trace of when or how often each was uploaded.
 pub type ReadKey = (Text, Text, Text, Moment)
 
+pub type Decision = disqualify | reinstate
+pub data Ruling { decision: Decision, reason: Reason, referee: Text, at: Moment }
+pub Ruling is Json
+
 pub type State {
   pub races: store.Table<Text, Race> = store.Table(),
   // By race and bib.
   pub entrants: store.Table<(Text, Bib), Entrant, store.InMemory, EntrantIndexes> = store.Table(),
   pub reads: store.Table<ReadKey, ()> = store.Table(),
+  // By race and bib, oldest first.
+  pub rulings: store.Table<(Text, Bib), List<Ruling>> = store.Table(),
 }
 
 pub State is store.Tables
@@ -41,10 +48,27 @@ pub fn State.entrant(self, race: Str, bib: Bib) -> Entrant {
   @entrants.get((race, bib)) else fail error.new(404, "Nobody has bib {bib}.", code: "unknown_bib")
 }
 
+pub fn State.rulings_on(self, race: Str, bib: Bib) -> List<Ruling> {
+  @rulings.get((race, bib)) else []
+}
+
+pub fn State.latest_ruling(self, race: Str, bib: Bib) -> Ruling? { @rulings_on(race, bib).last() }
+
+// This depends on rulings alone, which is why no upload can undo one.
+pub fn State.is_disqualified(self, race: Str, bib: Bib) -> Bool {
+  @latest_ruling(race, bib)?.decision == some(:disqualify)
+}
+
+// Whether `after` is `before` and one more ruling, which names the caller and the present time.
+fn adds_own_ruling(before: [Ruling], after: [Ruling], tx: Tx) -> Bool {
+  added = after.last() else return false
+  after[..after.size - 1] == before and added.referee == tx.user_id and added.at == tx.now
+}
+
 pub State is saved_state.Stored {
   fn rules(before: State, after: State, edit tx: Tx) {
     // A new table won't compile until it's listed here.
-    State { races, entrants, reads } = after
+    State { races, entrants, reads, rulings } = after
 
     organizer_sets_up = races.all_changes(before.races, (_, _, _) => access.is_by(tx, :organizer))
       and entrants.all_changes(before.entrants, (_, _, _) => access.is_by(tx, :organizer))
@@ -61,5 +85,25 @@ pub State is saved_state.Stored {
     })
 
     tx.guard_rule("a course is fixed once it has reads", course_is_fixed)
+
+    referees_rule = rulings.all_changes(before.rulings, (_, _, _) => access.is_by(tx, :referee))
+    tx.guard_rule("only a referee rules", referees_rule)
+
+    record_grows = rulings.all_changes(before.rulings, (_, old_rulings, new_rulings) => {
+      adds_own_ruling(old_rulings else [], new_rulings else [], tx)
+    })
+
+    tx.guard_rule("rulings are only added to, each in its referee's name", record_grows)
+
+    // Otherwise an organizer could move a disqualified runner's chip to a clean bib.
+    entry_is_held = entrants.all_changes(before.entrants, ((race, bib), _, new_entry) => {
+      not before.is_disqualified(race, bib)
+        and (new_entry is not none or not before.rulings.has((race, bib)))
+    })
+
+    tx.guard_rule(
+      "no entry changes while it's disqualified, or goes once it's ruled on",
+      entry_is_held,
+    )
   }
 }

@@ -1,0 +1,61 @@
+// The routes by which referees disqualify and reinstate runners.
+import error
+import json { Json }
+import server/http { Request, Response, SignedIn }
+import server/saved_state { Tx }
+import server/verbs { Verbs }
+import ./access
+import ./names { Bib, Code, Reason }
+import ./state { database, Decision, Ruling, State }
+
+pub fn add_routes(edit router: http.Router<Text>) {
+  router.write("POST /races/:race/entrants/:bib/rulings", add)
+  router.read("GET /races/:race/entrants/:bib/rulings", list)
+}
+
+data NewRuling is Json { decision: Decision, reason: Reason }
+data RulingList is Json { rulings: List<Ruling> }
+
+fn add(caller: SignedIn<Text>, request: Request, race: Code, bib: Bib, new: NewRuling) -> Response {
+  database.write(request, caller, (state, tx) => {
+    http.json_of(201, record(edit state, tx, race, bib, new))
+  })
+}
+
+fn record(edit state: State, tx: Tx, race: Str, bib: Bib, new: NewRuling) -> Ruling {
+  // A referee can always disqualify a runner who isn't, and reinstate one who is. Nobody else can.
+  claim succeeds
+    == (access.is_by(tx, :referee)
+      and (old state).races.has(race)
+      and (old state).entrants.has((race, bib))
+      and (old state).is_disqualified(race, bib) == (new.decision is :reinstate))
+
+  claim if succeeds {
+    state.is_disqualified(race, bib) == (new.decision is :disqualify)
+      and state.latest_ruling(race, bib) is some(latest)
+      and latest.reason == new.reason
+  }
+
+  access.permit(tx, :referee)
+  _ = state.entrant(race, bib)
+  match (new.decision, state.is_disqualified(race, bib)) {
+    (:disqualify, true) =>
+      fail error.conflict("Bib {bib} is already disqualified.", code: "already_disqualified")
+    (:reinstate, false) =>
+      fail error.conflict("Bib {bib} isn't disqualified.", code: "not_disqualified")
+    (:disqualify, false) | (:reinstate, true) => {}
+  }
+
+  ruling = Ruling { decision: new.decision, reason: new.reason, referee: tx.user_id, at: tx.now }
+  var history = state.rulings_on(race, bib)
+  history.push(ruling)
+  state.rulings.put((race, bib), history)
+  ruling
+}
+
+fn list(_: SignedIn<Text>, request: Request, race: Code, bib: Bib) -> RulingList {
+  database.read(request, state => {
+    _ = state.entrant(race, bib)
+    RulingList { rulings: state.rulings_on(race, bib) }
+  })
+}
