@@ -72,28 +72,35 @@ pub State is saved_state.Stored {
 
     organizer_sets_up = races.all_changes(before.races, (_, _, _) => access.is_by(tx, :organizer))
       and entrants.all_changes(before.entrants, (_, _, _) => access.is_by(tx, :organizer))
-    tx.guard_rule("only an organizer sets up a race", organizer_sets_up)
+    kept_organizer_sets_up = tx.keeps_rule("only an organizer sets up a race", organizer_sets_up)
+    proved require kept_organizer_sets_up
 
     stations_upload = reads.all_changes(before.reads, (_, _, _) => access.is_by(tx, :station))
-    tx.guard_rule("only a station uploads reads", stations_upload)
+    kept_stations_upload = tx.keeps_rule("only a station uploads reads", stations_upload)
+    proved require kept_stations_upload
 
     reads_are_kept = reads.all_old_rows(before.reads, _ => false)
-    tx.guard_rule("no read is ever removed", reads_are_kept)
+    kept_reads_are_kept = tx.keeps_rule("no read is ever removed", reads_are_kept)
+    proved require kept_reads_are_kept
 
     course_is_fixed = races.all_changes(before.races, (race, old_race, new_race) => {
       old_race?.course == new_race?.course or before.reads.count_under(race) == 0
     })
 
-    tx.guard_rule("a course is fixed once it has reads", course_is_fixed)
+    kept_course_is_fixed = tx.keeps_rule("a course is fixed once it has reads", course_is_fixed)
+    proved require kept_course_is_fixed
 
     referees_rule = rulings.all_changes(before.rulings, (_, _, _) => access.is_by(tx, :referee))
-    tx.guard_rule("only a referee rules", referees_rule)
+    kept_referees_rule = tx.keeps_rule("only a referee rules", referees_rule)
+    proved require kept_referees_rule
 
     record_grows = rulings.all_changes(before.rulings, (_, old_rulings, new_rulings) => {
       adds_own_ruling(old_rulings else [], new_rulings else [], tx)
     })
 
-    tx.guard_rule("rulings are only added to, each in its referee's name", record_grows)
+    kept_record_grows =
+      tx.keeps_rule("rulings are only added to, each in its referee's name", record_grows)
+    proved require kept_record_grows
 
     // Otherwise an organizer could move a disqualified runner's chip to a clean bib.
     entry_is_held = entrants.all_changes(before.entrants, ((race, bib), _, new_entry) => {
@@ -101,9 +108,10 @@ pub State is saved_state.Stored {
         and (new_entry is not none or not before.rulings.has((race, bib)))
     })
 
-    tx.guard_rule(
+    kept_entry_is_held = tx.keeps_rule(
       "no entry changes while it's disqualified, or goes once it's ruled on",
       entry_is_held,
     )
+    proved require kept_entry_is_held
   }
 }

@@ -1,0 +1,73 @@
+// These break each rule in `State.rules` on purpose. The routes never do, so nothing else would
+// notice if a rule were weakened.
+import ./access { Role }
+
+const now = Moment.from_seconds(1000)
+
+fn race_through(checkpoint: Code) -> Race {
+  Race {
+    name: "City",
+    course: Course { start: "start", checkpoints: [checkpoint], finish: "finish" },
+  }
+}
+
+fn ruling(decision: Decision) -> Ruling {
+  Ruling { decision, reason: "Bus", referee: "kim", at: now }
+}
+
+// Whether the rules let Kim make this edit in this role. The race has one read. Bib 1 is
+// disqualified, bib 2 has been reinstated, and bib 3 has no rulings.
+fn is_allowed(role: Role, make_edit: fn(edit State)) -> Bool {
+  var before = State {}
+  before.races.put("city", race_through("5k"))
+  before.entrants.put(("city", 1), Entrant { name: "Ann", chip: "A" })
+  before.entrants.put(("city", 2), Entrant { name: "Bo", chip: "B" })
+  before.entrants.put(("city", 3), Entrant { name: "Cy", chip: "C" })
+  before.reads.put(("city", "A", "start", now), ())
+  before.rulings.put(("city", 1), [ruling(:disqualify)])
+  before.rulings.put(("city", 2), [ruling(:disqualify), ruling(:reinstate)])
+
+  var after = copy before, tx = saved_state.fake_tx("kim", now, role.number)
+  make_edit(edit after)
+  saved_state.run_rules(before, after, edit tx)
+  tx.broken_rule is none
+}
+
+test "each table is changed by one role" {
+  role = each(Role.all)
+  expect is_allowed(role, state => state.races.put("park", race_through("5k")))
+    == (role == :organizer)
+  expect is_allowed(role, state => state.entrants.remove(("city", 3))) == (role == :organizer)
+  expect is_allowed(role, state => state.reads.put(("city", "A", "5k", now), ()))
+    == (role == :station)
+  expect is_allowed(role, state => state.rulings.put(("city", 3), [ruling(:disqualify)]))
+    == (role == :referee)
+}
+
+test "nobody removes a read, or changes a course that has one" {
+  role = each(Role.all)
+  expect not is_allowed(role, state => state.reads.remove(("city", "A", "start", now)))
+  expect not is_allowed(role, state => state.races.put("city", race_through("6k")))
+  expect not is_allowed(role, state => state.races.remove("city"))
+}
+
+fn may_record(rulings: List<Ruling>) -> Bool {
+  is_allowed(:referee, state => state.rulings.put(("city", 1), rulings))
+}
+
+test "not even a referee erases, rewords, backdates or misattributes a ruling" {
+  (first, next) = (ruling(:disqualify), ruling(:reinstate))
+  expect may_record([first, next])
+  expect not may_record([]) and not may_record([next])
+  expect not may_record([Ruling { ..first, reason: "Taxi" }, next])
+  expect not may_record([first, Ruling { ..next, at: now - 1s }])
+  expect not may_record([first, Ruling { ..next, referee: "raj" }])
+  expect not is_allowed(:referee, state => state.rulings.remove(("city", 1)))
+}
+
+test "a ruling holds its runner's entry" {
+  changed = Entrant { name: "Di", chip: "D" }
+  expect not is_allowed(:organizer, state => state.entrants.put(("city", 1), changed))
+  expect is_allowed(:organizer, state => state.entrants.put(("city", 2), changed))
+  expect not is_allowed(:organizer, state => state.entrants.remove(("city", 2)))
+}
