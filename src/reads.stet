@@ -1,4 +1,4 @@
-// The route by which stations upload what their mats have read.
+// The routes by which stations upload what their mats have read, and referees look it over.
 import error
 import json { Json }
 import server/http { Request, Response, SignedIn }
@@ -13,6 +13,8 @@ pub fn add_routes(edit router: http.Router<Text>) {
   router.with(http.Options { max_body: 4 << 20, cpu: 2s }, group => {
     group.write("POST /races/:race/reads", upload)
   })
+
+  router.read("GET /races/:race/chips/:chip/reads", list)
 }
 
 data Read is Json { chip: Code, mat: Code, at: Moment }
@@ -63,3 +65,19 @@ fn add_reads(edit state: State, race: Str, reads: [Read]) {
 
 // Races are timed to the millisecond.
 fn key_of(race: Str, sent: Read) -> ReadKey { (race, sent.chip, sent.mat, sent.at.round_down(1ms)) }
+
+data Wanted is http.Query { from: Text = "" }
+data ReadsPage { reads: List<Read>, next: Text? }
+ReadsPage is Json { writes_null = true }
+
+const page_size = 1000
+
+// Every read of a chip, including those that didn't count, by mat and then by time.
+fn list(_: SignedIn<Text>, request: Request, race: Code, chip: Code, wanted: Wanted) -> ReadsPage {
+  database.read(request, state => {
+    _ = state.race(race)
+    rows = state.reads.all().under((race, chip))
+    page = rows.page(wanted.from, page_size, ((_, _, mat, at), _) => Read { chip, mat, at })
+    ReadsPage { reads: page.items, next: page.next }
+  })
+}

@@ -57,3 +57,17 @@ test "the first read fixes a race's course, but not its name" {
     expect organizer().put("/races/cit", city_race).status() == 201
   })
 }
+
+test "a referee can page through all of a chip's reads, and no other's" {
+  with_server(() => {
+    set_up_city()
+    times = List.filled_by(1000, i => "08:00:00.{i.zero_pad(3)}")
+    _ = scenes.upload(times.map(at => ("A", "finish", at[..])))
+    _ = scenes.upload([("A", "start", "07:00:00"), ("AA", "start", "07:00:01")])
+
+    first = referee().get("/races/city/chips/A/reads")
+    expect first.int_at("reads.size") == 1000
+    expect referee().get("/races/city/chips/A/reads?from={first.text_at("next")}").body
+      == `{"reads":[{"chip":"A","mat":"start","at":"2027-03-01T07:00:00.000Z"}],"next":null}`
+  })
+}
