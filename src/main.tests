@@ -1,6 +1,13 @@
 // Tests of the server as a whole.
-import server/scenarios { anonymous }
-import ./scenes { signed_in, with_server }
+import random
+import tasks
+import server/access_test { Customer }
+import server/request_search
+import server/scenarios { anonymous, Reply }
+import ./scenes {
+  organizer, places, referee, result_for, rule_on, set_up_city, signed_in, station, upload,
+  upload_run, with_server,
+}
 
 with scenarios
 
@@ -10,4 +17,149 @@ test "a caller needs a token that the operator issued" {
       expect client.get("/races/city").status() == 401
     }
   })
+}
+
+test "the server won't start if one token would have two roles" {
+  settings: List<Str> = [
+    "ORGANIZER_TOKENS=olga:olga-token-0123456789",
+    "STATION_TOKENS=van:van-token-0123456789",
+    each("REFEREE_TOKENS=rita:olga-token-0123456789", "REFEREE_TOKENS=rita:van-token-0123456789"),
+  ]
+
+  scenarios.run(main, autostart: false, settings: settings, () => {
+    ended = scenarios.run_command("")
+    expect ended.exit_code == 2 and ended.stderr.contains("shares a token")
+  })
+}
+
+const chips: [Str] = ["A", "B", "C"]
+const mats: [Str] = ["start", "5k", "10k", "finish"]
+
+data Crossing { runner: Int, mat: Int, minute: Int }
+
+// The mats' times overlap, so that some runs are in order and some aren't, and some runners tie.
+fn random_crossings(edit rng: random.Rng) -> List<Crossing> {
+  List.filled_by(20 + rng.below(20), _ => {
+    mat = rng.below(4)
+    Crossing { runner: rng.below(3), mat, minute: 2 * mat + rng.below(6) }
+  })
+}
+
+fn upload_crossings(crossings: [Crossing]) -> Reply {
+  times = crossings.map(crossing => "08:{crossing.minute.zero_pad(2)}:00")
+  upload(
+    List.filled_by(
+      crossings.size,
+      i => (chips[crossings[i].runner], mats[crossings[i].mat], times[i][..]),
+    )
+  )
+}
+
+// A model, which tries every choice of one read from each mat.
+fn expected_minutes(crossings: [Crossing], runner: Int) -> Int? {
+  at = List.filled_by(
+    4,
+    mat => crossings.filter(it => it.runner == runner and it.mat == mat).map(it => it.minute),
+  )
+  var runs = List<(Int, Int)>()
+  for start in at[0] {
+    for finish in at[3] {
+      if at[1].any(first => at[2].any(second => start < first < second < finish)) {
+        runs.push((finish, finish - start))
+      }
+    }
+  }
+
+  (try runs.min()).1
+}
+
+test "results match a model, in whatever order, batches and repeats the reads arrive" {
+  var rng = random.new(each(0..25)), pages = Set<Text>()
+  crossings = random_crossings(edit rng)
+  expected = List.filled_by(3, runner => expected_minutes(crossings, runner))
+  with_server(() => {
+    set_up_city()
+    var arrivals = crossings + crossings[..10]
+    rng.shuffle(edit arrivals)
+    batches = arrivals.chunks(1 + rng.below(15)).map(batch => copy batch)
+    added = tasks.map_index(batches.size, i => upload_crossings(batches[i]).int_at("added"))
+    expect added.sum() == Set.of(crossings).size
+    pages.add(referee().get("/races/city/results").body)
+
+    expect upload_crossings(crossings).int_at("added") == 0
+    pages.add(referee().get("/races/city/results").body)
+  })
+
+  with_server(() => {
+    set_up_city()
+    _ = upload_crossings(crossings)
+    pages.add(referee().get("/races/city/results").body)
+    for runner, time in expected {
+      shown = result_for(runner + 1)
+      if time is some(minutes) {
+        expect shown.int_at("chip_time_ms") == minutes * 60_000
+        expect shown.int_at("place")
+          == 1 + expected.count(other => other is some(theirs) and theirs < minutes)
+      } else {
+        expect shown.text_at("status") == "no_time" and shown.int_at("problems.size") > 0
+      }
+    }
+  })
+
+  expect pages.size == 1
+}
+
+fn send_finish(chip: Str) -> Reply {
+  upload([(chip, "finish", "08:50:00"), (chip, "finish", "08:50:01")])
+}
+
+// This runs many times, with a crash, a power loss, a full disk or a failed sync at each step.
+test "whatever fails, an acknowledged upload or ruling is kept, and no upload is half saved" {
+  with_server(() => {
+    set_up_city()
+    for chip in chips { upload_run(chip, "08:00:00", "09:00:00") }
+    replies = simulate(() => tasks.map_index(3, i => {
+      if i < 2 { send_finish(chips[i]) } else { rule_on(1, "disqualify", "Took a bus") }
+    }))
+
+    for i in 0..2 {
+      added = send_finish(chips[i]).int_at("added")
+      expect added == 0 or (added == 2 and replies[i].end is not :status(200))
+    }
+
+    retry = rule_on(1, "disqualify", "Took a bus").status()
+    expect retry == 409 or (retry == 201 and replies[2].end is not :status(201))
+    expect places() == "2:1 3:2 1:null"
+  })
+}
+
+// The next two tests find each route by themselves, starting from these requests.
+fn set_up_customer(name: Str) -> Customer {
+  race = "/races/{name}"
+  _ = organizer().put(race, scenes.city_race.replace("City", name))
+  entrants = `{"entrants":[{"bib":1,"name":"NAME","chip":"A"},{"bib":2,"name":"NAME","chip":"B"}]}`
+  _ = organizer().post("{race}/entrants", entrants.replace("NAME", name))
+  _ = station()
+    .post("{race}/reads", `{"reads":[{"chip":"A","mat":"5k","at":"2027-03-01T08:00:00Z"}]}`)
+  _ = referee().post("{race}/entrants/1/rulings", `{"decision":"disqualify","reason":"Bus"}`)
+  _ = referee().post("{race}/entrants/1/rulings", `{"decision":"reinstate","reason":"Twin"}`)
+  _ = referee().get("{race}/chips/A/reads")
+  _ = organizer().delete("{race}/entrants/2")
+  Customer {
+    people: [organizer(), referee(), station()],
+    refused: [
+      (organizer(), "POST /races/:race/reads /races/:race/entrants/:bib/rulings"),
+      (referee(), "POST PUT DELETE /* except /races/:race/entrants/:bib/rulings"),
+      (station(), "POST PUT DELETE /* except /races/:race/reads"),
+    ],
+  }
+}
+
+test "each route refuses a stranger and the wrong roles" {
+  set_time_limit(5m)
+  access_test.run(with_server, set_up_customer, [:shared("/*")])
+}
+
+test "no sequence of requests breaks a rule or gets a 500" (seed: request_search.Seed) {
+  request_search.run(with_server, seed, set_up_customer)
 }
