@@ -9,8 +9,11 @@ import ./state { database, Ruling, State }
 import ./timing { Fault, Timing }
 
 pub fn add_routes(edit router: http.Router<Text>) {
-  router.read("GET /races/:race/results", list)
-  router.read("GET /races/:race/results/:bib", show)
+  // Ranking a large field takes longer than a request's usual CPU limit.
+  router.with(http.Options { slow: :finish }, group => {
+    group.read("GET /races/:race/results", list)
+    group.read("GET /races/:race/results/:bib", show)
+  })
 }
 
 type Status = finished | no_time | disqualified
@@ -76,7 +79,26 @@ fn reads_of(state: State, race: Str, chip: Str, mats: [Code]) -> List<List<Momen
     }
   }
 
-  mats.map(mat => state.reads.all().under((race, chip, mat)).keys().map(key => key.3))
+  mats.map(mat => times_at(state, race, chip, mat))
+}
+
+fn times_at(state: State, race: Str, chip: Str, mat: Str) -> List<Moment> {
+  claim every at: Moment { result.has(at) == state.reads.has((race, chip, mat, at)) }
+
+  // `keys()` would copy every key's texts, and a chip that's left on a mat has a great many.
+  var times = List<Moment>()
+  for row in state.reads.all().under((race, chip, mat)) {
+    invariant every at in times { state.reads.has((race, chip, mat, at)) }
+    invariant every at: Moment {
+      if state.reads.has((race, chip, mat, at)) {
+        times.has(at) or _rest.rows_left().has((race, chip, mat, at))
+      }
+    }
+
+    times.push(row.key().3)
+  }
+
+  times
 }
 
 fn standing_of(state: State, race: Str, bib: Bib, judged: Timing) -> Standing {

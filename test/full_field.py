@@ -1,0 +1,93 @@
+#!/usr/bin/env python3
+"""Runs the largest field through the built server, in the largest batches, and kills it halfway.
+
+The arguments are the number of mats, and how many of them read each runner.
+"""
+import http.client, json, os, random, subprocess, sys, time
+
+RUNNERS, BATCH, MAX_READS = 100_000, 10_000, 5_000_000
+MAT_COUNT, READ_COUNT = map(int, sys.argv[1:] or (3, 3))
+MATS = [f"mat{n}".ljust(64, "_") for n in range(MAT_COUNT)]
+ROLES = ("organizer", "referee", "station")
+
+
+def start():
+    tokens = {f"{role.upper()}_TOKENS": f"{role}:{role}-0123456789abcdef" for role in ROLES}
+    server = subprocess.Popen([os.environ["PROGRAM"]], env=os.environ | tokens, stdout=subprocess.PIPE)
+    assert server.stdout.readline(), "the server didn't start"
+    return server
+
+
+def call(role, method, path, body=None, status=200):
+    connection = http.client.HTTPConnection("127.0.0.1", int(os.environ["PORT"]))
+    headers = {"authorization": f"Bearer {role}-0123456789abcdef", "content-type": "application/json"}
+    connection.request(method, "/races/big" + path, body and json.dumps(body), headers)
+    reply = connection.getresponse()
+    text = reply.read()
+    assert reply.status == status, (path, reply.status, text[:300])
+    return json.loads(text)
+
+
+def chip(bib):
+    return str(bib).zfill(64)
+
+
+def entrant(bib):
+    return {"bib": bib, "name": "n" * 200, "chip": chip(bib)}
+
+
+def read(bib, mat):
+    """Higher bibs start later but run faster, so the last to start wins."""
+    ms = 20 * bib + mat * (200_000 - bib)
+    at = time.strftime("%Y-%m-%dT%H:%M:%S", time.gmtime(1_800_000_000 + ms // 1000))
+    return {"chip": chip(bib), "mat": MATS[mat], "at": f"{at}.{ms % 1000:03}Z"}
+
+
+def set_up():
+    course = {"start": MATS[0], "checkpoints": MATS[1:-1], "finish": MATS[-1]}
+    call("organizer", "PUT", "", {"name": "Big", "course": course}, 201)
+    for first in range(0, RUNNERS, BATCH):
+        call("organizer", "POST", "/entrants", {"entrants": [entrant(first + n) for n in range(BATCH)]})
+    assert call("organizer", "POST", "/entrants", {"entrants": [entrant(RUNNERS)]}, 409)["error"] == "race_full"
+
+
+def upload_shuffled():
+    order = list(range(RUNNERS * READ_COUNT))
+    random.Random(1).shuffle(order)
+    for first in range(0, len(order), BATCH):
+        reads = [read(*divmod(n, READ_COUNT)) for n in order[first:first + BATCH]]
+        assert call("station", "POST", "/reads", {"reads": reads})["added"] == BATCH
+    assert call("station", "POST", "/reads", {"reads": reads})["duplicates"] == BATCH
+    if len(order) == MAX_READS:
+        assert call("station", "POST", "/reads", {"reads": [read(RUNNERS, 0)]}, 409)["error"] == "race_full"
+
+
+def check_results():
+    began = time.time()
+    results = call("referee", "GET", f"/results?limit={BATCH}")["results"]
+    print(f"ranked the field in {time.time() - began:.1f} s")
+    assert len(results) == BATCH
+    for index, result in enumerate(results):
+        if READ_COUNT == MAT_COUNT:
+            bib = RUNNERS - 2 - index  # The fastest is disqualified.
+            expected = (bib, index + 1, (MAT_COUNT - 1) * (200_000 - bib))
+            assert (result["bib"], result["place"], result["chip_time_ms"]) == expected, result
+        else:
+            assert [problem["mat"] for problem in result["problems"]] == MATS[READ_COUNT:], result
+    assert call("referee", "GET", f"/results/{RUNNERS - 1}")["status"] == "disqualified"
+
+
+server = start()
+try:
+    set_up()
+    ruling = {"decision": "disqualify", "reason": "r" * 2000}
+    call("referee", "POST", f"/entrants/{RUNNERS - 1}/rulings", ruling, 201)
+    upload_shuffled()
+    server.kill()
+    server.wait()
+    server = start()
+    check_results()
+    server.terminate()
+    assert server.wait(30) == 0, "the server didn't stop cleanly"
+finally:
+    server.kill()
