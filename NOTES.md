@@ -17,3 +17,23 @@ The spec is silent on these. Each has the answer that the program gives today.
    A read that was acknowledged is never lost.
 5. Only a referee can disqualify or reinstate me, and the reason is always on record.
 6. No upload undoes a ruling.
+
+## Other rules
+- A role has only its own rights: an organizer can't rule or upload, and a referee can't set up.
+- The server won't start without all three lists of tokens, or if a token is in two of them.
+- Times are kept to the millisecond, and anything finer is dropped. Two reads at the same
+  millisecond aren't in order.
+- There's no gun time, and a read may have any date. A whole run before the race would count.
+- On a course with no checkpoints, crossing the start again before the finish restarts the clock.
+- Runners who tie share a place (1, 2, 2, 4). They, and those with no place, are listed by bib.
+- A read of a chip that nobody wears is kept, and counts once a runner is entered with it.
+- An upload or a list of entrants is saved whole or not at all. A mat that isn't on the course
+  gets 422.
+- A race's name can always be corrected, but its course only until it has a read.
+- A disqualified runner's result still shows their time. Reinstating a runner doesn't give them one.
+- Disqualifying a runner who already is, or reinstating one who isn't, gets 409 and isn't recorded.
+- An entry can't be changed while it's disqualified, or withdrawn once it has had any ruling.
+- Races, mats and chips are named by 1 to 64 letters, digits, hyphens or underscores, and case
+  matters. A bib is a number from 0 to 999,999,999. A name has up to 200 bytes, and a reason 2,000.
+- A race has up to 100 checkpoints, 100,000 entrants and 5,000,000 reads. One request sends up to
+  10,000 entrants or reads, in up to 4 MiB, or gets up to 10,000 results.
