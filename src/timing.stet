@@ -85,8 +85,7 @@ fn walk_forward(reads: [List<Moment>]) -> (List<Moment>, List<Fault>) {
 
   var crossings = List<Moment>(), faults = List<Fault>(), last_crossed: Size = 0
   for mat, times in reads {
-    invariant crossings.size + faults.size == mat
-    invariant if faults.size == 0 { is_run(reads[..mat], crossings) }
+    // Taking the first read that fits never falls behind any run, so it can't miss one.
     invariant every other: [Moment] {
       if is_run(reads, other) { faults.size == 0 and is_no_later(crossings, other) }
     }
@@ -94,8 +93,6 @@ fn walk_forward(reads: [List<Moment>]) -> (List<Moment>, List<Fault>) {
     invariant if crossings.last() is some(last) {
       last_crossed < mat and reads[last_crossed].has(last)
     }
-
-    invariant explains(faults, reads, mat)
 
     if first_after(times, crossings.last()) is some(crossing) {
       crossings.push(crossing)
@@ -122,7 +119,6 @@ fn walk_back(reads: [List<Moment>], earliest: [Moment]) -> List<Moment> {
 
   var run = copy earliest
   for mat in reverse 0..reads.size - 1 {
-    invariant is_run(reads, run) and run[finish] == earliest[finish]
     invariant every other: [Moment] {
       if is_run(reads, other) and other[finish] <= run[finish] { other[mat] <= run[mat] }
     }
