@@ -85,6 +85,9 @@ fn walk_forward(reads: [List<Moment>]) -> (List<Moment>, List<Fault>) {
 
   var crossings = List<Moment>(), faults = List<Fault>(), last_crossed: Size = 0
   for mat, times in reads {
+    // Each mat adds either a crossing or a fault.
+    invariant crossings.size + faults.size == mat
+
     // Taking the first read that fits never falls behind any run, so it can't miss one.
     invariant every other: [Moment] {
       if is_run(reads, other) { faults.size == 0 and is_no_later(crossings, other) }
