@@ -21,6 +21,7 @@ The spec is silent on these. Each has the answer that the program gives today.
 ## Other rules
 - A role has only its own rights: an organizer can't rule or upload, and a referee can't set up.
 - The server won't start without all three lists of tokens, or if a token is in two of them.
+  A list that's meant to be empty is written `{}`.
 - Times are kept to the millisecond, and anything finer is dropped. Two reads at the same
   millisecond aren't in order.
 - There's no gun time, and a read may have any date. A whole run before the race would count.

@@ -17,6 +17,11 @@ pub table Role | number: Int {
 // Whether a change is being made by a caller who signed in with this role.
 pub fn is_by(tx: Tx, role: Role) -> Bool { tx.role == role.number }
 
+// The rules on the stored data are all worded by `is_by`, so they'd miss two roles with one number.
+pub proof fn nobody_has_two_roles(tx: Tx, role: Role, other: Role) {
+  claim if is_by(tx, role) and is_by(tx, other) { role == other }
+}
+
 pub fn permit(tx: Tx, role: Role) {
   claim succeeds == is_by(tx, role)
 

@@ -19,16 +19,38 @@ test "a caller needs a token that the operator issued" {
   })
 }
 
-test "the server won't start if one token would have two roles" {
-  settings: List<Str> = [
-    "ORGANIZER_TOKENS=olga:olga-token-0123456789",
-    "STATION_TOKENS=van:van-token-0123456789",
-    each("REFEREE_TOKENS=rita:olga-token-0123456789", "REFEREE_TOKENS=rita:van-token-0123456789"),
-  ]
+const token_lists: [Str] = ["ORGANIZER_TOKENS", "REFEREE_TOKENS", "STATION_TOKENS"]
 
-  scenarios.run(main, autostart: false, settings: settings, () => {
+fn expect_no_start(settings: [Text], complaint: Str) {
+  scenarios.run(main, autostart: false, settings: settings.map(setting => setting[..]), () => {
     ended = scenarios.run_command("")
-    expect ended.exit_code == 2 and ended.stderr.contains("shares a token")
+    expect ended.exit_code == 2 and ended.stderr.contains(complaint)
+  })
+}
+
+test "the server won't start if one token would have two roles" {
+  (first, second) = each((0, 1), (0, 2), (1, 2))
+  var settings = List.filled_by(3, i => "{token_lists[i]}=user{i}:user{i}-token-0123456789")
+  settings[first].add(",ann:shared-token-0123456789")
+  settings[second].add(",bo:shared-token-0123456789")
+  expect_no_start(settings, "shares a token")
+}
+
+test "the server won't start if a list of tokens is missing or blank" {
+  list = each(token_lists)
+  var settings = scenes.tokens.filter(it => not it.starts_with(list)).map(it => "{it}")
+  if each(false, true) { settings.push("{list}=") }
+  expect_no_start(settings, "{list}: it isn't set")
+}
+
+test "a role goes with the token, and not with its holder's name" {
+  settings = token_lists.map(list => "{list}=kim:{list}-token-0123456789")
+  scenarios.run(main, settings: settings.map(setting => setting[..]), () => {
+    kims = token_lists.map(list => signed_in(list))
+    expect kims.map(kim => kim.put("/races/city", scenes.city_race).status()) == [201, 403, 403]
+    expect kims.map(kim => scenes.enter([(1, "Ann", "A")], kim).status()) == [200, 403, 403]
+    expect kims.map(kim => rule_on(1, "disqualify", "Bus", kim).status()) == [403, 201, 403]
+    expect kims.map(kim => upload([("A", "5k", "08:20:00")], kim).status()) == [403, 403, 200]
   })
 }
 
