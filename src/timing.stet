@@ -41,6 +41,38 @@ spec fn explains(faults: [Fault], reads: [List<Moment>], mats: Int) -> Bool {
   }
 }
 
+// A read is in sequence if it follows an in-sequence read of each earlier mat that has one.
+spec fn is_in_sequence(reads: [List<Moment>], mat: Int, at: Moment) -> Bool {
+  decreases mat
+
+  0 <= mat < reads.size and reads[mat].has(at) and every earlier in 0..mat {
+    (every other in reads[earlier] { not is_in_sequence(reads, earlier, other) })
+      or any other in reads[earlier] { other < at and is_in_sequence(reads, earlier, other) }
+  }
+}
+
+spec fn is_passed(reads: [List<Moment>], mat: Int) -> Bool {
+  0 <= mat < reads.size and any at in reads[mat] { is_in_sequence(reads, mat, at) }
+}
+
+// The faults name each of the first `mats` mats that wasn't passed, and no other, once and in
+// course order. One that's out of sequence is set against the last mat that was passed before it.
+spec fn are_exact(faults: [Fault], reads: [List<Moment>], mats: Int) -> Bool {
+  faults.map(fault => fault.mat()) == range_list(0, mats).filter(mat => not is_passed(reads, mat))
+    and every fault in faults {
+      if fault is :out_of_sequence(mat, after) {
+        is_passed(reads, after)
+          and every between in after + 1..mat { not is_passed(reads, between) }
+      }
+    }
+}
+
+spec fn Fault.mat(self) -> Int {
+  match self {
+    :missing(mat) | :out_of_sequence(mat, _) => mat
+  }
+}
+
 pub fn judge(reads: [List<Moment>]) -> Timing {
   require reads.size >= 2
 
@@ -70,6 +102,22 @@ pub fn judge(reads: [List<Moment>]) -> Timing {
   // A runner without a time is told why, truthfully, and of every mat that missed them.
   claim if result is :untimed(faults) { faults.size > 0 and explains(faults, reads, reads.size) }
 
+  // No mat that's out of sequence is left out, whatever else is wrong.
+  claim if result is :untimed(faults) { are_exact(faults, reads, reads.size) }
+
+  // The harm to rule out: a runner is told nothing of two mats that they crossed the wrong way
+  // round.
+  claim if result is :untimed(faults) {
+    every later in 0..reads.size {
+      every earlier in 0..later {
+        faults.any(fault => fault.mat() == earlier or fault.mat() == later)
+          or any first in reads[earlier] {
+            any second in reads[later] { first < second }
+          }
+      }
+    }
+  }
+
   (earliest, faults) = walk_forward(reads)
   if faults.is_empty() { :timed(walk_back(reads, earliest)) } else { :untimed(faults) }
 }
@@ -82,6 +130,7 @@ fn walk_forward(reads: [List<Moment>]) -> (List<Moment>, List<Fault>) {
   }
 
   claim explains(result.1, reads, reads.size)
+  claim are_exact(result.1, reads, reads.size)
 
   var crossings = List<Moment>(), faults = List<Fault>(), last_crossed: Size = 0
   for mat, times in reads {
@@ -95,6 +144,20 @@ fn walk_forward(reads: [List<Moment>]) -> (List<Moment>, List<Fault>) {
 
     invariant if crossings.last() is some(last) {
       last_crossed < mat and reads[last_crossed].has(last)
+    }
+
+    invariant are_exact(faults, reads, mat)
+    invariant match crossings.last() {
+      none => every earlier in 0..mat { not is_passed(reads, earlier) }
+      some(last) => is_in_sequence(reads, last_crossed, last)
+        and (every at in reads[last_crossed] {
+          if is_in_sequence(reads, last_crossed, at) { last <= at }
+        })
+        and every between in last_crossed + 1..mat { not is_passed(reads, between) }
+    }
+
+    prove every at in times {
+      is_in_sequence(reads, mat, at) == follows(at, crossings.last())
     }
 
     if first_after(times, crossings.last()) is some(crossing) {
