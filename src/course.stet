@@ -8,7 +8,11 @@ pub data Course is Json { start: Code, checkpoints: Checkpoints, finish: Code }
   where are_distinct(in_order(start, checkpoints, finish)), "can't name a mat twice"
 
 // Every mat, from the start to the finish.
-pub fn Course.mats(self) -> List<Code> { in_order(@start, @checkpoints, @finish) }
+pub fn Course.mats(self) -> List<Code> {
+  claim result == [@start] + @checkpoints + [@finish]
+
+  in_order(@start, @checkpoints, @finish)
+}
 
 fn in_order(start: Code, checkpoints: [Code], finish: Code) -> List<Code> {
   var mats: List<Code> = [start]

@@ -1,3 +1,4 @@
+import json
 import server/scenarios { kill, start }
 import ./scenes { city_race, organizer, referee, set_up_city, station, with_server }
 
@@ -22,6 +23,25 @@ test "a read is the same in any time zone, and below a millisecond" {
     expect scenes.upload([("A", "start", "08:00:00.250")]).int_at("added") == 1
     again = `{"reads":[{"chip":"A","mat":"start","at":"2027-03-01T09:00:00.2509+01:00"}]}`
     expect station().post("/races/city/reads", again).int_at("added") == 0
+  })
+}
+
+test "a read may have any date, and still counts after a crash" {
+  with_server(() => {
+    set_up_city()
+    for (mat, at) in [
+      ("start", "0000-01-01T00:00:00Z"),
+      ("5k", "1969-12-31T23:59:59.9995Z"),
+      ("10k", "1970-01-01T00:00:00Z"),
+      ("finish", "9999-12-31T23:59:59.9999Z"),
+    ] {
+      sent = json.object().put("chip", "A").put("mat", mat).put("at", at).finish()
+      expect station().post("/races/city/reads", `{"reads":[` + sent + "]}").int_at("added") == 1
+    }
+
+    kill()
+    start([])
+    expect scenes.result_for(1).int_at("chip_time_ms") == 3_652_425 * 86_400_000 - 1
   })
 }
 
