@@ -15,6 +15,10 @@ spec fn beats(rival: Standing, runner: Standing) -> Bool {
     and theirs < mine
 }
 
+spec fn is_level(one: Standing, other: Standing) -> Bool {
+  is_placed(one) == is_placed(other) and (not is_placed(one) or one.chip_time == other.chip_time)
+}
+
 pub type Leaderboard { pub readonly order: List<Standing> }
   // Those with a place come first, and nobody is listed after a runner whom they beat.
   claim every later in 0..@order.size {
@@ -24,9 +28,15 @@ pub type Leaderboard { pub readonly order: List<Standing> }
     }
   }
 
-// Runners who tie, and those without a place, are listed by bib.
 pub fn Leaderboard.new(field: [Standing]) -> Leaderboard {
   claim is_permutation(result.order, field)
+
+  // Runners who tie, and those without a place, are listed by bib.
+  claim every i in 1..result.order.size {
+    if is_level(result.order[i - 1], result.order[i]) {
+      result.order[i - 1].bib <= result.order[i].bib
+    }
+  }
 
   Leaderboard {
     order: field.sorted_by(

@@ -3,6 +3,7 @@
 import json { Json }
 import server/http { Request, SignedIn }
 import server/verbs { Verbs }
+import ./course { Course }
 import ./names { Bib, Code }
 import ./ranking { Leaderboard, Standing }
 import ./state { database, Ruling, State }
@@ -42,32 +43,211 @@ data Wanted is http.Query { offset: Size = 0, limit: PageSize = 1000 }
 data ResultsPage is Json { field_size: Int, results: List<RunnerResult> }
 
 fn list(_: SignedIn<Text>, request: Request, race: Code, wanted: Wanted) -> ResultsPage {
-  database.read(request, state => {
-    mats = state.race(race).course.mats()
-    board = Leaderboard(field_of(state, race, mats))
-    page = board.order[min(wanted.offset, board.order.size)..].first_items(wanted.limit)
-    results = page.map(runner => result_of(state, race, mats, board, runner.bib))
-    ResultsPage { field_size: board.order.size, results }
-  })
+  claim if succeeds {
+    any page_of(_, of, part) returned page { of == race and part == wanted and page == result }
+  }
+
+  database.read(request, state => page_of(state, race, wanted))
 }
 
 fn show(_: SignedIn<Text>, request: Request, race: Code, bib: Bib) -> RunnerResult {
-  database.read(request, state => {
-    _ = state.entrant(race, bib)  // so that a wrong bib doesn't rank the whole field
-    mats = state.race(race).course.mats()
-    result_of(state, race, mats, Leaderboard(field_of(state, race, mats)), bib)
-  })
+  claim if succeeds {
+    any look_up(_, of, asked) returned own { of == race and asked == bib and own == result }
+  }
+
+  database.read(request, state => look_up(state, race, bib))
 }
 
-fn field_of(state: State, race: Str, mats: [Code]) -> List<Standing> {
-  state.entrants.all().under(race).map(row => {
-    standing_of(
-      state,
-      race,
-      row.key().1,
-      timing.judge(reads_of(state, race, row.value().chip, mats)),
-    )
-  })
+fn page_of(state: State, race: Str, wanted: Wanted) -> ResultsPage {
+  claim succeeds == state.races.has(race)
+
+  // A page is its part of the board, so the pages together list every entrant once.
+  claim if succeeds {
+    state.races.row(race) is some(found)
+      and is_page(result, board_of(state, race, found.course.mats()), wanted)
+  }
+
+  // Each line is that runner's own result, so the claims on `look_up` hold of it.
+  claim if succeeds {
+    every shown in result.results {
+      if look_up(state, race, shown.bib) returns own { shown == own }
+    }
+  }
+
+  mats = state.race(race).course.mats()
+  board = board_of(state, race, mats)
+  page = board.order[min(wanted.offset, board.order.size)..].first_items(wanted.limit)
+  results = page.map(runner => result_of(state, race, mats, board, runner.bib))
+  ResultsPage { field_size: board.order.size, results }
+}
+
+spec fn is_page(page: ResultsPage, board: Leaderboard, wanted: Wanted) -> Bool {
+  page.field_size == board.order.size
+    and page.results.size == min(wanted.limit, max(board.order.size - wanted.offset, 0))
+    and every i, shown in page.results { shown.bib == board.order[wanted.offset + i].bib }
+}
+
+fn look_up(state: State, race: Str, bib: Bib) -> RunnerResult {
+  spec history = state.rulings.row((race, bib)) else []
+  spec is_out = history.last() is some(latest) and latest.decision is :disqualify
+
+  // Every entrant has a result, with their own name and latest ruling.
+  claim succeeds == (state.races.has(race) and state.entrants.has((race, bib)))
+  claim if succeeds {
+    result.bib == bib
+      and state.entrants.row((race, bib)) is some(entrant)
+      and result.name == entrant.name
+      and result.ruling == history.last()
+  }
+
+  // It shows the judgment of their own chip's reads, on this race's course.
+  claim if succeeds {
+    state.races.row(race) is some(found)
+      and state.entrants.row((race, bib)) is some(entrant)
+      and shows(
+        result,
+        timing.judge(reads_of(state, race, entrant.chip, found.course.mats())),
+        found.course.mats(),
+      )
+  }
+
+  claim if succeeds and result.started_at is some(start) and result.finished_at is some(finish) {
+    result.chip_time == some(clock_text(finish - start))
+  }
+
+  // Nobody who is disqualified or has no time is shown with a place, and everyone else is.
+  claim if succeeds {
+    (result.status is :disqualified) == is_out
+      and (result.status is :finished) == (not is_out and result.chip_time_ms is not none)
+      and (result.place is not none) == (result.status is :finished)
+  }
+
+  // The place counts the faster runners in the whole field.
+  claim if succeeds and result.place is some(place) {
+    state.races.row(race) is some(found)
+      and result.started_at is some(start)
+      and result.finished_at is some(finish)
+      and place
+        == 1 + board_of(state, race, found.course.mats()).order.count(
+          rival => not rival.is_disqualified
+            and rival.chip_time is some(theirs)
+            and theirs < finish - start
+        )
+  }
+
+  _ = state.entrant(race, bib)  // so that a wrong bib doesn't rank the whole field
+  mats = state.race(race).course.mats()
+  result_of(state, race, mats, board_of(state, race, mats), bib)
+}
+
+// The harm to rule out: a time for someone whose own chip wasn't read all along the way.
+pub proof fn time_is_earned(state: State, race: Str, bib: Bib, course: Course, chip: Str) {
+  require state.races.row(race) is some(found) and found.course == course
+  require state.entrants.row((race, bib)) is some(entrant) and entrant.chip == chip
+
+  claim if look_up(state, race, bib) returns shown and shown.chip_time_ms is not none {
+    shown.started_at is some(start)
+      and shown.finished_at is some(finish)
+      and state.reads.has((race, chip, course.start, start))
+      and state.reads.has((race, chip, course.finish, finish))
+      and every mat in course.checkpoints {
+        any at: Moment {
+          start < at < finish and state.reads.has((race, chip, mat, at))
+        }
+      }
+  }
+
+  if timing.judge(reads_of(state, race, chip, course.mats())) is :timed(run) {
+    prove every i, mat in course.checkpoints {
+      run[0] < run[i + 1] < run[run.size - 1] and state.reads.has((race, chip, mat, run[i + 1]))
+    }
+  }
+}
+
+// Another harm: a runner is shown a faster time than someone else, but no better a place.
+pub proof fn faster_is_shown_ahead(state: State, race: Str, one: Bib, other: Bib) {
+  claim if look_up(state, race, one) returns fast and look_up(state, race, other) returns slow {
+    if (fast.place, fast.chip_time_ms, slow.place, slow.chip_time_ms)
+          is (some(better), some(less), some(worse), some(more))
+        and less < more {
+      better < worse
+    }
+  }
+
+  // The faster runner is on the board, so they're counted in the slower one's place.
+  if state.races.row(race) is some(found) and state.entrants.has((race, one)) {
+    prove any runner in board_of(state, race, found.course.mats()).order { runner.bib == one }
+  }
+}
+
+spec fn shows(shown: RunnerResult, judged: Timing, mats: [Code]) -> Bool {
+  match judged {
+    :timed(run) => run.first() is some(start)
+      and run.last() is some(finish)
+      and shown.started_at == some(start)
+      and shown.finished_at == some(finish)
+      and shown.chip_time_ms == some((finish - start).ms())
+      and shown.problems.size == 0
+    :untimed(faults) => shown.started_at is none
+      and shown.finished_at is none
+      and shown.chip_time_ms is none
+      and shown.chip_time is none
+      and shown.problems.size == faults.size
+      and every i, fault in faults { describes(shown.problems[i], fault, mats) }
+  }
+}
+
+spec fn describes(problem: Problem, fault: Fault, mats: [Code]) -> Bool {
+  match fault {
+    :missing(mat) => problem.kind is :missing
+      and mat < mats.size
+      and problem.mat == mats[mat]
+      and problem.after is none
+    :out_of_sequence(mat, after) => problem.kind is :out_of_sequence
+      and after < mat < mats.size
+      and problem.mat == mats[mat]
+      and problem.after is some(name)
+      and name == mats[after]
+  }
+}
+
+fn board_of(state: State, race: Str, mats: [Code]) -> Leaderboard {
+  // Each of the race's entrants is on it once, and nobody else is.
+  claim every bib: Bib {
+    result.order.count(runner => runner.bib == bib)
+      == if state.entrants.has((race, bib)) { 1 } else { 0 }
+  }
+
+  // Each is ranked by their own chip's reads, and their own latest ruling.
+  claim every runner in result.order {
+    state.entrants.row((race, runner.bib)) is some(entrant)
+      and runner.chip_time == timing.judge(reads_of(state, race, entrant.chip, mats)).chip_time()
+      and runner.is_disqualified == state.is_disqualified(race, runner.bib)
+  }
+
+  var field = List<Standing>()
+  for row in state.entrants.all().under(race) {
+    invariant every bib: Bib {
+      field.count(runner => runner.bib == bib)
+        == if state.entrants.has((race, bib)) and not _rest.rows_left().has((race, bib)) {
+          1
+        } else {
+          0
+        }
+    }
+
+    invariant every runner in field {
+      state.entrants.row((race, runner.bib)) is some(entrant)
+        and runner.chip_time == timing.judge(reads_of(state, race, entrant.chip, mats)).chip_time()
+        and runner.is_disqualified == state.is_disqualified(race, runner.bib)
+    }
+
+    prove row.key().0 == race
+    judged = timing.judge(reads_of(state, race, row.value().chip, mats))
+    field.push(standing_of(state, race, row.key().1, judged))
+  }
+
+  Leaderboard(field)
 }
 
 // When a chip was read at each of the mats.

@@ -4,6 +4,14 @@ import ./scenes { enter, places, referee, result_for, set_up_city, upload, uploa
 expect clock_text(1h + 2m + 3s + 50ms) == "1:02:03.050"
 expect clock_text(26h + 59s + 999ms) == "26:00:59.999"
 
+test "a time's text reads back as the same number of milliseconds" (ms: u32) {
+  [hours, minutes, rest] =
+    clock_text(Duration.from_ms(ms)).split(':').list() else panic("not h:m:s")
+  expect minutes.size == 2 and minutes < "60" and rest.size == 6 and rest < "60"
+  expect [hours, minutes, rest.replace(".", "")].filter_map(part => part.to_int()) is [h, m, millis]
+    and h * 3_600_000 + m * 60_000 + millis == ms
+}
+
 test "the field is ranked by chip time, and not by who crossed the line first" with scenarios {
   with_server(() => {
     set_up_city()

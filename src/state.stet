@@ -56,6 +56,11 @@ pub fn State.latest_ruling(self, race: Str, bib: Bib) -> Ruling? { @rulings_on(r
 
 // This depends on rulings alone, which is why no upload can undo one.
 pub fn State.is_disqualified(self, race: Str, bib: Bib) -> Bool {
+  claim result
+    == (@rulings.row((race, bib)) is some(history)
+      and history.size > 0
+      and history[history.size - 1].decision is :disqualify)
+
   @latest_ruling(race, bib)?.decision == some(:disqualify)
 }
 

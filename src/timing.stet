@@ -82,6 +82,11 @@ pub fn judge(reads: [List<Moment>]) -> Timing {
     if is_run(reads, other) { result is :timed(_) }
   }
 
+  // Every checkpoint is crossed while the clock is running.
+  claim if result is :timed(run) {
+    every mat in 1..reads.size - 1 { run[0] < run[mat] < run[reads.size - 1] }
+  }
+
   // No run finishes sooner, and none that finishes with it starts later.
   claim if result is :timed(run) {
     every other: [Moment] {
