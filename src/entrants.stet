@@ -2,6 +2,7 @@
 import error
 import json { Json }
 import server/http { Request, Response, SignedIn }
+import server/saved_state { Tx }
 import server/verbs { Verbs }
 import ./access
 import ./names { Bib, Code, Name }
@@ -27,23 +28,74 @@ data EntryList is Json { entrants: Entries }
 
 data FieldSize is Json { field_size: Int }
 
-// Adds each entrant, or corrects the one who already has that bib.
 fn enter(caller: SignedIn<Text>, request: Request, race: Code, list: EntryList) -> Response {
   database.write(request, caller, (state, tx) => {
-    access.permit(tx, :organizer)
-    _ = state.race(race)
-    for entry in list.entrants { save(edit state, race, entry) }
+    http.json_of(200, save_all(edit state, tx, race, list))
+  })
+}
 
-    // This comes after all of the edits, so that two runners can swap chips.
-    for entry in list.entrants { check_chip(state, race, entry) }
+spec fn is_saved(state: State, race: Str, entry: Entry) -> Bool {
+  state.entrants.row((race, entry.bib)) is some(saved)
+    and saved.name == entry.name
+    and saved.chip == entry.chip
+}
 
-    field_size = state.entrants.count_under(race)
-    if field_size > max_field_size {
-      fail error.conflict("A race has room for {max_field_size} entrants.", code: "race_full")
+// Whether an organizer is sending a list, for a race that exists, that changes nobody who's
+// disqualified.
+spec fn is_valid(state: State, tx: Tx, race: Str, list: EntryList) -> Bool {
+  access.is_by(tx, :organizer) and state.races.has(race) and every entry in list.entrants {
+    is_saved(state, race, entry) or not state.is_disqualified(race, entry.bib)
+  }
+}
+
+// Adds each entrant, or corrects the one who already has that bib.
+fn save_all(edit state: State, tx: Tx, race: Str, list: EntryList) -> FieldSize {
+  // A list is accepted just if it's valid, and leaves its chips unshared and the field within its
+  // limit.
+  claim succeeds
+    == (is_valid(old state, tx, race, list)
+      and state.entrants.count_under(race) <= 100_000
+      and every entry in list.entrants {
+        state.entrants.count_by(it => it.chip, (race, entry.chip)) <= 1
+      })
+
+  // Each bib gets the name and the chip that were sent with it, and no other entry changes.
+  claim if is_valid(old state, tx, race, list) {
+    every entry in list.entrants { is_saved(state, race, entry) }
+  }
+
+  claim every key: (Text, Bib) {
+    state.entrants.row(key) == (old state).entrants.row(key)
+      or (key.0 == race and any entry in list.entrants { entry.bib == key.1 })
+  }
+
+  access.permit(tx, :organizer)
+  _ = state.race(race)
+  prove list.entrants.all_distinct(entry => entry.bib)
+  for done, entry in list.entrants {
+    invariant every i in 0..done { is_saved(state, race, list.entrants[i]) }
+    invariant every i in 0..done {
+      is_saved(old state, race, list.entrants[i])
+        or not (old state).is_disqualified(race, list.entrants[i].bib)
     }
 
-    http.json_of(200, FieldSize { field_size })
-  })
+    invariant every i in done..list.entrants.size {
+      state.entrants.row((race, list.entrants[i].bib))
+        == (old state).entrants.row((race, list.entrants[i].bib))
+    }
+
+    save(edit state, race, entry)
+  }
+
+  // This comes after all of the edits, so that two runners can swap chips.
+  for entry in list.entrants { check_chip(state, race, entry) }
+
+  field_size = state.entrants.count_under(race)
+  if field_size > max_field_size {
+    fail error.conflict("A race has room for {max_field_size} entrants.", code: "race_full")
+  }
+
+  FieldSize { field_size }
 }
 
 fn save(edit state: State, race: Str, entry: Entry) {
@@ -72,6 +124,15 @@ fn show(_: SignedIn<Text>, race: Code, bib: Bib) -> Entry {
 
 fn withdraw(caller: SignedIn<Text>, request: Request, race: Code, bib: Bib) -> Response {
   database.write(request, caller, (state, tx) => {
+    // An organizer can withdraw any runner who has had no ruling, and that removes nobody else.
+    claim succeeds
+      == (access.is_by(tx, :organizer)
+        and (old state).races.has(race)
+        and (old state).entrants.has((race, bib))
+        and not (old state).rulings.has((race, bib)))
+    claim if succeeds { not state.entrants.has((race, bib)) }
+    claim state.entrants.differs_only_at((old state).entrants, (race, bib))
+
     access.permit(tx, :organizer)
     _ = state.entrant(race, bib)
     if state.rulings.has((race, bib)) {

@@ -17,6 +17,14 @@ data RaceBody is Json { name: Name, course: Course }
 
 fn set_up(caller: SignedIn<Text>, request: Request, race: Code, body: RaceBody) -> Response {
   database.write(request, caller, (state, tx) => {
+    // An organizer can set any course until the race has a read, and it's saved as it was sent.
+    claim if access.is_by(tx, :organizer) and (old state).reads.count_under(race) == 0 { succeeds }
+    claim if succeeds {
+      state.races.row(race) == some(Race { name: body.name, course: body.course })
+    }
+
+    claim state.races.differs_only_at((old state).races, race)
+
     access.permit(tx, :organizer)
     current = state.races.get(race)
     if current?.course != some(body.course) and state.reads.count_under(race) > 0 {

@@ -18,6 +18,16 @@ data RulingList is Json { rulings: List<Ruling> }
 
 fn add(caller: SignedIn<Text>, request: Request, race: Code, bib: Bib, new: NewRuling) -> Response {
   database.write(request, caller, (state, tx) => {
+    // The ruling that was sent is saved, on this runner's record and no other.
+    claim if succeeds {
+      state.rulings.row((race, bib))?.last() is some(latest)
+        and latest.decision == new.decision
+        and latest.reason == new.reason
+    }
+
+    claim state.rulings.differs_only_at((old state).rulings, (race, bib))
+    claim if fails { record(race: race, bib: bib, new: new) failed _ }
+
     http.json_of(201, record(edit state, tx, race, bib, new))
   })
 }
