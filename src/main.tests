@@ -1,9 +1,11 @@
 // Tests of the server as a whole.
+import json
 import random
 import tasks
 import server/access_test { Customer }
 import server/request_search
 import server/scenarios { anonymous, Reply }
+import ./model
 import ./scenes {
   organizer, places, referee, result_for, rule_on, set_up_city, signed_in, station, upload,
   upload_run, with_server,
@@ -57,74 +59,56 @@ test "a role goes with the token, and not with its holder's name" {
 const chips: [Str] = ["A", "B", "C"]
 const mats: [Str] = ["start", "5k", "10k", "finish"]
 
-data Crossing { runner: Int, mat: Int, minute: Int }
-
 // The mats' times overlap, so that some runs are in order and some aren't, and some runners tie.
-fn random_crossings(edit rng: random.Rng) -> List<Crossing> {
+fn random_reads(edit rng: random.Rng) -> List<model.Read> {
   List.filled_by(20 + rng.below(20), _ => {
     mat = rng.below(4)
-    Crossing { runner: rng.below(3), mat, minute: 2 * mat + rng.below(6) }
+    model.Read {
+      chip: chips[rng.below(3)],
+      mat: mats[mat],
+      at: Moment.from_seconds(60 * (2 * mat + rng.below(6))),
+    }
   })
 }
 
-fn upload_crossings(crossings: [Crossing]) -> Reply {
-  times = crossings.map(crossing => "08:{crossing.minute.zero_pad(2)}:00")
-  upload(
-    List.filled_by(
-      crossings.size,
-      i => (chips[crossings[i].runner], mats[crossings[i].mat], times[i][..]),
-    )
-  )
-}
-
-// A model, which tries every choice of one read from each mat.
-fn expected_minutes(crossings: [Crossing], runner: Int) -> Int? {
-  at = List.filled_by(
-    4,
-    mat => crossings.filter(it => it.runner == runner and it.mat == mat).map(it => it.minute),
-  )
-  var runs = List<(Int, Int)>()
-  for start in at[0] {
-    for finish in at[3] {
-      if at[1].any(first => at[2].any(second => start < first < second < finish)) {
-        runs.push((finish, finish - start))
-      }
-    }
-  }
-
-  (try runs.min()).1
+fn count_added(reads: [model.Read]) -> Int {
+  station().post("/races/city/reads", json.object().put("reads", reads).finish()).int_at("added")
 }
 
 test "results match a model, in whatever order, batches and repeats the reads arrive" {
   var rng = random.new(each(0..25)), pages = Set<Text>()
-  crossings = random_crossings(edit rng)
-  expected = List.filled_by(3, runner => expected_minutes(crossings, runner))
+  reads = random_reads(edit rng)
   with_server(() => {
     set_up_city()
-    var arrivals = crossings + crossings[..10]
+    var arrivals = reads + reads[..10]
     rng.shuffle(edit arrivals)
     batches = arrivals.chunks(1 + rng.below(15)).map(batch => copy batch)
-    added = tasks.map_index(batches.size, i => upload_crossings(batches[i]).int_at("added"))
-    expect added.sum() == Set.of(crossings).size
+    added = tasks.map_index(batches.size, i => count_added(batches[i]))
+    expect added.sum() == Set.of(reads).size
     pages.add(referee().get("/races/city/results").body)
 
-    expect upload_crossings(crossings).int_at("added") == 0
+    expect count_added(reads) == 0
     pages.add(referee().get("/races/city/results").body)
   })
 
+  race = model.Race {
+    mats: mats.map(mat => "{mat}"),
+    entries: List.filled_by(3, i => model.Entry {
+      bib: i + 1,
+      name: ["Ann", "Bo", "Cy"][i],
+      chip: chips[i],
+    }),
+    reads,
+  }
+
   with_server(() => {
     set_up_city()
-    _ = upload_crossings(crossings)
-    pages.add(referee().get("/races/city/results").body)
-    for runner, time in expected {
-      shown = result_for(runner + 1)
-      if time is some(minutes) {
-        expect shown.int_at("chip_time_ms") == minutes * 60_000
-        expect shown.int_at("place")
-          == 1 + expected.count(other => other is some(theirs) and theirs < minutes)
-      } else {
-        expect shown.text_at("status") == "no_time" and shown.int_at("problems.size") > 0
-      }
+    _ = count_added(reads)
+    page = referee().get("/races/city/results").body
+    pages.add(page)
+    expect json.decode<model.Page>(page) == race.results()
+    for line in race.results().results {
+      expect json.decode<model.Line>(result_for(line.bib).body) == line
     }
   })
 
