@@ -92,3 +92,62 @@ fn Race.problems(self, chip: Str) -> List<Problem> {
 
   problems
 }
+
+pub type Action =
+  | set_course(List<Text>)
+  | enter(List<Entry>)
+  | withdraw(bib: Int)
+  | upload(List<Read>)
+  | rule(bib: Int, Ruling)
+
+// Takes an action by a caller who has the right role. Returns the refusal's code, or else the
+// counts in the reply, or "ok" if it has none.
+pub fn Race.apply(edit self, action: Action) -> Text {
+  match action {
+    :set_course(mats) => @set_course(mats)
+    :enter(entries) => @enter(entries)
+    :withdraw(bib) => @withdraw(bib)
+    :upload(reads) => @upload(reads)
+    :rule(bib, ruling) => @rule(bib, ruling)
+  }
+}
+
+fn Race.set_course(edit self, mats: [Text]) -> Text {
+  if mats != @mats and not @reads.is_empty() { return "course_fixed" }
+  @mats = mats
+  "ok"
+}
+
+fn Race.enter(edit self, sent: [Entry]) -> Text {
+  if sent.any(entry => @is_disqualified(entry.bib) and not @entries.has(entry)) {
+    return "disqualified"
+  }
+
+  entries = @entries.filter(entry => sent.all(it => it.bib != entry.bib)) + sent
+  if entries.any(entry => entries.count(it => it.chip == entry.chip) > 1) { return "chip_taken" }
+  @entries = entries
+  "field of {@entries.size}"
+}
+
+fn Race.withdraw(edit self, bib: Int) -> Text {
+  if @entries.all(entry => entry.bib != bib) { return "unknown_bib" }
+  if not @rulings_on(bib).is_empty() { return "ruled_on" }
+  @entries.retain(entry => entry.bib != bib)
+  "ok"
+}
+
+fn Race.upload(edit self, sent: [Read]) -> Text {
+  if sent.any(it => not @mats.has(it.mat)) { return "unknown_mat" }
+  before = @reads.size
+  for each_read in sent { @reads.push_unique(each_read) }
+  added = @reads.size - before
+  "{added} added, {sent.size - added} duplicates"
+}
+
+fn Race.rule(edit self, bib: Int, ruling: Ruling) -> Text {
+  if @entries.all(entry => entry.bib != bib) { return "unknown_bib" }
+  if ruling.decision == "disqualify" and @is_disqualified(bib) { return "already_disqualified" }
+  if ruling.decision == "reinstate" and not @is_disqualified(bib) { return "not_disqualified" }
+  @rulings.push((bib, ruling))
+  "ok"
+}

@@ -1,0 +1,196 @@
+// Plays random race days on both the server and the model: courses, entries, corrections,
+// withdrawals, uploads and rulings, all mixed together.
+import json { Json }
+import random
+import server/scenarios { Reply, power_loss, start }
+import ./model { Action, Entry, Line, Page, Race, Read, Ruling }
+import ./scenes { organizer, referee, signed_in, station, with_server }
+
+with scenarios
+
+// Some names begin with others, so that a search by prefix would mix them up.
+const race_names: [Str] = ["city", "city2"]
+const chips: [Str] = ["A", "AA", "a", "B", "C", "D", "E", "F"]
+const bibs: [Int] = [0, 1, 2, 10, 11, 999_999_999]
+const mat_names: [Str] = ["m", "m1", "m10", "m2", "arch"]
+
+fn one_of<T: Copy>(edit rng: random.Rng, items: [T]) -> T { items[rng.below(items.size)] }
+
+fn random_course(edit rng: random.Rng) -> List<Text> {
+  var mats = mat_names.map(name => "{name}")
+  rng.shuffle(edit mats)
+  mats[..2 + rng.below(4)]
+}
+
+fn random_entries(edit rng: random.Rng, race: Race) -> List<Entry> {
+  if rng.below(4) == 0 and race.entries is [first, second, ..] {
+    return [Entry { ..first, chip: second.chip }, Entry { ..second, chip: first.chip }]
+  }
+
+  var order = copy bibs
+  rng.shuffle(edit order)
+  order[..1 + rng.below(2)].map(bib => Entry {
+    bib,
+    name: "Runner {rng.below(100)}",
+    chip: one_of(edit rng, chips),
+  })
+}
+
+// One chip's trip round the course. A mat may miss it or read it twice, and the times are close
+// enough that some are out of order and some runners tie.
+fn random_reads(edit rng: random.Rng, race: Race) -> List<Read> {
+  chip = one_of(edit rng, chips)
+  mats = if rng.below(12) == 0 { random_course(edit rng) } else { race.mats }
+  var reads = copy race.reads.last_items(rng.below(3))
+  for position, mat in mats {
+    for _ in 0..one_of(edit rng, [0, 1, 1, 1, 1, 2]) {
+      reads.push(Read { chip, mat, at: Moment.from_ms(2 * position + rng.below(4)) })
+    }
+  }
+
+  rng.shuffle(edit reads)
+  reads
+}
+
+fn random_ruling(edit rng: random.Rng) -> Ruling {
+  Ruling {
+    decision: one_of(edit rng, ["disqualify", "reinstate"]),
+    reason: "Report {rng.below(1000)}",
+    referee: one_of(edit rng, ["rita", "raj"]),
+  }
+}
+
+fn random_action(edit rng: random.Rng, race: Race) -> Action {
+  match rng.below(16) {
+    0 => :set_course(if rng.below(3) == 0 { race.mats } else { random_course(edit rng) })
+    1..=5 => :enter(random_entries(edit rng, race))
+    6 => :withdraw(one_of(edit rng, bibs))
+    7..=11 => :upload(random_reads(edit rng, race))
+    else => :rule(one_of(edit rng, bibs), random_ruling(edit rng))
+  }
+}
+
+// Sends the action to the server, and words its answer as the model does.
+fn send(name: Str, action: Action) -> Text {
+  reply = request(name, action)
+  if reply.status() >= 400 { return reply.text_at("error") }
+  match action {
+    :enter(_) => "field of {reply.int_at("field_size")}"
+    :upload(_) => "{reply.int_at("added")} added, {reply.int_at("duplicates")} duplicates"
+    :set_course(_) | :withdraw(_) | :rule(_, _) => "ok"
+  }
+}
+
+fn request(name: Str, action: Action) -> Reply {
+  match action {
+    :set_course(mats) => {
+      course = json.object()
+        .put("start", mats[0])
+        .put("checkpoints", mats[1..mats.size - 1])
+        .put("finish", mats[mats.size - 1])
+      organizer()
+        .put("/races/{name}", json.object().put("name", name).object("course", course).finish())
+    }
+    :enter(entries) =>
+      organizer().post("/races/{name}/entrants", json.object().put("entrants", entries).finish())
+    :withdraw(bib) => organizer().delete("/races/{name}/entrants/{bib}")
+    :upload(reads) =>
+      station().post("/races/{name}/reads", json.object().put("reads", reads).finish())
+    :rule(bib, ruling) => signed_in(ruling.referee).post(
+      "/races/{name}/entrants/{bib}/rulings",
+      json.object().put("decision", ruling.decision).put("reason", ruling.reason).finish(),
+    )
+  }
+}
+
+fn results(name: Str, query: Str = "") -> Page {
+  json.decode<Page>(referee().get("/races/{name}/results{query}").body)
+}
+
+data Record is Json { rulings: List<Ruling> }
+
+// Compares each of the other ways to read a race's results with the model.
+fn review(name: Str, race: Race) {
+  expected = race.results()
+  for offset, line in expected.results {
+    expect results(name, "?offset={offset}&limit=2")
+      == Page { ..expected, results: expected.results[offset..].first_items(2) }
+    expect json.decode<Line>(referee().get("/races/{name}/results/{line.bib}").body) == line
+    record = json.decode<Record>(referee().get("/races/{name}/entrants/{line.bib}/rulings").body)
+    expect record.rulings == race.rulings_on(line.bib)
+  }
+}
+
+fn new_race(edit rng: random.Rng, name: Str) -> Race {
+  race = Race { mats: random_course(edit rng) }
+  expect send(name, :set_course(race.mats)) == "ok"
+  race
+}
+
+// Returns the answers, statuses and kinds of problem that came up.
+fn play(seed: u64) -> Set<Text> {
+  var rng = random.new(seed), seen = Set<Text>()
+  with_server(() => {
+    var races = race_names.map(name => new_race(edit rng, name))
+    for _ in 0..100 {
+      which = rng.below(races.size)
+      action = random_action(edit rng, races[which])
+      answer = races[which].apply(action)
+      expect send(race_names[which], action) == answer
+      if rng.below(40) == 0 {
+        power_loss()
+        start([])
+      }
+
+      for i, race in races { expect results(race_names[i]) == race.results() }
+      seen.add(answer)
+      seen.extend(features_of(races[which].results().results))
+    }
+
+    for i, race in races { review(race_names[i], race) }
+  })
+
+  seen
+}
+
+fn features_of(lines: [Line]) -> List<Text> {
+  lines.flat_map(line => {
+    var features = [line.status] + line.problems.map(problem => problem.kind)
+    if line.place is not none and lines.count(it => it.place == line.place) > 1 {
+      features.push("tie")
+    }
+
+    if line.ruling is not none and line.chip_time_ms is not none {
+      features.push("ruled on, timed and {line.status}")
+    }
+
+    features
+  })
+}
+
+test "after each step of a race day, the server agrees with the model" (seed: u64) {
+  _ = play(seed)
+}
+
+test "those race days reach every refusal, and every kind of result" {
+  var seen = Set<Text>()
+  for seed in 0..4 { seen.add_all(play(u64(seed))) }
+  wanted: [Str] = [
+    "course_fixed",
+    "disqualified",
+    "chip_taken",
+    "unknown_bib",
+    "ruled_on",
+    "unknown_mat",
+    "already_disqualified",
+    "not_disqualified",
+    "no_time",
+    "missing",
+    "out_of_sequence",
+    "tie",
+    "ruled on, timed and disqualified",
+    "ruled on, timed and finished",
+  ]
+
+  expect wanted.filter(it => not seen.has(it)) == []
+}
