@@ -2,6 +2,7 @@
 // withdrawals, uploads and rulings, all mixed together.
 import json { Json }
 import random
+import tasks
 import server/scenarios { Reply, power_loss, start }
 import ./model { Action, Entry, Line, Page, Race, Read, Ruling }
 import ./scenes { organizer, referee, signed_in, station, with_server }
@@ -193,4 +194,50 @@ test "those race days reach every refusal, and every kind of result" {
   ]
 
   expect wanted.filter(it => not seen.has(it)) == []
+}
+
+// Whether the model could give these answers and then these results, taking the actions in some
+// order.
+fn fits_some_order(race: Race, answered: [(Action, Text)], last_page: Page) -> Bool {
+  if answered.is_empty() { return race.results() == last_page }
+  for i, (action, answer) in answered {
+    var next = copy race
+    if next.apply(action) == answer
+        and fits_some_order(next, answered[..i] + answered[i + 1..], last_page) {
+      return true
+    }
+  }
+
+  false
+}
+
+test "when every role acts on one runner at once, it's as if they took turns" {
+  with_server(() => {
+    var race = Race { mats: ["start", "finish"] }
+    for action in [
+      Action.set_course(race.mats),
+      :enter([Entry { bib: 1, name: "Ann", chip: "A" }]),
+    ] {
+      expect send("city", action) == race.apply(action)
+    }
+
+    actions: List<Action> = [
+      :rule(1, Ruling { decision: "disqualify", reason: "Bus", referee: "rita" }),
+      :rule(1, Ruling { decision: "reinstate", reason: "Twin", referee: "raj" }),
+      :enter([Entry { bib: 1, name: "Ann", chip: "B" }, Entry { bib: 2, name: "Ann", chip: "A" }]),
+      :withdraw(1),
+      :set_course(["start", "5k", "finish"]),
+      :upload([
+        Read { chip: "A", mat: "start", at: Moment.from_seconds(0) },
+        Read { chip: "A", mat: "finish", at: Moment.from_seconds(60) },
+      ]),
+    ]
+
+    // A different caller sets off first each time.
+    first = each(0..6)
+    calls = actions[first..] + actions[..first]
+    answered =
+      simulate(only: [], () => tasks.map_index(calls.size, i => (calls[i], send("city", calls[i]))))
+    expect fits_some_order(race, answered, results("city"))
+  })
 }
