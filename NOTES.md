@@ -32,6 +32,7 @@ The spec is silent on these. Each has the answer that the program gives today.
   gets 422.
 - A race's name can always be corrected, but its course only until it has a read.
 - A disqualified runner's result still shows their time. Reinstating a runner doesn't give them one.
+- A reason needs a visible character, so zero-width or control characters alone get 400.
 - Disqualifying a runner who already is, or reinstating one who isn't, gets 409 and isn't recorded.
 - An entry can't be changed while it's disqualified, or withdrawn once it has had any ruling.
 - Races, mats and chips are named by 1 to 64 letters, digits, hyphens or underscores, and case

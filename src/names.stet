@@ -19,4 +19,12 @@ pub type Name = Text
 pub type Reason = Text
   where it.size <= 2000 and not is_blank(it), "must be 1 to 2,000 bytes, and not blank"
 
+// A reason as it's sent. This is stricter than Reason, which has to fit rulings that are already
+// saved.
+pub type NewReason = Reason where it.chars.any(is_visible), "must have a visible character"
+
+fn is_visible(c: Char) -> Bool {
+  unicode.is_printable(c) and not c.is_space() and not unicode.is_default_ignorable(c)
+}
+
 fn is_blank(text: Str) -> Bool { unicode.trim(text).is_empty() }

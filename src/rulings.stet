@@ -5,7 +5,7 @@ import server/http { Request, Response, SignedIn }
 import server/saved_state { Tx }
 import server/verbs { Verbs }
 import ./access
-import ./names { Bib, Code, Reason }
+import ./names { Bib, Code, NewReason }
 import ./state { database, Decision, Ruling, State }
 
 pub fn add_routes(edit router: http.Router<Text>) {
@@ -13,7 +13,7 @@ pub fn add_routes(edit router: http.Router<Text>) {
   router.read("GET /races/:race/entrants/:bib/rulings", list)
 }
 
-data NewRuling is Json { decision: Decision, reason: Reason }
+data NewRuling is Json { decision: Decision, reason: NewReason }
 data RulingList is Json { rulings: List<Ruling> }
 
 fn add(caller: SignedIn<Text>, request: Request, race: Code, bib: Bib, new: NewRuling) -> Response {

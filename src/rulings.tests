@@ -75,6 +75,16 @@ test "a ruling needs a referee, a reason, a runner and something to change" {
   })
 }
 
+test "a reason needs a character that can be seen, in any script" {
+  with_two_finishers(() => {
+    for unseen in ["\u{200b}", " \u{feff}\u{2060} ", "\u{3164}", "\u{0}"] {
+      expect rule_on(1, "disqualify", unseen).status() == 400
+    }
+
+    expect rule_on(1, "disqualify", "\u{200f}\u{62d}\u{627}\u{641}\u{644}\u{629}").status() == 201
+  })
+}
+
 test "when two referees disqualify a runner at once, one ruling is recorded" {
   with_two_finishers(() => {
     referees = [referee(), signed_in("raj")]
