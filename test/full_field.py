@@ -51,6 +51,11 @@ def set_up():
     assert call("organizer", "POST", "/entrants", {"entrants": [entrant(RUNNERS)]}, 409)["error"] == "race_full"
 
 
+def send_too_many():
+    call("organizer", "POST", "/entrants", {"entrants": [entrant(n) for n in range(BATCH + 1)]}, 400)
+    call("station", "POST", "/reads", {"reads": [read(n, 0) for n in range(BATCH + 1)]}, 400)
+
+
 def upload_shuffled():
     order = list(range(RUNNERS * READ_COUNT))
     random.Random(1).shuffle(order)
@@ -80,6 +85,7 @@ def check_results():
 server = start()
 try:
     set_up()
+    send_too_many()
     ruling = {"decision": "disqualify", "reason": "r" * 2000}
     call("referee", "POST", f"/entrants/{RUNNERS - 1}/rulings", ruling, 201)
     upload_shuffled()
