@@ -71,6 +71,8 @@ fn save_all(edit state: State, tx: Tx, race: Str, list: EntryList) -> FieldSize 
 
   access.permit(tx, :organizer)
   _ = state.race(race)
+
+  // No bib is in the list twice, so saving one entry leaves the others as they were.
   prove list.entrants.all_distinct(entry => entry.bib)
   for done, entry in list.entrants {
     invariant every i in 0..done { is_saved(state, race, list.entrants[i]) }
