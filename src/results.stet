@@ -1,7 +1,7 @@
 // The routes that show results. Results aren't stored: each request works them out from the rows as
 // they are then, so they can't depend on the order in which those arrived.
 import json { Json }
-import server/http { Request, SignedIn }
+import server/http { Request, Response, SignedIn }
 import server/verbs { Verbs }
 import ./course { Course }
 import ./names { Bib, Code }
@@ -10,8 +10,9 @@ import ./state { database, Ruling, State }
 import ./timing { Fault, Timing }
 
 pub fn add_routes(edit router: http.Router<Text>) {
-  // Ranking a large field takes longer than a request's usual CPU limit.
-  router.with(http.Options { slow: :finish }, group => {
+  // Ranking a large field takes longer than a request's usual CPU limit, and a full page with a
+  // problem at every mat takes more than its usual memory.
+  router.with(http.Options { slow: :finish, memory: 512 << 20 }, group => {
     group.read("GET /races/:race/results", list)
     group.read("GET /races/:race/results/:bib", show)
   })
@@ -42,12 +43,18 @@ type PageSize = Int where 1 <= it <= 10_000
 data Wanted is http.Query { offset: Size = 0, limit: PageSize = 1000 }
 data ResultsPage is Json { field_size: Int, results: List<RunnerResult> }
 
-fn list(_: SignedIn<Text>, request: Request, race: Code, wanted: Wanted) -> ResultsPage {
-  claim if succeeds {
-    any page_of(_, of, part) returned page { of == race and part == wanted and page == result }
+fn list(_: SignedIn<Text>, request: Request, race: Code, wanted: Wanted) -> Response {
+  // The reply is the JSON of the page that was asked for.
+  claim before http.json_of<ResultsPage>(_, sent) {
+    any page_of(_, of, part) returned page { of == race and part == wanted and page == sent }
   }
 
-  database.read(request, state => page_of(state, race, wanted))
+  claim if succeeds {
+    any http.json_of<ResultsPage>(_, _) returned reply { identical(reply, result) }
+  }
+
+  // Writing a large page's JSON can itself take longer than the CPU limit outside `read`.
+  database.read(request, state => http.json_of(200, page_of(state, race, wanted)))
 }
 
 fn show(_: SignedIn<Text>, request: Request, race: Code, bib: Bib) -> RunnerResult {

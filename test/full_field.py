@@ -1,12 +1,15 @@
 #!/usr/bin/env python3
 """Runs the largest field through the built server, in the largest batches, and kills it halfway.
 
-The arguments are the number of mats, and how many of them read each runner.
+The arguments are the number of mats, and how many of them read each runner. With "backwards" after
+those, the first page's runners run the wrong way round and nobody else runs, which makes that page
+as large as one can be.
 """
 import http.client, json, os, random, subprocess, sys, time
 
 RUNNERS, BATCH, MAX_READS = 100_000, 10_000, 5_000_000
-MAT_COUNT, READ_COUNT = map(int, sys.argv[1:] or (3, 3))
+MAT_COUNT, READ_COUNT = map(int, sys.argv[1:3] or (3, 3))
+IS_BACKWARDS = sys.argv[3:] == ["backwards"]
 MATS = [f"mat{n}".ljust(64, "_") for n in range(MAT_COUNT)]
 ROLES = ("organizer", "referee", "station")
 
@@ -38,7 +41,7 @@ def entrant(bib):
 
 def read(bib, mat):
     """Higher bibs start later but run faster, so the last to start wins."""
-    ms = 20 * bib + mat * (200_000 - bib)
+    ms = 20 * bib + (-mat if IS_BACKWARDS else mat) * (200_000 - bib)
     at = time.strftime("%Y-%m-%dT%H:%M:%S", time.gmtime(1_800_000_000 + ms // 1000))
     return {"chip": chip(bib), "mat": MATS[mat], "at": f"{at}.{ms % 1000:03}Z"}
 
@@ -57,7 +60,7 @@ def send_too_many():
 
 
 def upload_shuffled():
-    order = list(range(RUNNERS * READ_COUNT))
+    order = list(range((BATCH if IS_BACKWARDS else RUNNERS) * READ_COUNT))
     random.Random(1).shuffle(order)
     for first in range(0, len(order), BATCH):
         reads = [read(*divmod(n, READ_COUNT)) for n in order[first:first + BATCH]]
@@ -73,7 +76,10 @@ def check_results():
     print(f"ranked the field in {time.time() - began:.1f} s")
     assert len(results) == BATCH
     for index, result in enumerate(results):
-        if READ_COUNT == MAT_COUNT:
+        if IS_BACKWARDS:
+            expected = [{"kind": "out_of_sequence", "mat": mat, "after": MATS[0]} for mat in MATS[1:]]
+            assert (result["bib"], result["problems"]) == (index, expected), result
+        elif READ_COUNT == MAT_COUNT:
             bib = RUNNERS - 2 - index  # The fastest is disqualified.
             expected = (bib, index + 1, (MAT_COUNT - 1) * (200_000 - bib))
             assert (result["bib"], result["place"], result["chip_time_ms"]) == expected, result
