@@ -53,29 +53,65 @@ which means that 10k wasn't crossed after 5k. A refusal has an `error` code and 
 that counts is the first to finish, taken from its latest possible start. So warming up over the
 start, or walking back over the finish, adds nothing to a time.
 
+**Problems.** A read is *in sequence* if it's later than an in-sequence read of each earlier mat
+that has one. A mat with no read is missing, and one whose reads all fail that is out of sequence.
+
 ## What's proved, and what's tested
-Proved, taking the library's sign-in and store as given:
-- Looking up a chip finds all of its stored reads in that race, and no others. They earn a time
-  exactly when they hold a run. It's from the start to the finish of the run described above.
-- Otherwise they get at least one problem, and every mat with no read is named. A mat is only called
-  out of sequence if an earlier mat has a read that none of its own follows.
-- A place is one more than the number of faster runners who aren't disqualified. Every runner who
-  has a time and isn't disqualified has a place, nobody else does, and the list is in that order.
-- Saving a batch leaves the union of the old reads and the new, and changes nothing else. So neither
-  order nor repeats affect what's stored. No route removes a read.
+**Proved** for calls that return, taking the library's sign-in and store as given.
+
+Results:
+- Every entrant has a result, with their own name and latest ruling. It's worked out from all of
+  their own chip's reads in that race, and no others.
+- They get a time exactly when those reads hold a run. It's from the start to the finish of the run
+  described above, and their chip was read at every checkpoint in between.
+- Otherwise their problems name every mat that's missing or out of sequence and no other, once
+  each and in course order. `after` is the nearest earlier mat that isn't named.
+- They're shown as disqualified exactly when their latest ruling disqualified them. They have a
+  place exactly when they have a time and aren't disqualified. It's one more than the number of
+  faster runners who aren't disqualified, so a faster time always has a better place.
+- While the data stays the same, the pages list each entrant once, in order of place and then by
+  bib. Each line is the same as that runner's own result.
+
+Uploads:
+- An upload is accepted exactly when a station sends it, the race exists and has all of its mats,
+  and it leaves the race with at most 5,000,000 reads.
+- It then leaves the union of the old reads and all that it sent, to the millisecond, and changes
+  nothing else. So neither order nor repeats affect what's stored. `added` is how many were new.
+- The route only acknowledges an upload with the store's reply to that change. No route removes a
+  read, or changes a course that has one.
+
+Rulings and set-up:
 - No route changes a ruling unless a referee called it, so no upload does. A ruling is only ever
   added, in its referee's name, and a disqualified runner's entry can't change.
-- A referee can always disqualify or reinstate an entrant who isn't so already, and the reason
-  that they gave is saved.
+- A referee can always disqualify an entrant who isn't, and reinstate one who is. The decision and
+  the reason are saved as they were sent, on that runner's record alone.
+- Only an organizer changes a race or an entry, and only a station adds a read.
+- An organizer can set any course until the race has a read, and withdraw any runner who has had no
+  ruling. Their list of entrants is accepted unless the race is unknown, or it would change a
+  disqualified runner, share a chip or overfill the field. A race or an entry is saved as it was
+  sent. Saving a race changes no other race, and saving or withdrawing an entry no other entry.
 
-Checked on every request: that a reason isn't blank, and that no two runners share a chip.
+**Where the proofs stop.** They begin with a request that's been parsed and given a role, and end
+with the record that's written as JSON. What's said of "no route" and of who may change what covers
+every route, including any that's added. The rest is about the function that does a route's work, so
+that the few lines around it add no refusal or edit of their own is only tested. The store may still
+refuse a change, as when its disk is full, and a request may run out of time or memory. One that's
+repeated with the same `idempotency-key` gets the first reply, and makes no change.
 
-Only tested:
-- Which role a token gets, and how an uploaded read becomes a stored one.
-- That the JSON results put each runner's chip, rulings, time and place together correctly. Times
-  and places are compared with a brute-force model, after shuffled and concurrent uploads.
-- Exactly which mats are called out of sequence.
+**Checked on every request:** that a reason has a visible character, that no two runners share a
+chip, and the limits on names and sizes in NOTES.md.
+
+**Only tested:**
+- Which role a token gets, and that the server won't start with a token in two lists or a list
+  missing.
+- Which handler a path reaches, reading and writing JSON and dates, the `h:mm:ss` text of a time,
+  and which error code a refusal has.
+- The routes that show a race, an entry, a runner's rulings and a chip's reads.
 - That acknowledged uploads and rulings survive crashes, power cuts and disk faults.
+- That callers who act at once get the answers that they would if they took turns.
 
-Results are worked out afresh for each request. For 100,000 runners that took 0.3 s with 3 mats, and
-under 5 s with 50, when the server used 700 MB for the 5 million reads. slow/ has that run.
+The whole server is also compared with a plain model, src/model.tests, after shuffled and concurrent
+uploads, and after each step of random race days that mix in rulings, corrections and withdrawals.
+
+Results are worked out afresh for each request. For 100,000 runners that took 0.3 to 0.5 s with 3
+mats, and 4 to 6 s with 50, when the server used 700 MB for the 5 million reads. slow/ has that run.
