@@ -1,0 +1,51 @@
+#!/usr/bin/env python3
+"""Has a station fill the built server's memory with reads, and then has a referee review and rule."""
+import http.client, json, os, random, subprocess
+
+ROLES = ("organizer", "referee", "station")
+rng = random.Random(1)
+
+
+def call(role, method, path, body=None):
+    connection = http.client.HTTPConnection("127.0.0.1", int(os.environ["PORT"]))
+    headers = {"authorization": f"Bearer {role}-0123456789abcdef", "content-type": "application/json"}
+    connection.request(method, "/races/city" + path, body and json.dumps(body), headers)
+    reply = connection.getresponse()
+    return reply.status, json.loads(reply.read())
+
+
+def upload_strays(count):
+    reads = [{"chip": rng.randbytes(32).hex(), "mat": "start", "at": "2027-03-01T08:00:00Z"} for _ in range(count)]
+    return call("station", "POST", "/reads", {"reads": reads})
+
+
+def rule(decision, reason):
+    return call("referee", "POST", "/entrants/1/rulings", {"decision": decision, "reason": reason})
+
+
+def fill_memory():
+    for _ in range(5000):
+        status, reply = upload_strays(500)
+        if status != 200:
+            assert status == 507, (status, reply)
+            return
+    assert False, "the memory never filled"
+
+
+tokens = {f"{role.upper()}_TOKENS": f"{role}:{role}-0123456789abcdef" for role in ROLES}
+settings = os.environ | tokens | {"STET_MEMORY": "128M"}
+server = subprocess.Popen([os.environ["PROGRAM"]], env=settings, stdout=subprocess.PIPE)
+try:
+    assert server.stdout.readline(), "the server didn't start"
+    course = {"start": "start", "checkpoints": [], "finish": "finish"}
+    assert call("organizer", "PUT", "", {"name": "City", "course": course})[0] == 201
+    assert call("organizer", "POST", "/entrants", {"entrants": [{"bib": 1, "name": "Ann", "chip": "A"}]})[0] == 200
+    for decision in "disqualify", "reinstate":
+        assert rule(decision, "r" * 2000)[0] == 201
+    for decision, outcome in ("disqualify", "disqualified"), ("reinstate", "no_time"):
+        fill_memory()
+        status, reply = rule(decision, "r" * 900)  # The store's reserve takes changes of up to about 1 KB.
+        assert status == 201, (status, reply)
+        assert call("referee", "GET", "/results/1")[1]["status"] == outcome
+finally:
+    server.kill()
