@@ -34,6 +34,8 @@ The spec is silent on these. Each has the answer that the program gives today.
 - A disqualified runner's result still shows their time. Reinstating a runner doesn't give them one.
 - A reason needs a visible character, so zero-width or control characters alone get 400.
 - Disqualifying a runner who already is, or reinstating one who isn't, gets 409 and isn't recorded.
+- Once the data takes three quarters of the server's memory, new reads and entries get 507. Results
+  are still shown, and a ruling is still saved if its reason has up to 900 bytes.
 - An entry can't be changed while it's disqualified, or withdrawn once it has had any ruling.
 - Races, mats and chips are named by 1 to 64 letters, digits, hyphens or underscores, and case
   matters. A bib is a number from 0 to 999,999,999. A name has up to 200 bytes, and a reason 2,000.

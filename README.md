@@ -108,6 +108,7 @@ chip, and the limits on names and sizes in NOTES.md.
   and which error code a refusal has.
 - The routes that show a race, an entry, a runner's rulings and a chip's reads.
 - That acknowledged uploads and rulings survive crashes, power cuts and disk faults.
+- That a referee can still rule once uploads have filled the server's memory.
 - That callers who act at once get the answers that they would if they took turns.
 
 The whole server is also compared with a plain model, src/model.tests, after shuffled and concurrent

@@ -28,6 +28,7 @@ fn add(caller: SignedIn<Text>, request: Request, race: Code, bib: Bib, new: NewR
     claim state.rulings.differs_only_at((old state).rulings, (race, bib))
     claim if fails { record(race: race, bib: bib, new: new) failed _ }
 
+    tx.allow_when_full()  // so that stations can't lock referees out by filling the store
     http.json_of(201, record(edit state, tx, race, bib, new))
   })
 }
