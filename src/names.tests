@@ -26,3 +26,18 @@ test "what's at a limit is accepted, and what's past it is refused" {
       == if extra == 0 { 201 } else { 400 }
   })
 }
+
+test "a runner or a race can't have a name that can't be seen" {
+  with_server(() => {
+    set_up_city()
+    expect enter([(4, "\u{200b}", "D")]).status() == 400
+    expect organizer().put("/races/city", city_race.replace("City 15K", "\u{200b}")).status() == 400
+  })
+}
+
+test "a blank Braille cell isn't a reason" {
+  with_server(() => {
+    set_up_city()
+    expect rule_on(1, "disqualify", "\u{2800}").status() == 400
+  })
+}
