@@ -41,3 +41,57 @@ test "a blank Braille cell isn't a reason" {
     expect rule_on(1, "disqualify", "\u{2800}").status() == 400
   })
 }
+
+// Ranges of characters that leave no mark, taken from Unicode's charts.
+const unseen: [(u32, u32)] = [
+  (0x0, 0x20),         // controls, and the space
+  (0x7f, 0xa0),        // controls, and the no-break space
+  (0x115f, 0x1160),    // Hangul fillers
+  (0x2000, 0x200f),    // spaces, joiners and direction marks
+  (0x2028, 0x202f),    // separators and direction overrides
+  (0x2060, 0x2064),    // invisible operators
+  (0x2800, 0x2800),    // the blank Braille cell
+  (0x3000, 0x3000),    // the ideographic space
+  (0xfe00, 0xfe0f),    // variation selectors
+  (0xfff9, 0xfffc),    // annotation marks, and the placeholder for a pasted picture
+  (0x13441, 0x13442),  // blank hieroglyphs
+  (0x16fe4, 0x16fe4),  // the Khitan filler
+  (0x1d159, 0x1d159),  // the null notehead
+  (0xe0020, 0xe007f),  // tags
+]
+
+// Each place where a caller writes something for people to read.
+type Wording = race_name | runner_name | reason
+
+// Sends the text, and returns it as the server then shows it, or none if it got 400.
+fn round_trip(wording: Wording, text: Str) -> Text? {
+  (reply, path, field) = match wording {
+    :race_name => (
+      organizer().put("/races/city", city_race.replace(`"City 15K"`, json.quote(text))),
+      "/races/city",
+      "name",
+    )
+    :runner_name => (enter([(1, text, "A")]), "/races/city/entrants/1", "name")
+    :reason => (rule_on(1, "disqualify", text), "/races/city/results/1", "ruling.reason")
+  }
+
+  if reply.status() == 400 { none } else { referee().get(path).text_at(field) }
+}
+
+test "a name or a reason is kept as it's sent if any of it can be seen, and refused if not" {
+  (wording, visible) = (each(Wording.all), each("A", "7", "?", "李", "ح", "\u{2801}", "🏃"))
+  with_server(() => {
+    set_up_city()
+    var mixture = ""
+    for (first, last) in unseen {
+      for code in first..=last {
+        blank = Char.of(code) else panic("it's a character")
+        expect round_trip(wording, "{blank}") is none
+        if code == last { mixture.push_char(blank) }
+      }
+    }
+
+    expect round_trip(wording, mixture) is none
+    expect round_trip(wording, mixture + visible) == some(mixture + visible)
+  })
+}
