@@ -32,7 +32,7 @@ The spec is silent on these. Each has the answer that the program gives today.
   gets 422.
 - A race's name can always be corrected, but its course only until it has a read.
 - A disqualified runner's result still shows their time. Reinstating a runner doesn't give them one.
-- A reason needs a visible character, so zero-width or control characters alone get 400.
+- A name or a reason needs a visible character, so blank, zero-width or control ones alone get 400.
 - Disqualifying a runner who already is, or reinstating one who isn't, gets 409 and isn't recorded.
 - Once the data takes three quarters of the server's memory, new reads and entries get 507. Results
   are still shown, and a ruling is still saved if its reason has up to 900 bytes.

@@ -98,8 +98,8 @@ that the few lines around it add no refusal or edit of their own is only tested.
 refuse a change, as when its disk is full, and a request may run out of time or memory. One that's
 repeated with the same `idempotency-key` gets the first reply, and makes no change.
 
-**Checked on every request:** that a reason has a visible character, that no two runners share a
-chip, and the limits on names and sizes in NOTES.md.
+**Checked on every request:** that a name or a reason has a visible character, that no two runners
+share a chip, and the limits on names and sizes in NOTES.md.
 
 **Only tested:**
 - Which role a token gets, and that the server won't start with a token in two lists or a list

@@ -5,7 +5,7 @@ import server/http { Request, Response, SignedIn }
 import server/saved_state { Tx }
 import server/verbs { Verbs }
 import ./access
-import ./names { Bib, Code, Name }
+import ./names { Bib, Code, Name, NewName }
 import ./state { database, Entrant, State }
 
 const max_field_size = 100_000
@@ -19,7 +19,7 @@ pub fn add_routes(edit router: http.Router<Text>) {
   router.write("DELETE /races/:race/entrants/:bib", withdraw)
 }
 
-data Entry is Json { bib: Bib, name: Name, chip: Code }
+data Entry is Json { bib: Bib, name: NewName, chip: Code }
 
 type Entries = List<Entry> where it.size <= 10_000, "can have at most 10,000 entrants"
 
@@ -119,9 +119,11 @@ fn check_chip(state: State, race: Str, entry: Entry) {
   }
 }
 
-fn show(_: SignedIn<Text>, race: Code, bib: Bib) -> Entry {
+data SavedEntry is Json { bib: Bib, name: Name, chip: Code }
+
+fn show(_: SignedIn<Text>, race: Code, bib: Bib) -> SavedEntry {
   Entrant { name, chip } = database.state().entrant(race, bib)
-  Entry { bib, name, chip }
+  SavedEntry { bib, name, chip }
 }
 
 fn withdraw(caller: SignedIn<Text>, request: Request, race: Code, bib: Bib) -> Response {

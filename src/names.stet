@@ -19,12 +19,21 @@ pub type Name = Text
 pub type Reason = Text
   where it.size <= 2000 and not is_blank(it), "must be 1 to 2,000 bytes, and not blank"
 
-// A reason as it's sent. This is stricter than Reason, which has to fit rulings that are already
-// saved.
+// A name and a reason as they're sent. These are stricter than Name and Reason, which have to fit
+// what's already saved.
+pub type NewName = Name where it.chars.any(is_visible), "must have a visible character"
 pub type NewReason = Reason where it.chars.any(is_visible), "must have a visible character"
 
+// Unicode classes these as letters, marks or symbols, but they're drawn as empty space.
+const drawn_blank: [Char] = [
+  '\u{2800}', '\u{fffc}', '\u{13441}', '\u{13442}', '\u{16fe4}', '\u{1d159}',
+]
+
 fn is_visible(c: Char) -> Bool {
-  unicode.is_printable(c) and not c.is_space() and not unicode.is_default_ignorable(c)
+  unicode.is_printable(c)
+    and not c.is_space()
+    and not unicode.is_default_ignorable(c)
+    and not drawn_blank.has(c)
 }
 
 fn is_blank(text: Str) -> Bool { unicode.trim(text).is_empty() }

@@ -5,7 +5,7 @@ import server/http { Request, Response, SignedIn }
 import server/verbs { Verbs }
 import ./access
 import ./course { Course }
-import ./names { Code, Name }
+import ./names { Code, Name, NewName }
 import ./state { database, Race }
 
 pub fn add_routes(edit router: http.Router<Text>) {
@@ -13,7 +13,7 @@ pub fn add_routes(edit router: http.Router<Text>) {
   router.read("GET /races/:race", show)
 }
 
-data RaceBody is Json { name: Name, course: Course }
+data RaceBody is Json { name: NewName, course: Course }
 
 fn set_up(caller: SignedIn<Text>, request: Request, race: Code, body: RaceBody) -> Response {
   database.write(request, caller, (state, tx) => {
@@ -36,7 +36,9 @@ fn set_up(caller: SignedIn<Text>, request: Request, race: Code, body: RaceBody) 
   })
 }
 
-fn show(_: SignedIn<Text>, race: Code) -> RaceBody {
+data SavedRace is Json { name: Name, course: Course }
+
+fn show(_: SignedIn<Text>, race: Code) -> SavedRace {
   Race { name, course } = database.state().race(race)
-  RaceBody { name, course }
+  SavedRace { name, course }
 }
