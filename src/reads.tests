@@ -45,6 +45,21 @@ test "a read may have any date, and still counts after a crash" {
   })
 }
 
+fn send_start(at: Str) -> Int {
+  sent = json.object().put("chip", "A").put("mat", "start").put("at", at).finish()
+  station().post("/races/city/reads", `{"reads":[` + sent + "]}").status()
+}
+
+test "a read is refused if its year in UTC doesn't have four digits" {
+  with_server(() => {
+    set_up_city()
+    expect send_start("9999-12-31T23:59:59-01:00") == 400
+    expect send_start("0000-01-01T00:00:00+01:00") == 400
+    expect send_start("+010000-01-01T00:00:00Z") == 400
+    expect send_start("-000001-12-31T23:59:59.9999Z") == 400
+  })
+}
+
 test "an upload with a bad read is refused whole" {
   with_server(() => {
     good = ("A", "start", "08:00:00")
