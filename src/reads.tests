@@ -1,4 +1,5 @@
 import json
+import time
 import server/scenarios { kill, start }
 import ./scenes { city_race, organizer, referee, set_up_city, station, with_server }
 
@@ -57,6 +58,19 @@ test "a read is refused if its year in UTC doesn't have four digits" {
     expect send_start("0000-01-01T00:00:00+01:00") == 400
     expect send_start("+010000-01-01T00:00:00Z") == 400
     expect send_start("-000001-12-31T23:59:59.9999Z") == 400
+  })
+}
+
+test "a read is accepted just if it can be shown as RFC 3339, and then it is" (at: Moment) {
+  with_server(() => {
+    set_up_city()
+    sent = json.encode(at).replace(`"`, "")
+    is_standard = time.parse(sent) is not none
+    expect send_start(sent) == if is_standard { 200 } else { 400 }
+    if is_standard {
+      shown = referee().get("/races/city/chips/A/reads").text_at("reads.0.at")
+      expect time.parse(shown) is some(kept) and kept <= at < kept + 1ms
+    }
   })
 }
 
