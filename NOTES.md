@@ -24,7 +24,8 @@ The spec is silent on these. Each has the answer that the program gives today.
   A list that's meant to be empty is written `{}`.
 - Times are kept to the millisecond, and anything finer is dropped. Two reads at the same
   millisecond aren't in order.
-- There's no gun time, and a read may have any date. A whole run before the race would count.
+- A read may have any date in the years 0000 to 9999 in UTC, and gets 400 outside them.
+- There's no gun time, so a whole run before the race would count.
 - On a course with no checkpoints, crossing the start again before the finish restarts the clock.
 - Runners who tie share a place (1, 2, 2, 4). They, and those with no place, are listed by bib.
 - A read of a chip that nobody wears is kept, and counts once a runner is entered with it.

@@ -1,6 +1,7 @@
 // The routes by which stations upload what their mats have read, and referees look it over.
 import error
 import json { Json }
+import time
 import server/http { Request, Response, SignedIn }
 import server/saved_state { Tx }
 import server/verbs { Verbs }
@@ -18,7 +19,11 @@ pub fn add_routes(edit router: http.Router<Text>) {
   router.read("GET /races/:race/chips/:chip/reads", list)
 }
 
-data Read is Json { chip: Code, mat: Code, at: Moment }
+// RFC 3339 can't write any other time, and many clients couldn't read a result that showed one.
+type ReadTime = Moment
+  where time.min_millis <= it.ms() <= time.max_millis, "must be in the years 0000 to 9999 in UTC"
+
+data Read is Json { chip: Code, mat: Code, at: ReadTime }
 
 type Reads = List<Read> where it.size <= 10_000, "can have at most 10,000 reads"
 
@@ -124,7 +129,8 @@ fn key_of(race: Str, sent: Read) -> ReadKey {
 }
 
 data Wanted is http.Query { from: Text = "" }
-data ReadsPage { reads: List<Read>, next: Text? }
+data SavedRead { chip: Text, mat: Text, at: Moment }
+data ReadsPage { reads: List<SavedRead>, next: Text? }
 ReadsPage is Json { writes_null = true }
 
 const page_size = 1000
@@ -134,7 +140,7 @@ fn list(_: SignedIn<Text>, request: Request, race: Code, chip: Code, wanted: Wan
   database.read(request, state => {
     _ = state.race(race)
     rows = state.reads.all().under((race, chip))
-    page = rows.page(wanted.from, page_size, ((_, _, mat, at), _) => Read { chip, mat, at })
+    page = rows.page(wanted.from, page_size, ((_, _, mat, at), _) => SavedRead { chip, mat, at })
     ReadsPage { reads: page.items, next: page.next }
   })
 }
