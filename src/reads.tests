@@ -120,3 +120,13 @@ test "a referee can page through all of a chip's reads, and no other's" {
       == `{"reads":[{"chip":"A","mat":"start","at":"2027-03-01T07:00:00.000Z"}],"next":null}`
   })
 }
+
+test "a station's reads are stored even if it has used their idempotency key before" {
+  with_server(() => {
+    set_up_city()
+    van = station().with_header("idempotency-key", "upload-1")
+    expect scenes.upload([("A", "start", "08:00:00")], van).body == `{"added":1,"duplicates":0}`
+    expect scenes.upload([("B", "start", "08:00:00")], van).body == `{"added":1,"duplicates":0}`
+    expect scenes.upload([("A", "start", "08:00:00")], van).body == `{"added":0,"duplicates":1}`
+  })
+}
