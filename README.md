@@ -95,8 +95,9 @@ Rulings and set-up:
 with the record that's written as JSON. What's said of "no route" and of who may change what covers
 every route, including any that's added. The rest is about the function that does a route's work, so
 that the few lines around it add no refusal or edit of their own is only tested. The store may still
-refuse a change, as when its disk is full, and a request may run out of time or memory. One that's
-repeated with the same `idempotency-key` gets the first reply, and makes no change.
+refuse a change, as when its disk is full, and a request may run out of time or memory. A write
+that's repeated with the same `idempotency-key` gets the first reply, and makes no change. Uploads
+don't need that header, and ignore it.
 
 **Checked on every request:** that a name or a reason has a visible character, that no two runners
 share a chip, and the limits on names and sizes in NOTES.md.

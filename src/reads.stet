@@ -3,6 +3,7 @@ import error
 import json { Json }
 import time
 import server/http { Request, Response, SignedIn }
+import server/rules
 import server/saved_state { Tx }
 import server/verbs { Verbs }
 import ./access
@@ -36,7 +37,8 @@ fn upload(caller: SignedIn<Text>, request: Request, race: Code, body: Upload) ->
     last saved_state.Database<State>.write(_, _, _, _) returned reply and identical(reply, result)
   }
 
-  database.write(request, caller, (state, tx) => {
+  // A repeat changes nothing anyway, and the store limits how many keys a caller may use in a day.
+  database.write(request, rules.caller(caller).ignore_idempotency_key(), (state, tx) => {
     // That change has every read that was sent, and only `accept` can refuse it.
     claim if succeeds {
       every sent in body.reads { state.reads.has(key_of(race, sent)) }
