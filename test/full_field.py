@@ -70,10 +70,21 @@ def upload_shuffled():
         assert call("station", "POST", "/reads", {"reads": [read(RUNNERS, 0)]}, 409)["error"] == "race_full"
 
 
+def review_without_ranking(bib, status, ranking_time):
+    """Takes the best of several tries, since the machine may be busy."""
+    times = []
+    for _ in range(5):
+        began = time.time()
+        assert call("referee", "GET", f"/results/{bib}")["status"] == status
+        times.append(time.time() - began)
+    assert min(times) < ranking_time / 10, f"a result with no place took {min(times):.2f} s"
+
+
 def check_results():
     began = time.time()
     results = call("referee", "GET", f"/results?limit={BATCH}")["results"]
-    print(f"ranked the field in {time.time() - began:.1f} s")
+    ranking_time = time.time() - began
+    print(f"ranked the field in {ranking_time:.1f} s")
     assert len(results) == BATCH
     for index, result in enumerate(results):
         if IS_BACKWARDS:
@@ -85,7 +96,7 @@ def check_results():
             assert (result["bib"], result["place"], result["chip_time_ms"]) == expected, result
         else:
             assert [problem["mat"] for problem in result["problems"]] == MATS[READ_COUNT:], result
-    assert call("referee", "GET", f"/results/{RUNNERS - 1}")["status"] == "disqualified"
+    review_without_ranking(RUNNERS - 1, "disqualified", ranking_time)
 
 
 server = start()
