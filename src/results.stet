@@ -142,6 +142,9 @@ fn look_up(state: State, race: Str, bib: Bib) -> RunnerResult {
         )
   }
 
+  // Ranking a large field takes seconds, so it's only done to find a place that's shown.
+  claim if board_of called { succeeds and result.place is not none }
+
   _ = state.entrant(race, bib)  // so that a wrong bib doesn't rank the whole field
   mats = state.race(race).course.mats()
   result_of(state, race, mats, board_of(state, race, mats), bib)
