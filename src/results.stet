@@ -84,7 +84,7 @@ fn page_of(state: State, race: Str, wanted: Wanted) -> ResultsPage {
   mats = state.race(race).course.mats()
   board = board_of(state, race, mats)
   page = board.order[min(wanted.offset, board.order.size)..].first_items(wanted.limit)
-  results = page.map(runner => result_of(state, race, mats, board, runner.bib))
+  results = page.map(runner => result_of(state, race, mats, runner.bib, it => board.place_of(it)))
   ResultsPage { field_size: board.order.size, results }
 }
 
@@ -145,9 +145,8 @@ fn look_up(state: State, race: Str, bib: Bib) -> RunnerResult {
   // Ranking a large field takes seconds, so it's only done to find a place that's shown.
   claim if board_of called { succeeds and result.place is not none }
 
-  _ = state.entrant(race, bib)  // so that a wrong bib doesn't rank the whole field
   mats = state.race(race).course.mats()
-  result_of(state, race, mats, board_of(state, race, mats), bib)
+  result_of(state, race, mats, bib, runner => board_of(state, race, mats).place_of(runner))
 }
 
 // The harm to rule out: a time for someone whose own chip wasn't read all along the way.
@@ -186,7 +185,9 @@ pub proof fn faster_is_shown_ahead(state: State, race: Str, one: Bib, other: Bib
 
   // The faster runner is on the board, so they're counted in the slower one's place.
   if state.races.row(race) is some(found) and state.entrants.has((race, one)) {
-    prove any runner in board_of(state, race, found.course.mats()).order { runner.bib == one }
+    prove if board_of(state, race, found.course.mats()) returns board {
+      any runner in board.order { runner.bib == one }
+    }
   }
 }
 
@@ -295,20 +296,28 @@ fn standing_of(state: State, race: Str, bib: Bib, judged: Timing) -> Standing {
   Standing { bib, chip_time: judged.chip_time(), is_disqualified: state.is_disqualified(race, bib) }
 }
 
-fn result_of(state: State, race: Str, mats: [Code], board: Leaderboard, bib: Bib) -> RunnerResult {
+// Calls `place_of` only for a runner who has a place.
+fn result_of(
+  state: State,
+  race: Str,
+  mats: [Code],
+  bib: Bib,
+  place_of: fn(Standing) -> Int?,
+) -> RunnerResult {
   entrant = state.entrant(race, bib)
   judged = timing.judge(reads_of(state, race, entrant.chip, mats))
   standing = standing_of(state, race, bib, judged)
+  status = status_of(standing)
   (started_at, finished_at, problems): (Moment?, Moment?, List<Problem>) = match judged {
     :timed(run) => (run.first(), run.last(), [])
     :untimed(faults) => (none, none, faults.map(fault => problem_of(fault, mats)))
   }
 
   RunnerResult {
-    place: board.place_of(standing),
+    place: if status is :finished { place_of(standing) } else { none },
     bib,
     name: entrant.name,
-    status: status_of(standing),
+    status,
     chip_time: standing.chip_time.map(clock_text),
     chip_time_ms: standing.chip_time.map(time => time.ms()),
     started_at,
