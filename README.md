@@ -86,10 +86,10 @@ Rulings and set-up:
 - A referee can always disqualify an entrant who isn't, and reinstate one who is. The decision and
   the reason are saved as they were sent, on that runner's record alone.
 - Only an organizer changes a race or an entry, and only a station adds a read.
-- An organizer can set any course until the race has a read, and withdraw any runner who has had no
-  ruling. Their list of entrants is accepted unless the race is unknown, or it would change a
-  disqualified runner, share a chip or overfill the field. A race or an entry is saved as it was
-  sent. Saving a race changes no other race, and saving or withdrawing an entry no other entry.
+- An organizer can set any course until the race has a read, can always correct its name, and can
+  withdraw any runner who has had no ruling. Their list of entrants is accepted unless the race is
+  unknown, or it would change a disqualified runner, share a chip or overfill the field. A race or
+  an entry is saved as it was sent, and saving or withdrawing one changes nothing else.
 
 **Where the proofs stop.** They begin with a request that's been parsed and given a role, and end
 with the record that's written as JSON. What's said of "no route" and of who may change what covers

@@ -59,7 +59,7 @@ fn save_all(edit state: State, tx: Tx, race: Str, list: EntryList) -> FieldSize 
         state.entrants.count_by(it => it.chip, (race, entry.chip)) <= 1
       })
 
-  // Each bib gets the name and the chip that were sent with it, and no other entry changes.
+  // Each bib gets the name and the chip that were sent with it, and nothing else changes.
   claim if is_valid(old state, tx, race, list) {
     every entry in list.entrants { is_saved(state, race, entry) }
   }
@@ -68,6 +68,8 @@ fn save_all(edit state: State, tx: Tx, race: Str, list: EntryList) -> FieldSize 
     state.entrants.row(key) == (old state).entrants.row(key)
       or (key.0 == race and any entry in list.entrants { entry.bib == key.1 })
   }
+
+  claim identical(state, State { ..old state, entrants: state.entrants })
 
   access.permit(tx, :organizer)
   _ = state.race(race)
@@ -128,7 +130,7 @@ fn show(_: SignedIn<Text>, race: Code, bib: Bib) -> SavedEntry {
 
 fn withdraw(caller: SignedIn<Text>, request: Request, race: Code, bib: Bib) -> Response {
   database.write(request, caller, (state, tx) => {
-    // An organizer can withdraw any runner who has had no ruling, and that removes nobody else.
+    // An organizer can withdraw any runner who has had no ruling, and that changes nothing else.
     claim succeeds
       == (access.is_by(tx, :organizer)
         and (old state).races.has(race)
@@ -136,6 +138,7 @@ fn withdraw(caller: SignedIn<Text>, request: Request, race: Code, bib: Bib) -> R
         and not (old state).rulings.has((race, bib)))
     claim if succeeds { not state.entrants.has((race, bib)) }
     claim state.entrants.differs_only_at((old state).entrants, (race, bib))
+    claim identical(state, State { ..old state, entrants: state.entrants })
 
     access.permit(tx, :organizer)
     _ = state.entrant(race, bib)

@@ -6,7 +6,7 @@ import server/verbs { Verbs }
 import ./access
 import ./course { Course }
 import ./names { Code, Name, NewName }
-import ./state { database, Race }
+import ./state { database, Race, State }
 
 pub fn add_routes(edit router: http.Router<Text>) {
   router.write("PUT /races/:race", set_up)
@@ -17,13 +17,19 @@ data RaceBody is Json { name: NewName, course: Course }
 
 fn set_up(caller: SignedIn<Text>, request: Request, race: Code, body: RaceBody) -> Response {
   database.write(request, caller, (state, tx) => {
-    // An organizer can set any course until the race has a read, and it's saved as it was sent.
-    claim if access.is_by(tx, :organizer) and (old state).reads.count_under(race) == 0 { succeeds }
+    // An organizer can set any course until the race has a read, and can always correct its name.
+    claim succeeds
+      == (access.is_by(tx, :organizer)
+        and ((old state).reads.count_under(race) == 0
+          or (old state).races.row(race)?.course == some(body.course)))
+
+    // It's saved as it was sent, and nothing else changes.
     claim if succeeds {
       state.races.row(race) == some(Race { name: body.name, course: body.course })
     }
 
     claim state.races.differs_only_at((old state).races, race)
+    claim identical(state, State { ..old state, races: state.races })
 
     access.permit(tx, :organizer)
     current = state.races.get(race)
