@@ -84,7 +84,8 @@ Rulings and set-up:
 - No route changes a ruling unless a referee called it, so no upload does. A ruling is only ever
   added, in its referee's name, and a disqualified runner's entry can't change.
 - A referee can always disqualify an entrant who isn't, and reinstate one who is. The decision and
-  the reason are saved as they were sent, on that runner's record alone.
+  the reason are saved as they were sent, on that runner's record alone. The route only
+  acknowledges a ruling with the store's reply to that change.
 - Only an organizer changes a race or an entry, and only a station adds a read.
 - An organizer can set any course until the race has a read, can always correct its name, and can
   withdraw any runner who has had no ruling. Their list of entrants is accepted unless the race is

@@ -22,6 +22,11 @@ pub proof fn nobody_has_two_roles(tx: Tx, role: Role, other: Role) {
   claim if is_by(tx, role) and is_by(tx, other) { role == other }
 }
 
+// The store gives role 0 to a change that nobody signed in for, as by a job or a public route.
+pub proof fn stranger_has_no_role(tx: Tx, role: Role) {
+  claim if tx.role == 0 { not is_by(tx, role) }
+}
+
 pub fn permit(tx: Tx, role: Role) {
   claim succeeds == is_by(tx, role)
 

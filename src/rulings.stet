@@ -17,6 +17,11 @@ data NewRuling is Json { decision: Decision, reason: NewReason }
 data RulingList is Json { rulings: List<Ruling> }
 
 fn add(caller: SignedIn<Text>, request: Request, race: Code, bib: Bib, new: NewRuling) -> Response {
+  // The only acknowledgment is the one that the store gives once it has saved the change.
+  claim if succeeds {
+    last saved_state.Database<State>.write(_, _, _, _) returned reply and identical(reply, result)
+  }
+
   database.write(request, caller, (state, tx) => {
     // The ruling that was sent is saved, on this runner's record and no other.
     claim if succeeds {
