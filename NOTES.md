@@ -2,9 +2,23 @@
 
 ## Open questions
 The spec is silent on these. Each has the answer that the program gives today.
-- **What if a mat dies during the race?** Nobody who it missed gets a time. The course is fixed by
-  the first read, and no one can waive a checkpoint, since the spec allows no time without it.
-- **What if a station's clock is wrong?** Its reads count as sent, and can't be withdrawn.
+- **Should a run before the race count?** It does, as there's no gun time. On a course with no
+  checkpoints, a runner who warms up over the start and then the finish can win with that time, and
+  a referee can only disqualify them. A race could have an opening time, before which no read counts.
+- **May an organizer take a finisher out of the results?** Yes, with no reason on record, by
+  withdrawing them or changing their chip, unless a ruling prevents it. A reinstated runner's bib can
+  be given to someone else, who then shows their rulings. Once a chip has finished, such changes
+  could need a referee, which would slow down honest corrections too.
+- **What if a mat dies during the race?** Nobody who it missed gets a time, since the spec allows
+  none without it. The first read fixes the course, even a test read on the day before. A referee
+  could be allowed to drop a checkpoint.
+- **What if a station's clock is wrong, or its token is stolen?** Its reads count as sent, and can't
+  be withdrawn. Any station can send any mat's reads, fill a race to its limit, and read all results
+  and reasons. A referee could be allowed to void reads, and a token be tied to its mats.
+- **How many callers ask for results at once?** A few. Each page, and each placed runner's result,
+  ranks the field afresh, so a crowd gets 429 or 504 (README.md has figures). Serving one would take
+  a cache or stored times.
+- **May an old race be deleted?** No, so the data only grows, and it's all kept in memory.
 - **Do laps, or one mat for both start and finish, have to work?** No: a course names each mat once.
 - **Do several organizations share a server?** No: a role holds for every race on it.
 
@@ -25,8 +39,8 @@ The spec is silent on these. Each has the answer that the program gives today.
 - Times are kept to the millisecond, and anything finer is dropped. Two reads at the same
   millisecond aren't in order.
 - A read may have any date in the years 0000 to 9999 in UTC, and gets 400 outside them.
-- There's no gun time, so a whole run before the race would count.
-- On a course with no checkpoints, crossing the start again before the finish restarts the clock.
+- Crossing the start again before the first checkpoint, or before the finish if there's none,
+  restarts the clock.
 - Runners who tie share a place (1, 2, 2, 4). They, and those with no place, are listed by bib.
 - A read of a chip that nobody wears is kept, and counts once a runner is entered with it.
 - An upload or a list of entrants is saved whole or not at all. A mat that isn't on the course

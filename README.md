@@ -50,8 +50,8 @@ A result's `status` is `finished`, `no_time` or `disqualified`. With no time, it
 which means that 10k wasn't crossed after 5k. A refusal has an `error` code and a `message`.
 
 **Repeated crossings.** A *run* is one read from each mat, each later than the one before. The run
-that counts is the first to finish, taken from its latest possible start. So warming up over the
-start, or walking back over the finish, adds nothing to a time.
+that counts is the first to finish, taken from its latest possible start. So as long as each mat
+reads a runner in the race, warming up over the start or walking back over the finish adds nothing.
 
 **Problems.** A read is *in sequence* if it's later than an in-sequence read of each earlier mat
 that has one. A mat with no read is missing, and one whose reads all fail that is out of sequence.
@@ -116,5 +116,8 @@ share a chip, and the limits on names and sizes in NOTES.md.
 The whole server is also compared with a plain model, src/model.tests, after shuffled and concurrent
 uploads, and after each step of random race days that mix in rulings, corrections and withdrawals.
 
-Results are worked out afresh for each request. For 100,000 runners that took 0.3 to 0.5 s with 3
-mats, and 4 to 6 s with 50, when the server used 700 MB for the 5 million reads. slow/ has that run.
+Each page, and each placed runner's result, ranks the field afresh. For 100,000 runners that took
+0.3 to 0.5 s with 3 mats, and 4 to 6 s with 50, when the server used 700 MB for the 5 million reads.
+slow/ has that run. On four cores, 4 such requests at once were all answered, but of 16, most got 504
+after 30 s. Uploads, rulings and the results of runners with no place stayed quick meanwhile. A page
+that would take over 512 MiB to write gets 507, and needs a smaller `limit`.

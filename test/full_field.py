@@ -2,8 +2,8 @@
 """Runs the largest field through the built server, in the largest batches, and kills it halfway.
 
 The arguments are the number of mats, and how many of them read each runner. With "backwards" after
-those, the first page's runners run the wrong way round and nobody else runs, which makes that page
-as large as one can be.
+those, the first page's runners run the wrong way round and nobody else runs, which gives that page
+as many problems as one can have.
 """
 import http.client, json, os, random, subprocess, sys, time
 
