@@ -117,7 +117,7 @@ The whole server is also compared with a plain model, src/model.tests, after shu
 uploads, and after each step of random race days that mix in rulings, corrections and withdrawals.
 
 Each page, and each placed runner's result, ranks the field afresh. For 100,000 runners that took
-0.3 to 0.5 s with 3 mats, and 4 to 6 s with 50, when the server used 700 MB for the 5 million reads.
+0.3 to 0.5 s with 3 mats, and 4 to 10 s with 50, when the server used 700 MB for the 5 million reads.
 slow/ has that run. On four cores, 4 such requests at once were all answered, but of 16, most got 504
 after 30 s. Uploads, rulings and the results of runners with no place stayed quick meanwhile. A page
 that would take over 512 MiB to write gets 507, and needs a smaller `limit`.
