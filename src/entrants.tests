@@ -59,3 +59,14 @@ test "only an organizer enters or withdraws a runner" {
     expect chip_of(1) == "A"
   })
 }
+
+test "the winner can't be withdrawn" {
+  with_server(() => {
+    set_up_city()
+    scenes.upload_run("A", "08:00:00", "09:00:00")
+    scenes.upload_run("B", "08:00:00", "09:10:00")
+    reply = organizer().delete("/races/city/entrants/1")
+    expect reply.status() == 409 and reply.text_at("error") == "has_time"
+    expect scenes.places() == "1:1 2:2 3:null"
+  })
+}
