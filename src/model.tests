@@ -37,6 +37,10 @@ pub fn Race.is_disqualified(self, bib: Int) -> Bool {
   @rulings_on(bib).last() is some(latest) and latest.decision == "disqualify"
 }
 
+fn Race.has_time(self, bib: Int) -> Bool {
+  @results().results.any(line => line.bib == bib and line.chip_time_ms is not none)
+}
+
 pub fn Race.results(self) -> Page {
   var lines = @entries.map(entry => @line_for(entry))
   times = lines.filter(line => line.status == "finished").filter_map(line => line.chip_time_ms)
@@ -132,6 +136,7 @@ fn Race.enter(edit self, sent: [Entry]) -> Text {
 fn Race.withdraw(edit self, bib: Int) -> Text {
   if @entries.all(entry => entry.bib != bib) { return "unknown_bib" }
   if not @rulings_on(bib).is_empty() { return "ruled_on" }
+  if @has_time(bib) { return "has_time" }
   @entries.retain(entry => entry.bib != bib)
   "ok"
 }

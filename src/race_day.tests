@@ -182,6 +182,7 @@ test "those race days reach every refusal, and every kind of result" {
     "chip_taken",
     "unknown_bib",
     "ruled_on",
+    "has_time",
     "unknown_mat",
     "already_disqualified",
     "not_disqualified",

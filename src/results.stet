@@ -149,6 +149,15 @@ fn look_up(state: State, race: Str, bib: Bib) -> RunnerResult {
   result_of(state, race, mats, bib, runner => board_of(state, race, mats).place_of(runner))
 }
 
+// Whether this bib is entered and has a chip time, which a disqualified runner may.
+pub fn has_time(state: State, race: Str, bib: Bib) -> Bool {
+  claim if look_up(state, race, bib) returns shown { result == (shown.chip_time_ms is not none) }
+
+  state.races.get(race) is some(found)
+    and state.entrants.get((race, bib)) is some(entrant)
+    and timing.judge(reads_of(state, race, entrant.chip, found.course.mats())) is :timed(_)
+}
+
 // The harm to rule out: a time for someone whose own chip wasn't read all along the way.
 pub proof fn time_is_earned(state: State, race: Str, bib: Bib, course: Course, chip: Str) {
   require state.races.row(race) is some(found) and found.course == course

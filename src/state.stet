@@ -6,6 +6,7 @@ import server/store
 import ./access
 import ./course { Course }
 import ./names { Bib, Code, Name, Reason }
+import ./results
 
 pub data Race { name: Name, course: Course }
 
@@ -118,5 +119,12 @@ pub State is saved_state.Stored {
       entry_is_held,
     )
     proved require kept_entry_is_held
+
+    finishers_stay = entrants.all_changes(before.entrants, ((race, bib), _, new_entry) => {
+      new_entry is not none or not results.has_time(before, race, bib)
+    })
+
+    kept_finishers_stay = tx.keeps_rule("nobody who has a time is withdrawn", finishers_stay)
+    proved require kept_finishers_stay
   }
 }

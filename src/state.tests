@@ -15,15 +15,17 @@ fn ruling(decision: Decision) -> Ruling {
   Ruling { decision, reason: "Bus", referee: "kim", at: now }
 }
 
-// Whether the rules let Kim make this edit in this role. The race has one read. Bib 1 is
-// disqualified, bib 2 has been reinstated, and bib 3 has no rulings.
+// Whether the rules let Kim make this edit in this role. Bib 1 is disqualified, bib 2 has been
+// reinstated, bib 3 has no rulings or reads, and bib 4 has a time.
 fn is_allowed(role: Role, make_edit: fn(edit State)) -> Bool {
   var before = State {}
   before.races.put("city", race_through("5k"))
   before.entrants.put(("city", 1), Entrant { name: "Ann", chip: "A" })
   before.entrants.put(("city", 2), Entrant { name: "Bo", chip: "B" })
   before.entrants.put(("city", 3), Entrant { name: "Cy", chip: "C" })
+  before.entrants.put(("city", 4), Entrant { name: "Flo", chip: "F" })
   before.reads.put(("city", "A", "start", now), ())
+  for i, mat in ["start", "5k", "finish"] { before.reads.put(("city", "F", mat, now + 1m * i), ()) }
   before.rulings.put(("city", 1), [ruling(:disqualify)])
   before.rulings.put(("city", 2), [ruling(:disqualify), ruling(:reinstate)])
 
@@ -70,4 +72,8 @@ test "a ruling holds its runner's entry" {
   expect not is_allowed(:organizer, state => state.entrants.put(("city", 1), changed))
   expect is_allowed(:organizer, state => state.entrants.put(("city", 2), changed))
   expect not is_allowed(:organizer, state => state.entrants.remove(("city", 2)))
+}
+
+test "a time keeps its runner in the race" {
+  expect not is_allowed(:organizer, state => state.entrants.remove(("city", 4)))
 }
