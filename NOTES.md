@@ -6,7 +6,7 @@ The spec is silent on these. Each has the answer that the program gives today.
   checkpoints, a runner who warms up over the start and then the finish can win with that time, and
   a referee can only disqualify them. A race could have an opening time, before which no read counts.
 - **May an organizer take a finisher out of the results?** Yes, with no reason on record, by
-  withdrawing them or changing their chip, unless a ruling prevents it. A reinstated runner's bib can
+  changing their chip, unless a ruling prevents it. A reinstated runner's bib can
   be given to someone else, who then shows their rulings. Once a chip has finished, such changes
   could need a referee, which would slow down honest corrections too.
 - **What if a mat dies during the race?** Nobody who it missed gets a time, since the spec allows
@@ -31,6 +31,7 @@ The spec is silent on these. Each has the answer that the program gives today.
    A read that was acknowledged is never lost.
 5. Only a referee can disqualify or reinstate me, and the reason is always on record.
 6. No upload undoes a ruling.
+7. While I have a chip time, nobody can withdraw me.
 
 ## Other rules
 - A role has only its own rights: an organizer can't rule or upload, and a referee can't set up.

@@ -35,7 +35,7 @@ If callers reach it by a domain name, list that in `HOSTS`.
 |-|-|-|
 | `PUT /races/:race` | organizer | Sets up or corrects a race |
 | `POST /races/:race/entrants` | organizer | Adds runners, or corrects them by bib |
-| `DELETE /races/:race/entrants/:bib` | organizer | Withdraws a runner |
+| `DELETE /races/:race/entrants/:bib` | organizer | Withdraws a runner who has no time or ruling |
 | `POST /races/:race/reads` | station | Stores reads, and counts those `added` and the `duplicates` |
 | `POST /races/:race/entrants/:bib/rulings` | referee | Records a `disqualify` or a `reinstate` |
 | `GET /races/:race/results?offset=0&limit=1000` | any role | The ranked field, and then those with no place |
@@ -86,10 +86,11 @@ Rulings and set-up:
 - A referee can always disqualify an entrant who isn't, and reinstate one who is. The decision and
   the reason are saved as they were sent, on that runner's record alone. The route only
   acknowledges a ruling with the store's reply to that change.
+- No route withdraws a runner whose result shows a chip time.
 - Only an organizer changes a race or an entry, and only a station adds a read.
 - An organizer can set any course until the race has a read, can always correct its name, and can
-  withdraw any runner who has had no ruling. Their list of entrants is accepted unless the race is
-  unknown, or it would change a disqualified runner, share a chip or overfill the field. A race or
+  withdraw any runner who has no time or ruling. Their list of entrants is accepted unless the race
+  is unknown, or it would change a disqualified runner, share a chip or overfill the field. A race or
   an entry is saved as it was sent, and saving or withdrawing one changes nothing else.
 
 **Where the proofs stop.** They begin with a request that's been parsed and given a role, and end

@@ -6,6 +6,7 @@ import server/saved_state { Tx }
 import server/verbs { Verbs }
 import ./access
 import ./names { Bib, Code, Name, NewName }
+import ./results
 import ./state { database, Entrant, State }
 
 const max_field_size = 100_000
@@ -130,12 +131,13 @@ fn show(_: SignedIn<Text>, race: Code, bib: Bib) -> SavedEntry {
 
 fn withdraw(caller: SignedIn<Text>, request: Request, race: Code, bib: Bib) -> Response {
   database.write(request, caller, (state, tx) => {
-    // An organizer can withdraw any runner who has had no ruling, and that changes nothing else.
+    // An organizer can withdraw any runner who has no time or ruling, and nothing else changes.
     claim succeeds
       == (access.is_by(tx, :organizer)
         and (old state).races.has(race)
         and (old state).entrants.has((race, bib))
-        and not (old state).rulings.has((race, bib)))
+        and not (old state).rulings.has((race, bib))
+        and not results.has_time(old state, race, bib))
     claim if succeeds { not state.entrants.has((race, bib)) }
     claim state.entrants.differs_only_at((old state).entrants, (race, bib))
     claim identical(state, State { ..old state, entrants: state.entrants })
@@ -144,6 +146,10 @@ fn withdraw(caller: SignedIn<Text>, request: Request, race: Code, bib: Bib) -> R
     _ = state.entrant(race, bib)
     if state.rulings.has((race, bib)) {
       fail error.conflict("Bib {bib} has a ruling, which has to stay on record.", code: "ruled_on")
+    }
+
+    if results.has_time(state, race, bib) {
+      fail error.conflict("Bib {bib} has a chip time, so it can't be withdrawn.", code: "has_time")
     }
 
     state.entrants.remove((race, bib))

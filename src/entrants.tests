@@ -70,3 +70,14 @@ test "the winner can't be withdrawn" {
     expect scenes.places() == "1:1 2:2 3:null"
   })
 }
+
+test "a runner whose reads give no time can be withdrawn" {
+  with_server(() => {
+    set_up_city()
+    _ = scenes.upload([("A", "start", "08:00:00"), ("A", "finish", "09:00:00")])
+    scenes.upload_run("B", "08:00:00", "08:40:00")  // The finish ties with the last checkpoint.
+    for bib in [1, 2] {
+      expect organizer().delete("/races/city/entrants/{bib}").status() == 204
+    }
+  })
+}
