@@ -7,7 +7,7 @@ import server/verbs { Verbs }
 import ./access
 import ./names { Bib, Code, Name, NewName }
 import ./results
-import ./state { database, Entrant, State }
+import ./state { Correction, database, Entrant, State }
 
 const max_field_size = 100_000
 
@@ -70,7 +70,11 @@ fn save_all(edit state: State, tx: Tx, race: Str, list: EntryList) -> FieldSize 
       or (key.0 == race and any entry in list.entrants { entry.bib == key.1 })
   }
 
-  claim identical(state, State { ..old state, entrants: state.entrants })
+  claim identical(state, State {
+    ..old state,
+    entrants: state.entrants,
+    corrections: state.corrections,
+  })
 
   access.permit(tx, :organizer)
   _ = state.race(race)
@@ -89,7 +93,7 @@ fn save_all(edit state: State, tx: Tx, race: Str, list: EntryList) -> FieldSize 
         == (old state).entrants.row((race, list.entrants[i].bib))
     }
 
-    save(edit state, race, entry)
+    save(edit state, tx, race, entry)
   }
 
   // This comes after all of the edits, so that two runners can swap chips.
@@ -103,9 +107,10 @@ fn save_all(edit state: State, tx: Tx, race: Str, list: EntryList) -> FieldSize 
   FieldSize { field_size }
 }
 
-fn save(edit state: State, race: Str, entry: Entry) {
+fn save(edit state: State, tx: Tx, race: Str, entry: Entry) {
   entrant = Entrant { name: entry.name, chip: entry.chip }
-  if state.entrants.get((race, entry.bib)) == some(entrant) { return }
+  current = state.entrants.get((race, entry.bib))
+  if current == some(entrant) { return }
   if state.is_disqualified(race, entry.bib) {
     fail error.conflict(
       "Bib {entry.bib} can't change while it's disqualified.",
@@ -114,6 +119,12 @@ fn save(edit state: State, race: Str, entry: Entry) {
   }
 
   state.entrants.put((race, entry.bib), entrant)
+  if current is some(before) { record(edit state, tx, race, entry.bib, before, entrant) }
+}
+
+fn record(edit state: State, tx: Tx, race: Str, bib: Bib, before: Entrant, after: Entrant?) {
+  correction = Correction { bib, before, after, organizer: tx.user_id, at: tx.now, reason: none }
+  state.corrections.insert((race, state.corrections.count_under(race)), correction)
 }
 
 fn check_chip(state: State, race: Str, entry: Entry) {
@@ -140,10 +151,14 @@ fn withdraw(caller: SignedIn<Text>, request: Request, race: Code, bib: Bib) -> R
         and not results.has_time(old state, race, bib))
     claim if succeeds { not state.entrants.has((race, bib)) }
     claim state.entrants.differs_only_at((old state).entrants, (race, bib))
-    claim identical(state, State { ..old state, entrants: state.entrants })
+    claim identical(state, State {
+      ..old state,
+      entrants: state.entrants,
+      corrections: state.corrections,
+    })
 
     access.permit(tx, :organizer)
-    _ = state.entrant(race, bib)
+    entrant = state.entrant(race, bib)
     if state.rulings.has((race, bib)) {
       fail error.conflict("Bib {bib} has a ruling, which has to stay on record.", code: "ruled_on")
     }
@@ -153,6 +168,7 @@ fn withdraw(caller: SignedIn<Text>, request: Request, race: Code, bib: Bib) -> R
     }
 
     state.entrants.remove((race, bib))
+    record(edit state, tx, race, bib, entrant, none)
     http.empty(204)
   })
 }

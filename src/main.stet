@@ -6,6 +6,7 @@ import server/config
 import server/http
 import server/saved_state
 import ./access { Credentials }
+import ./corrections
 import ./entrants
 import ./races
 import ./reads
@@ -16,6 +17,7 @@ import ./state { database }
 fn add_routes(edit router: http.Router<Text>) {
   races.add_routes(edit router)
   entrants.add_routes(edit router)
+  corrections.add_routes(edit router)
   reads.add_routes(edit router)
   results.add_routes(edit router)
   rulings.add_routes(edit router)

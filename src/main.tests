@@ -139,6 +139,27 @@ test "whatever fails, an acknowledged upload or ruling is kept, and no upload is
   })
 }
 
+test "whatever fails, an entry changes just if its correction is kept, as an acknowledged one is" {
+  with_server(() => {
+    set_up_city()
+    replies = simulate(() => tasks.map_index(2, i => {
+      if i == 0 {
+        scenes.enter([(1, "Anne", "A")])
+      } else {
+        organizer().delete("/races/city/entrants/2")
+      }
+    }))
+
+    is_renamed = result_for(1).text_at("name") == "Anne"
+    is_withdrawn = result_for(2).status() == 404
+    expect is_renamed or replies[0].end is not :status(200)
+    expect is_withdrawn or replies[1].end is not :status(204)
+
+    record = referee().get("/races/city/corrections")
+    expect record.contains(`"Ann"`) == is_renamed and record.contains(`"Bo"`) == is_withdrawn
+  })
+}
+
 // The next two tests find each route by themselves, starting from these requests.
 fn set_up_customer(name: Str) -> Customer {
   race = "/races/{name}"

@@ -7,6 +7,9 @@ pub data Read is Json { chip: Text, mat: Text, at: Moment }
 pub data Ruling is Json { decision: Text, reason: Text, referee: Text }
 pub data Problem is Json { kind: Text, mat: Text, after: Text? = none }
 
+pub data Holder is Json { name: Text, chip: Text }
+pub data Correction is Json { bib: Int, before: Holder, after: Holder? }
+
 // A runner's line in the results.
 pub data Line is Json {
   bib: Int,
@@ -27,6 +30,7 @@ pub data Race {
   entries: List<Entry> = [],
   reads: List<Read> = [],
   rulings: List<(Int, Ruling)> = [],  // With their bibs, oldest first.
+  corrections: List<Correction> = [],
 }
 
 pub fn Race.rulings_on(self, bib: Int) -> List<Ruling> {
@@ -129,16 +133,29 @@ fn Race.enter(edit self, sent: [Entry]) -> Text {
 
   entries = @entries.filter(entry => sent.all(it => it.bib != entry.bib)) + sent
   if entries.any(entry => entries.count(it => it.chip == entry.chip) > 1) { return "chip_taken" }
+  for entry in sent {
+    if @holder_of(entry.bib) is some(before) and not @entries.has(entry) {
+      after = Holder { name: entry.name, chip: entry.chip }
+      @corrections.push(Correction { bib: entry.bib, before, after })
+    }
+  }
+
   @entries = entries
   "field of {@entries.size}"
 }
 
 fn Race.withdraw(edit self, bib: Int) -> Text {
-  if @entries.all(entry => entry.bib != bib) { return "unknown_bib" }
+  before = @holder_of(bib) else return "unknown_bib"
   if not @rulings_on(bib).is_empty() { return "ruled_on" }
   if @has_time(bib) { return "has_time" }
   @entries.retain(entry => entry.bib != bib)
+  @corrections.push(Correction { bib, before, after: none })
   "ok"
+}
+
+fn Race.holder_of(self, bib: Int) -> Holder? {
+  entry = try @entries.first_where(it => it.bib == bib)
+  Holder { name: entry.name, chip: entry.chip }
 }
 
 fn Race.upload(edit self, sent: [Read]) -> Text {

@@ -4,7 +4,7 @@ import json { Json }
 import random
 import tasks
 import server/scenarios { Reply, power_loss, start }
-import ./model { Action, Entry, Line, Page, Race, Read, Ruling }
+import ./model { Action, Correction, Entry, Line, Page, Race, Read, Ruling }
 import ./scenes { organizer, referee, signed_in, station, with_server }
 
 with scenarios
@@ -108,6 +108,14 @@ fn results(name: Str, query: Str = "") -> Page {
   json.decode<Page>(referee().get("/races/{name}/results{query}").body)
 }
 
+data Corrections is Json { total: Int, corrections: List<Correction> }
+
+fn corrections(name: Str) -> List<Correction> {
+  page = json.decode<Corrections>(referee().get("/races/{name}/corrections").body)
+  expect page.total == page.corrections.size
+  page.corrections
+}
+
 data Record is Json { rulings: List<Ruling> }
 
 // Compares each of the other ways to read a race's results with the model.
@@ -144,6 +152,7 @@ fn play(seed: u64) -> Set<Text> {
       }
 
       for i, race in races { expect results(race_names[i]) == race.results() }
+      expect corrections(race_names[which]) == races[which].corrections
       seen.add(answer)
       seen.extend(features_of(races[which].results().results))
     }
@@ -197,14 +206,18 @@ test "those race days reach every refusal, and every kind of result" {
   expect wanted.filter(it => not seen.has(it)) == []
 }
 
-// Whether the model could give these answers and then these results, taking the actions in some
-// order.
-fn fits_some_order(race: Race, answered: [(Action, Text)], last_page: Page) -> Bool {
-  if answered.is_empty() { return race.results() == last_page }
+// Whether the model could give these answers and then these results and corrections, taking the
+// actions in some order.
+fn fits_some_order(
+  race: Race,
+  answered: [(Action, Text)],
+  outcome: (Page, List<Correction>),
+) -> Bool {
+  if answered.is_empty() { return (race.results(), race.corrections) == outcome }
   for i, (action, answer) in answered {
     var next = copy race
     if next.apply(action) == answer
-        and fits_some_order(next, answered[..i] + answered[i + 1..], last_page) {
+        and fits_some_order(next, answered[..i] + answered[i + 1..], outcome) {
       return true
     }
   }
@@ -239,6 +252,6 @@ test "when every role acts on one runner at once, it's as if they took turns" {
     calls = actions[first..] + actions[..first]
     answered =
       simulate(only: [], () => tasks.map_index(calls.size, i => (calls[i], send("city", calls[i]))))
-    expect fits_some_order(race, answered, results("city"))
+    expect fits_some_order(race, answered, (results("city"), corrections("city")))
   })
 }

@@ -39,8 +39,8 @@ data RunnerResult {
 
 RunnerResult is Json { writes_null = true }
 
-type PageSize = Int where 1 <= it <= 10_000
-data Wanted is http.Query { offset: Size = 0, limit: PageSize = 1000 }
+pub type PageSize = Int where 1 <= it <= 10_000
+pub data Wanted is http.Query { offset: Size = 0, limit: PageSize = 1000 }
 data ResultsPage is Json { field_size: Int, results: List<RunnerResult> }
 
 fn list(_: SignedIn<Text>, request: Request, race: Code, wanted: Wanted) -> Response {

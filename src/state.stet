@@ -11,6 +11,7 @@ import ./results
 pub data Race { name: Name, course: Course }
 
 pub data Entrant { name: Name, chip: Code }
+pub Entrant is Json
 pub data EntrantIndexes { chip: store.Index<(Text, Text)> }
 
 pub EntrantIndexes is store.Indexes<(Text, Bib), Entrant> {
@@ -27,6 +28,23 @@ pub type Decision = disqualify | reinstate
 pub data Ruling { decision: Decision, reason: Reason, referee: Text, at: Moment }
 pub Ruling is Json
 
+// A change to an entry's name or chip, or its withdrawal, which has no `after`.
+pub data Correction {
+  bib: Bib,
+  before: Entrant,
+  after: Entrant?,
+  organizer: Text,
+  at: Moment,
+  reason: Reason?,
+}
+
+pub Correction is Json { writes_null = true }
+pub data CorrectionIndexes { bib: store.Index<Bib> }
+
+pub CorrectionIndexes is store.Indexes<(Text, Int), Correction> {
+  fn add_keys(edit self, _key: (Text, Int), correction: Correction) { @bib.add(correction.bib) }
+}
+
 pub type State {
   pub races: store.Table<Text, Race> = store.Table(),
   // By race and bib.
@@ -34,6 +52,9 @@ pub type State {
   pub reads: store.Table<ReadKey, ()> = store.Table(),
   // By race and bib, oldest first.
   pub rulings: store.Table<(Text, Bib), List<Ruling>> = store.Table(),
+  // By race and position in its record, which counts from 0.
+  pub corrections: store.Table<(Text, Int), Correction, store.InMemory, CorrectionIndexes> =
+    store.Table(),
 }
 
 pub State is store.Tables
@@ -71,10 +92,27 @@ fn adds_own_ruling(before: [Ruling], after: [Ruling], tx: Tx) -> Bool {
   after[..after.size - 1] == before and added.referee == tx.user_id and added.at == tx.now
 }
 
+// Whether a correction is a true account of what this change did to its bib.
+fn is_true(correction: Correction, race: Str, before: State, after: State, tx: Tx) -> Bool {
+  before.entrants.get((race, correction.bib)) == some(correction.before)
+    and after.entrants.get((race, correction.bib)) == correction.after
+    and correction.after != some(correction.before)
+    and correction.organizer == tx.user_id
+    and correction.at == tx.now
+}
+
+// Whether this change adds a correction of the bib to the end of its race's record.
+fn adds_correction(before: State, after: State, race: Str, bib: Bib) -> Bool {
+  of_bib = after.corrections.all_with_key(it => it.bib, bib).under(race)
+  of_bib.from((race, before.corrections.count_under(race)))
+    .keys()
+    .any(key => not before.corrections.has(key))
+}
+
 pub State is saved_state.Stored {
   fn rules(before: State, after: State, edit tx: Tx) {
     // A new table won't compile until it's listed here.
-    State { races, entrants, reads, rulings } = after
+    State { races, entrants, reads, rulings, corrections } = after
 
     organizer_sets_up = races.all_changes(before.races, (_, _, _) => access.is_by(tx, :organizer))
       and entrants.all_changes(before.entrants, (_, _, _) => access.is_by(tx, :organizer))
@@ -126,5 +164,20 @@ pub State is saved_state.Stored {
 
     kept_finishers_stay = tx.keeps_rule("nobody who has a time is withdrawn", finishers_stay)
     proved require kept_finishers_stay
+
+    is_recorded = entrants.all_changes(before.entrants, ((race, bib), old_entry, _) => {
+      old_entry is none or adds_correction(before, after, race, bib)
+    })
+
+    kept_is_recorded = tx.keeps_rule("no entry changes or goes without a correction", is_recorded)
+    proved require kept_is_recorded
+
+    record_is_true = corrections.all_changes(before.corrections, ((race, _), old_row, new_row) => {
+      old_row is none and new_row is some(added) and is_true(added, race, before, after, tx)
+    })
+
+    kept_record_is_true =
+      tx.keeps_rule("corrections are only added, and each is true", record_is_true)
+    proved require kept_record_is_true
   }
 }

@@ -15,8 +15,24 @@ fn ruling(decision: Decision) -> Ruling {
   Ruling { decision, reason: "Bus", referee: "kim", at: now }
 }
 
+fn correction_of(state: State, bib: Bib, after: Entrant?) -> Correction {
+  before = state.entrants.get(("city", bib)) else panic("it's entered")
+  Correction { bib, before, after, organizer: "kim", at: now, reason: "Mix-up" }
+}
+
+// Changes or withdraws an entry, and records that truly.
+fn correct(edit state: State, bib: Bib, after: Entrant?) {
+  state.corrections.put(("city", 1), correction_of(state, bib, after))
+  match after {
+    some(entrant) => state.entrants.put(("city", bib), entrant)
+    none => state.entrants.remove(("city", bib))
+  }
+}
+
+const di = Entrant { name: "Di", chip: "D" }
+
 // Whether the rules let Kim make this edit in this role. Bib 1 is disqualified, bib 2 has been
-// reinstated, bib 3 has no rulings or reads, and bib 4 has a time.
+// reinstated, bib 3 has had one correction, and bib 4 has a time.
 fn is_allowed(role: Role, make_edit: fn(edit State)) -> Bool {
   var before = State {}
   before.races.put("city", race_through("5k"))
@@ -28,6 +44,10 @@ fn is_allowed(role: Role, make_edit: fn(edit State)) -> Bool {
   for i, mat in ["start", "5k", "finish"] { before.reads.put(("city", "F", mat, now + 1m * i), ()) }
   before.rulings.put(("city", 1), [ruling(:disqualify)])
   before.rulings.put(("city", 2), [ruling(:disqualify), ruling(:reinstate)])
+  before.corrections.put(("city", 0), Correction {
+    ..correction_of(before, 3, before.entrants.get(("city", 3))),
+    before: di,
+  })
 
   var after = copy before, tx = saved_state.fake_tx("kim", now, role.number)
   make_edit(edit after)
@@ -39,7 +59,7 @@ test "each table is changed by one role" {
   role = each(Role.all)
   expect is_allowed(role, state => state.races.put("park", race_through("5k")))
     == (role == :organizer)
-  expect is_allowed(role, state => state.entrants.remove(("city", 3))) == (role == :organizer)
+  expect is_allowed(role, state => correct(edit state, 3, none)) == (role == :organizer)
   expect is_allowed(role, state => state.reads.put(("city", "A", "5k", now), ()))
     == (role == :station)
   expect is_allowed(role, state => state.rulings.put(("city", 3), [ruling(:disqualify)]))
@@ -68,12 +88,50 @@ test "not even a referee erases, rewords, backdates or misattributes a ruling" {
 }
 
 test "a ruling holds its runner's entry" {
-  changed = Entrant { name: "Di", chip: "D" }
-  expect not is_allowed(:organizer, state => state.entrants.put(("city", 1), changed))
-  expect is_allowed(:organizer, state => state.entrants.put(("city", 2), changed))
-  expect not is_allowed(:organizer, state => state.entrants.remove(("city", 2)))
+  expect not is_allowed(:organizer, state => correct(edit state, 1, di))
+  expect is_allowed(:organizer, state => correct(edit state, 2, di))
+  expect not is_allowed(:organizer, state => correct(edit state, 2, none))
 }
 
 test "a time keeps its runner in the race" {
-  expect not is_allowed(:organizer, state => state.entrants.remove(("city", 4)))
+  expect not is_allowed(:organizer, state => correct(edit state, 4, none))
+}
+
+test "an entry is added with no record, but doesn't change or go without its own" {
+  expect is_allowed(:organizer, state => state.entrants.put(("city", 5), di))
+  expect not is_allowed(:organizer, state => state.entrants.put(("city", 3), di))
+  expect not is_allowed(:organizer, state => state.entrants.remove(("city", 3)))
+  expect not is_allowed(:organizer, state => {
+    correct(edit state, 2, di)
+    state.entrants.remove(("city", 3))
+  })
+}
+
+fn may_correct(bib: Bib, reword: fn(edit Correction)) -> Bool {
+  is_allowed(:organizer, state => {
+    correct(edit state, bib, di)
+    _ = state.corrections.update(("city", 1), reword)
+  })
+}
+
+test "a correction can't be backdated, misattributed or untrue" {
+  expect may_correct(3, _ => {})
+  expect not may_correct(3, it => it.at = now - 1s)
+  expect not may_correct(3, it => it.organizer = "olga")
+  expect not may_correct(3, it => it.before.chip = "Z")
+  expect not may_correct(3, it => it.after = none)
+}
+
+test "nobody erases, rewords or makes up a correction" {
+  role = each(Role.all)
+  expect not is_allowed(role, state => state.corrections.remove(("city", 0)))
+  expect not is_allowed(role, state => {
+    _ = state.corrections.update(("city", 0), it => it.reason = "Typo")
+  })
+
+  expect not is_allowed(
+    role,
+    state => state.corrections.put(("city", 1), correction_of(state, 3, di)),
+  )
+  expect not is_allowed(role, state => correct(edit state, 3, Entrant { name: "Cy", chip: "C" }))
 }
