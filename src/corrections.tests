@@ -1,5 +1,8 @@
-import server/scenarios { Reply, wait }
-import ./scenes { enter, organizer, referee, rule_on, set_up_city, with_server }
+import server/scenarios { Reply, anonymous, kill, start, wait }
+import ./scenes {
+  city_race, enter, organizer, places, referee, result_for, rule_on, set_up_city, station, upload,
+  upload_run, with_server,
+}
 
 with scenarios
 
@@ -35,5 +38,99 @@ test "corrections are paged as results are, in the order that they were sent" {
     expect page.int_at("corrections.0.bib") == 1
     expect record("?offset=9&limit=10000").body == `{"total":3,"corrections":[]}`
     for query in ["?offset=-1", "?limit=0", "?limit=10001"] { expect record(query).status() == 400 }
+  })
+}
+
+test "a reason goes by the time that a bib has before the list, and not the one that it gains" {
+  with_server(() => {
+    set_up_city()
+    upload_run("Z", "08:00:00", "09:00:00")
+    expect enter([(1, "Ann", "Z")]).status() == 200 and places() == "1:1 2:null 3:null"
+    expect enter([(1, "Ann", "A")]).text_at("error") == "reason_needed"
+    expect enter([(1, "Anne", "Z")]).text_at("error") == "reason_needed"
+
+    null_reason = `{"entrants":[{"bib":1,"name":"Anne","chip":"Z"}],"reason":null}`
+    expect organizer().post("/races/city/entrants", null_reason).text_at("error") == "reason_needed"
+  })
+}
+
+fn total() -> Int { record().int_at("total") }
+fn withdraw(bib: Int) -> Reply { organizer().delete("/races/city/entrants/{bib}") }
+fn refusal(reply: Reply) -> Text { "{reply.status()} {reply.text_at("error")}" }
+
+// The correction at this offset, in a few words.
+fn summary(offset: Int) -> Text {
+  page = record("?offset={offset}&limit=1")
+  expect page.int_at("corrections.size") == 1 and page.text_at("corrections.0.organizer") == "olga"
+  holders = ["corrections.0.before", "corrections.0.after"].map(path => {
+    if page.json_at(path) == "null" { return "nobody" }
+    page.text_at("{path}.name") + " " + page.text_at("{path}.chip")
+  })
+
+  (bib, reason) = (page.int_at("corrections.0.bib"), page.json_at("corrections.0.reason"))
+  "{bib}: {holders.join(" to ")}, {reason}"
+}
+
+test "no result is taken away without a trace" {
+  with_server(() => {
+    _ = organizer().put("/races/city", city_race.replace(`"5k","10k"`, ""))
+    _ = enter([(1, "Ann", "A"), (2, "Bob", "B"), (3, "Cy", "C"), (4, "Di", "D")])
+    for chip in ["A", "B", "C", "D"] { _ = upload([(chip, "start", "09:00:00")]) }
+    _ = upload([("A", "finish", "09:20:00"), ("B", "finish", "09:22:00")])
+
+    // A finisher can't be withdrawn.
+    expect refusal(withdraw(1)) == "409 has_time"
+    expect result_for(1).int_at("place") == 1
+      and result_for(1).text_at("chip_time") == "0:20:00.000"
+    expect record().body == `{"total":0,"corrections":[]}`
+
+    // A runner whose finish is uploaded late can be, and can then be entered again.
+    expect withdraw(3).status() == 204
+    expect total() == 1 and summary(0) == "3: Cy C to nobody, null"
+    _ = upload([("C", "finish", "09:19:00")])
+    expect enter([(3, "Cy", "C")]).status() == 200
+    expect result_for(3).int_at("place") == 1 and total() == 1
+
+    // A list that corrects a finisher with no reason is refused whole.
+    unexplained = enter([(4, "Dinah", "D"), (1, "Ann", "Z")])
+    expect refusal(unexplained) == "409 reason_needed"
+    expect unexplained.text_at("message").starts_with("Bib 1 ")
+    expect enter([(4, "Dinah", "D"), (1, "Ann", "Z")], reason: " ").status() == 400
+    expect result_for(4).text_at("name") == "Di" and total() == 1
+
+    // An entry that's unchanged or new isn't a correction.
+    expect enter([(1, "Ann", "A"), (4, "Dinah", "D"), (5, "Ed", "E")]).int_at("field_size") == 5
+    expect total() == 2 and summary(1) == "4: Di D to Dinah D, null"
+
+    // A list's reason is recorded with each of its corrections.
+    expect enter([(2, "Bob", "A"), (1, "Ann", "B")], reason: "Chips were mixed up").status() == 200
+    expect places() == "3:1 2:2 1:3 4:null 5:null"
+    expect result_for(2).text_at("chip_time") == "0:20:00.000"
+    expect result_for(1).text_at("chip_time") == "0:22:00.000"
+    expect record("?offset=2&limit=1").int_at("total") == 4
+    expect summary(2) == `2: Bob B to Bob A, "Chips were mixed up"`
+    expect summary(3) == `1: Ann A to Ann B, "Chips were mixed up"`
+
+    // A bib that has had a ruling is only handed on with a reason, and keeps its rulings.
+    _ = rule_on(5, "disqualify", "Bandit")
+    expect refusal(enter([(5, "Flo", "F")])) == "409 disqualified"
+    expect refusal(enter([(5, "Flo", "F")], reason: "Bib was handed on")) == "409 disqualified"
+    _ = rule_on(5, "reinstate", "He had paid")
+    expect refusal(withdraw(5)) == "409 ruled_on"
+    expect refusal(enter([(5, "Flo", "F")])) == "409 reason_needed"
+    expect enter([(5, "Flo", "F")], reason: "Bib was handed on").status() == 200
+    expect total() == 5 and summary(4) == `5: Ed E to Flo F, "Bib was handed on"`
+    expect referee().get("/races/city/entrants/5/rulings").int_at("rulings.size") == 2
+
+    // The other refusals come first.
+    expect refusal(enter([(1, "Ann", "A")])) == "409 chip_taken" and total() == 5
+
+    // The record outlasts a crash, and any role can read it.
+    saved = record().body
+    kill()
+    start([])
+    expect record().body == saved and station().get("/races/city/corrections").body == saved
+    expect anonymous().get("/races/city/corrections").status() == 401
+    expect refusal(referee().get("/races/nope/corrections")) == "404 unknown_race"
   })
 }

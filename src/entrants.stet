@@ -5,7 +5,7 @@ import server/http { Request, Response, SignedIn }
 import server/saved_state { Tx }
 import server/verbs { Verbs }
 import ./access
-import ./names { Bib, Code, Name, NewName }
+import ./names { Bib, Code, Name, NewName, NewReason, Reason }
 import ./results
 import ./state { Correction, database, Entrant, State }
 
@@ -24,7 +24,7 @@ data Entry is Json { bib: Bib, name: NewName, chip: Code }
 
 type Entries = List<Entry> where it.size <= 10_000, "can have at most 10,000 entrants"
 
-data EntryList is Json { entrants: Entries }
+data EntryList is Json { entrants: Entries, reason: NewReason? }
   where Set.of(entrants.map(entry => entry.bib)).size == entrants.size, "can't have a bib twice"
 
 data FieldSize is Json { field_size: Int }
@@ -49,12 +49,22 @@ spec fn is_valid(state: State, tx: Tx, race: Str, list: EntryList) -> Bool {
   }
 }
 
+// Whether the list gives a reason, or corrects nobody who has a time or has had a ruling.
+spec fn is_explained(state: State, race: Str, list: EntryList) -> Bool {
+  list.reason is not none or every entry in list.entrants {
+    if state.entrants.has((race, entry.bib)) and not is_saved(state, race, entry) {
+      not state.rulings.has((race, entry.bib)) and not results.has_time(state, race, entry.bib)
+    }
+  }
+}
+
 // Adds each entrant, or corrects the one who already has that bib.
 fn save_all(edit state: State, tx: Tx, race: Str, list: EntryList) -> FieldSize {
-  // A list is accepted just if it's valid, and leaves its chips unshared and the field within its
-  // limit.
+  // A list is accepted just if it's valid and explained, and leaves its chips unshared and the
+  // field within its limit.
   claim succeeds
     == (is_valid(old state, tx, race, list)
+      and is_explained(old state, race, list)
       and state.entrants.count_under(race) <= 100_000
       and every entry in list.entrants {
         state.entrants.count_by(it => it.chip, (race, entry.chip)) <= 1
@@ -79,6 +89,13 @@ fn save_all(edit state: State, tx: Tx, race: Str, list: EntryList) -> FieldSize 
   access.permit(tx, :organizer)
   _ = state.race(race)
 
+  // This goes by the entries as they are before the list, though it's the last refusal.
+  unexplained = if list.reason is none {
+    list.entrants.first_where(entry => needs_reason(state, race, entry))
+  } else {
+    none
+  }
+
   // No bib is in the list twice, so saving one entry leaves the others as they were.
   prove list.entrants.all_distinct(entry => entry.bib)
   for done, entry in list.entrants {
@@ -93,7 +110,7 @@ fn save_all(edit state: State, tx: Tx, race: Str, list: EntryList) -> FieldSize 
         == (old state).entrants.row((race, list.entrants[i].bib))
     }
 
-    save(edit state, tx, race, entry)
+    save(edit state, tx, race, entry, list.reason)
   }
 
   // This comes after all of the edits, so that two runners can swap chips.
@@ -104,10 +121,23 @@ fn save_all(edit state: State, tx: Tx, race: Str, list: EntryList) -> FieldSize 
     fail error.conflict("A race has room for {max_field_size} entrants.", code: "race_full")
   }
 
+  if unexplained is some(entry) {
+    fail error.conflict(
+      "Bib {entry.bib} has a time or a ruling, so correcting it needs a reason.",
+      code: "reason_needed",
+    )
+  }
+
   FieldSize { field_size }
 }
 
-fn save(edit state: State, tx: Tx, race: Str, entry: Entry) {
+fn needs_reason(state: State, race: Str, entry: Entry) -> Bool {
+  state.entrants.get((race, entry.bib)) is some(current)
+    and current != Entrant { name: entry.name, chip: entry.chip }
+    and (state.rulings.has((race, entry.bib)) or results.has_time(state, race, entry.bib))
+}
+
+fn save(edit state: State, tx: Tx, race: Str, entry: Entry, reason: Reason?) {
   entrant = Entrant { name: entry.name, chip: entry.chip }
   current = state.entrants.get((race, entry.bib))
   if current == some(entrant) { return }
@@ -119,11 +149,21 @@ fn save(edit state: State, tx: Tx, race: Str, entry: Entry) {
   }
 
   state.entrants.put((race, entry.bib), entrant)
-  if current is some(before) { record(edit state, tx, race, entry.bib, before, entrant) }
+  if current is some(before) {
+    record(edit state, tx, race, entry.bib, before, entrant, reason)
+  }
 }
 
-fn record(edit state: State, tx: Tx, race: Str, bib: Bib, before: Entrant, after: Entrant?) {
-  correction = Correction { bib, before, after, organizer: tx.user_id, at: tx.now, reason: none }
+fn record(
+  edit state: State,
+  tx: Tx,
+  race: Str,
+  bib: Bib,
+  before: Entrant,
+  after: Entrant?,
+  reason: Reason?,
+) {
+  correction = Correction { bib, before, after, organizer: tx.user_id, at: tx.now, reason }
   state.corrections.insert((race, state.corrections.count_under(race)), correction)
 }
 
@@ -168,7 +208,7 @@ fn withdraw(caller: SignedIn<Text>, request: Request, race: Code, bib: Bib) -> R
     }
 
     state.entrants.remove((race, bib))
-    record(edit state, tx, race, bib, entrant, none)
+    record(edit state, tx, race, bib, entrant, after: none, reason: none)
     http.empty(204)
   })
 }

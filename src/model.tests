@@ -8,7 +8,7 @@ pub data Ruling is Json { decision: Text, reason: Text, referee: Text }
 pub data Problem is Json { kind: Text, mat: Text, after: Text? = none }
 
 pub data Holder is Json { name: Text, chip: Text }
-pub data Correction is Json { bib: Int, before: Holder, after: Holder? }
+pub data Correction is Json { bib: Int, before: Holder, after: Holder?, reason: Text? }
 
 // A runner's line in the results.
 pub data Line is Json {
@@ -103,7 +103,7 @@ fn Race.problems(self, chip: Str) -> List<Problem> {
 
 pub type Action =
   | set_course(List<Text>)
-  | enter(List<Entry>)
+  | enter(List<Entry>, reason: Text?)
   | withdraw(bib: Int)
   | upload(List<Read>)
   | rule(bib: Int, Ruling)
@@ -113,7 +113,7 @@ pub type Action =
 pub fn Race.apply(edit self, action: Action) -> Text {
   match action {
     :set_course(mats) => @set_course(mats)
-    :enter(entries) => @enter(entries)
+    :enter(entries, reason) => @enter(entries, reason)
     :withdraw(bib) => @withdraw(bib)
     :upload(reads) => @upload(reads)
     :rule(bib, ruling) => @rule(bib, ruling)
@@ -126,20 +126,27 @@ fn Race.set_course(edit self, mats: [Text]) -> Text {
   "ok"
 }
 
-fn Race.enter(edit self, sent: [Entry]) -> Text {
+fn Race.enter(edit self, sent: [Entry], reason: Text?) -> Text {
   if sent.any(entry => @is_disqualified(entry.bib) and not @entries.has(entry)) {
     return "disqualified"
   }
 
   entries = @entries.filter(entry => sent.all(it => it.bib != entry.bib)) + sent
   if entries.any(entry => entries.count(it => it.chip == entry.chip) > 1) { return "chip_taken" }
+
+  var made = List<Correction>()
   for entry in sent {
     if @holder_of(entry.bib) is some(before) and not @entries.has(entry) {
       after = Holder { name: entry.name, chip: entry.chip }
-      @corrections.push(Correction { bib: entry.bib, before, after })
+      made.push(Correction { bib: entry.bib, before, after, reason })
     }
   }
 
+  if reason is none and made.any(it => @has_time(it.bib) or not @rulings_on(it.bib).is_empty()) {
+    return "reason_needed"
+  }
+
+  @corrections += made
   @entries = entries
   "field of {@entries.size}"
 }
@@ -149,7 +156,7 @@ fn Race.withdraw(edit self, bib: Int) -> Text {
   if not @rulings_on(bib).is_empty() { return "ruled_on" }
   if @has_time(bib) { return "has_time" }
   @entries.retain(entry => entry.bib != bib)
-  @corrections.push(Correction { bib, before, after: none })
+  @corrections.push(Correction { bib, before, after: none, reason: none })
   "ok"
 }
 

@@ -15,7 +15,7 @@ pub type Bib = Int where 0 <= it <= 999_999_999
 pub type Name = Text
   where it.size <= 200 and not is_blank(it), "must be 1 to 200 bytes, and not blank"
 
-// Why a referee ruled as they did.
+// Why a referee ruled as they did, or an organizer corrected an entry.
 pub type Reason = Text
   where it.size <= 2000 and not is_blank(it), "must be 1 to 2,000 bytes, and not blank"
 

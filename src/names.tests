@@ -19,6 +19,7 @@ test "what's at a limit is accepted, and what's past it is refused" {
     expect enter([(0 - extra, "Ed", "E")]).status() == status
     expect enter([(4, "n".repeat(200 + extra), "F")]).status() == status
     expect enter([(5, "Flo", "c".repeat(64 + extra))]).status() == status
+    expect enter([(2, "Bob", "B")], reason: "r".repeat(2000 + extra)).status() == status
     expect upload([("c".repeat(64 + extra), "start", "08:00:00")]).status() == status
     expect referee().get("/races/city/results?limit={10_000 + extra}").status() == status
     expect referee().get("/races/city/results?limit={1 - extra}").status() == status
@@ -61,7 +62,7 @@ const unseen: [(u32, u32)] = [
 ]
 
 // Each place where a caller writes something for people to read.
-type Wording = race_name | runner_name | reason
+type Wording = race_name | runner_name | reason | list_reason
 
 // Sends the text, and returns it as the server then shows it, or none if it got 400.
 fn round_trip(wording: Wording, text: Str) -> Text? {
@@ -73,6 +74,8 @@ fn round_trip(wording: Wording, text: Str) -> Text? {
     )
     :runner_name => (enter([(1, text, "A")]), "/races/city/entrants/1", "name")
     :reason => (rule_on(1, "disqualify", text), "/races/city/results/1", "ruling.reason")
+    :list_reason =>
+      (enter([(1, "Anne", "A")], reason: text), "/races/city/corrections", "corrections.0.reason")
   }
 
   if reply.status() == 400 { none } else { referee().get(path).text_at(field) }

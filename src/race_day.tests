@@ -53,6 +53,10 @@ fn random_reads(edit rng: random.Rng, race: Race) -> List<Read> {
   reads
 }
 
+fn random_reason(edit rng: random.Rng) -> Text? {
+  if rng.below(2) == 0 { "Form {rng.below(1000)}" } else { none }
+}
+
 fn random_ruling(edit rng: random.Rng) -> Ruling {
   Ruling {
     decision: one_of(edit rng, ["disqualify", "reinstate"]),
@@ -64,7 +68,7 @@ fn random_ruling(edit rng: random.Rng) -> Ruling {
 fn random_action(edit rng: random.Rng, race: Race) -> Action {
   match rng.below(16) {
     0 => :set_course(if rng.below(3) == 0 { race.mats } else { random_course(edit rng) })
-    1..=5 => :enter(random_entries(edit rng, race))
+    1..=5 => :enter(random_entries(edit rng, race), random_reason(edit rng))
     6 => :withdraw(one_of(edit rng, bibs))
     7..=11 => :upload(random_reads(edit rng, race))
     else => :rule(one_of(edit rng, bibs), random_ruling(edit rng))
@@ -76,7 +80,7 @@ fn send(name: Str, action: Action) -> Text {
   reply = request(name, action)
   if reply.status() >= 400 { return reply.text_at("error") }
   match action {
-    :enter(_) => "field of {reply.int_at("field_size")}"
+    :enter(_, _) => "field of {reply.int_at("field_size")}"
     :upload(_) => "{reply.int_at("added")} added, {reply.int_at("duplicates")} duplicates"
     :set_course(_) | :withdraw(_) | :rule(_, _) => "ok"
   }
@@ -92,8 +96,10 @@ fn request(name: Str, action: Action) -> Reply {
       organizer()
         .put("/races/{name}", json.object().put("name", name).object("course", course).finish())
     }
-    :enter(entries) =>
-      organizer().post("/races/{name}/entrants", json.object().put("entrants", entries).finish())
+    :enter(entries, reason) => organizer().post(
+      "/races/{name}/entrants",
+      json.object().put("entrants", entries).put("reason", reason).finish(),
+    )
     :withdraw(bib) => organizer().delete("/races/{name}/entrants/{bib}")
     :upload(reads) =>
       station().post("/races/{name}/reads", json.object().put("reads", reads).finish())
@@ -192,6 +198,7 @@ test "those race days reach every refusal, and every kind of result" {
     "unknown_bib",
     "ruled_on",
     "has_time",
+    "reason_needed",
     "unknown_mat",
     "already_disqualified",
     "not_disqualified",
@@ -230,7 +237,7 @@ test "when every role acts on one runner at once, it's as if they took turns" {
     var race = Race { mats: ["start", "finish"] }
     for action in [
       Action.set_course(race.mats),
-      :enter([Entry { bib: 1, name: "Ann", chip: "A" }]),
+      :enter([Entry { bib: 1, name: "Ann", chip: "A" }], none),
     ] {
       expect send("city", action) == race.apply(action)
     }
@@ -238,7 +245,10 @@ test "when every role acts on one runner at once, it's as if they took turns" {
     actions: List<Action> = [
       :rule(1, Ruling { decision: "disqualify", reason: "Bus", referee: "rita" }),
       :rule(1, Ruling { decision: "reinstate", reason: "Twin", referee: "raj" }),
-      :enter([Entry { bib: 1, name: "Ann", chip: "B" }, Entry { bib: 2, name: "Ann", chip: "A" }]),
+      :enter(
+        [Entry { bib: 1, name: "Ann", chip: "B" }, Entry { bib: 2, name: "Ann", chip: "A" }],
+        none,
+      ),
       :withdraw(1),
       :set_course(["start", "5k", "finish"]),
       :upload([

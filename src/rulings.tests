@@ -107,7 +107,8 @@ test "an organizer can't get round a ruling by changing the entry" {
     expect enter([(1, "Ann", "A")]).status() == 200 and places() == "2:1 1:null 3:null"
 
     _ = rule_on(1, "reinstate", "That was her twin")
-    expect enter([(1, "Anne", "A")]).status() == 200
+    expect enter([(1, "Anne", "A")]).text_at("error") == "reason_needed"
+    expect enter([(1, "Anne", "A")], reason: "Misspelled").status() == 200
     expect organizer().delete("/races/city/entrants/1").text_at("error") == "ruled_on"
   })
 }

@@ -28,7 +28,11 @@ pub fn set_up_city() {
   expect enter([(1, "Ann", "A"), (2, "Bo", "B"), (3, "Cy", "C")]).status() == 200
 }
 
-pub fn enter(entries: [(Int, Str, Str)], client: TestClient = organizer()) -> Reply {
+pub fn enter(
+  entries: [(Int, Str, Str)],
+  client: TestClient = organizer(),
+  reason: Str? = none,
+) -> Reply {
   items = entries.map(
     ((bib, name, chip)) => json.object()
       .put("bib", bib)
@@ -36,7 +40,8 @@ pub fn enter(entries: [(Int, Str, Str)], client: TestClient = organizer()) -> Re
       .put("chip", chip)
       .finish()
   )
-  client.post("/races/city/entrants", `{"entrants":[` + items.join(",") + "]}")
+  rest = if reason is some(text) { `,"reason":` + json.quote(text) } else { "" }
+  client.post("/races/city/entrants", `{"entrants":[` + items.join(",") + "]" + rest + "}")
 }
 
 // Each read is a chip, a mat and a time of day on race day.

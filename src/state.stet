@@ -179,5 +179,15 @@ pub State is saved_state.Stored {
     kept_record_is_true =
       tx.keeps_rule("corrections are only added, and each is true", record_is_true)
     proved require kept_record_is_true
+
+    says_why = corrections.all_changes(before.corrections, ((race, _), _, new_row) => {
+      new_row is not some(added)
+        or added.reason is not none
+        or not (before.rulings.has((race, added.bib)) or results.has_time(before, race, added.bib))
+    })
+
+    kept_says_why =
+      tx.keeps_rule("a correction says why if its bib had a time or a ruling", says_why)
+    proved require kept_says_why
   }
 }

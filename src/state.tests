@@ -135,3 +135,9 @@ test "nobody erases, rewords or makes up a correction" {
   )
   expect not is_allowed(role, state => correct(edit state, 3, Entrant { name: "Cy", chip: "C" }))
 }
+
+test "a correction needs a reason if its bib had a time or a ruling" {
+  bib = each(2, 3, 4)
+  expect may_correct(bib, _ => {})
+  expect may_correct(bib, it => it.reason = none) == (bib == 3)
+}
