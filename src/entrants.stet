@@ -12,12 +12,16 @@ import ./state { Correction, database, Entrant, State }
 const max_field_size = 100_000
 
 pub fn add_routes(edit router: http.Router<Text>) {
-  router.with(http.Options { max_body: 4 << 20, cpu: 2s }, group => {
-    group.write("POST /races/:race/entrants", enter)
+  // Finding out who has a time may mean going through all of a race's reads.
+  router.with(http.Options { cpu: 30s }, group => {
+    group.with(http.Options { max_body: 4 << 20 }, lists => {
+      lists.write("POST /races/:race/entrants", enter)
+    })
+
+    group.write("DELETE /races/:race/entrants/:bib", withdraw)
   })
 
   router.read("GET /races/:race/entrants/:bib", show)
-  router.write("DELETE /races/:race/entrants/:bib", withdraw)
 }
 
 data Entry is Json { bib: Bib, name: NewName, chip: Code }

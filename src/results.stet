@@ -155,6 +155,8 @@ pub fn has_time(state: State, race: Str, bib: Bib) -> Bool {
 
   state.races.get(race) is some(found)
     and state.entrants.get((race, bib)) is some(entrant)
+    // Most runners with no time haven't finished, which spares a look at every other mat.
+    and not times_at(state, race, entrant.chip, found.course.finish).is_empty()
     and timing.judge(reads_of(state, race, entrant.chip, found.course.mats())) is :timed(_)
 }
 

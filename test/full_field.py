@@ -11,6 +11,7 @@ RUNNERS, BATCH, MAX_READS = 100_000, 10_000, 5_000_000
 MAT_COUNT, READ_COUNT = map(int, sys.argv[1:3] or (3, 3))
 IS_BACKWARDS = sys.argv[3:] == ["backwards"]
 MATS = [f"mat{n}".ljust(64, "_") for n in range(MAT_COUNT)]
+LONGEST_REASON = "\x01" * 1999 + "r"  # JSON takes six bytes for a control character.
 ROLES = ("organizer", "referee", "station")
 
 
@@ -70,6 +71,28 @@ def upload_shuffled():
         assert call("station", "POST", "/reads", {"reads": [read(RUNNERS, 0)]}, 409)["error"] == "race_full"
 
 
+def correct_a_batch():
+    """With no reason, the server has to find out who has a time. With one, it saves the most."""
+    renamed = [entrant(bib) | {"name": "m" * 200} for bib in range(BATCH)]
+    overfull = {"entrants": [renamed[0], entrant(RUNNERS)]}
+    assert call("organizer", "POST", "/entrants", overfull, 409)["error"] == "race_full"
+    if READ_COUNT == MAT_COUNT and not IS_BACKWARDS:
+        assert call("organizer", "POST", "/entrants", {"entrants": renamed}, 409)["error"] == "reason_needed"
+        call("organizer", "POST", "/entrants", {"entrants": renamed, "reason": "Misspelled"})
+    else:
+        call("organizer", "POST", "/entrants", {"entrants": renamed})
+    restored = [entrant(bib) for bib in range(BATCH)]
+    call("organizer", "POST", "/entrants", {"entrants": restored, "reason": LONGEST_REASON})
+
+
+def check_corrections():
+    assert len(call("referee", "GET", "/corrections")["corrections"]) == 1000
+    page = call("referee", "GET", f"/corrections?offset={BATCH}&limit={BATCH}")
+    assert page["total"] == 2 * BATCH
+    assert [it["bib"] for it in page["corrections"]] == list(range(BATCH))
+    assert all(it["reason"] == LONGEST_REASON for it in page["corrections"])
+
+
 def review_without_ranking(bib, status, ranking_time):
     """Takes the best of several tries, since the machine may be busy."""
     times = []
@@ -106,10 +129,12 @@ try:
     ruling = {"decision": "disqualify", "reason": "r" * 2000}
     call("referee", "POST", f"/entrants/{RUNNERS - 1}/rulings", ruling, 201)
     upload_shuffled()
+    correct_a_batch()
     server.kill()
     server.wait()
     server = start()
     check_results()
+    check_corrections()
     server.terminate()
     assert server.wait(30) == 0, "the server didn't stop cleanly"
 finally:
