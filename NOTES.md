@@ -44,7 +44,9 @@ The spec is silent on these. Each has the answer that the program gives today.
 - A name or a reason needs a visible character, so blank, zero-width or control ones alone get 400.
 - Disqualifying a runner who already is, or reinstating one who isn't, gets 409 and isn't recorded.
 - Once the data takes three quarters of the server's memory, new reads and entries get 507. Results
-  are still shown, and a ruling is still saved if its reason has up to 900 bytes.
+  are still shown, and a ruling is still saved if its reason has up to 900 bytes. So is a
+  withdrawal, or a list that adds nobody and whose corrections take up to about 1 KB. These share a
+  reserve, which had room for about 3,000 corrections on a server with 128 MB.
 - An entry can't be changed while it's disqualified, or withdrawn once it has had any ruling. The
   latter gets `ruled_on`, even if the runner has a time.
 - A list only gets `reason_needed` if nothing else refuses it, and a reason lifts no other refusal.

@@ -35,6 +35,8 @@ data FieldSize is Json { field_size: Int }
 
 fn enter(caller: SignedIn<Text>, request: Request, race: Code, list: EntryList) -> Response {
   database.write(request, caller, (state, tx) => {
+    // A full store takes no new runners, but a correction isn't refused just for its record.
+    if list.entrants.all(entry => state.entrants.has((race, entry.bib))) { tx.allow_when_full() }
     http.json_of(200, save_all(edit state, tx, race, list))
   })
 }

@@ -1,5 +1,5 @@
 #!/usr/bin/env python3
-"""Has a station fill the built server's memory with reads, and then has a referee review and rule."""
+"""Has a station fill the built server's memory with reads, and then has officials rule and correct."""
 import http.client, json, os, random, subprocess
 
 ROLES = ("organizer", "referee", "station")
@@ -11,7 +11,7 @@ def call(role, method, path, body=None):
     headers = {"authorization": f"Bearer {role}-0123456789abcdef", "content-type": "application/json"}
     connection.request(method, "/races/city" + path, body and json.dumps(body), headers)
     reply = connection.getresponse()
-    return reply.status, json.loads(reply.read())
+    return reply.status, json.loads(reply.read() or "null")
 
 
 def upload_strays(count):
@@ -21,6 +21,11 @@ def upload_strays(count):
 
 def rule(decision, reason):
     return call("referee", "POST", "/entrants/1/rulings", {"decision": decision, "reason": reason})
+
+
+def enter(bib, name):
+    entrants = [{"bib": bib, "name": name, "chip": f"chip{bib}"}]
+    return call("organizer", "POST", "/entrants", {"entrants": entrants, "reason": "As on the form"})
 
 
 def fill_memory():
@@ -40,6 +45,7 @@ try:
     course = {"start": "start", "checkpoints": [], "finish": "finish"}
     assert call("organizer", "PUT", "", {"name": "City", "course": course})[0] == 201
     assert call("organizer", "POST", "/entrants", {"entrants": [{"bib": 1, "name": "Ann", "chip": "A"}]})[0] == 200
+    assert enter(2, "Bo")[0] == 200
     for decision in "disqualify", "reinstate":
         assert rule(decision, "r" * 2000)[0] == 201
     for decision, outcome in ("disqualify", "disqualified"), ("reinstate", "no_time"):
@@ -47,5 +53,9 @@ try:
         status, reply = rule(decision, "r" * 900)  # The store's reserve takes changes of up to about 1 KB.
         assert status == 201, (status, reply)
         assert call("referee", "GET", "/results/1")[1]["status"] == outcome
+    fill_memory()
+    assert enter(2, "Bob")[0] == 200
+    assert call("organizer", "DELETE", "/entrants/2")[0] == 204
+    assert call("referee", "GET", "/corrections")[1]["total"] == 2
 finally:
     server.kill()
