@@ -7,7 +7,7 @@ import server/verbs { Verbs }
 import ./access
 import ./names { Bib, Code, Name, NewName, NewReason, Reason }
 import ./results
-import ./state { Correction, database, Entrant, State }
+import ./state { Correction, database, Entrant, has_new_correction, State }
 
 const max_field_size = 100_000
 
@@ -86,6 +86,23 @@ fn save_all(edit state: State, tx: Tx, race: Str, list: EntryList) -> FieldSize 
       or (key.0 == race and any entry in list.entrants { entry.bib == key.1 })
   }
 
+  // Each entry that it changes gets a correction.
+  claim if succeeds {
+    every bib: Bib {
+      if (old state).entrants.row((race, bib)) is some(was)
+          and state.entrants.row((race, bib)) != some(was) {
+        has_new_correction(old state, state, race, bib)
+      }
+    }
+  }
+
+  // Each correction that it adds is on this race's record, with the reason that was sent.
+  claim every key: (Text, Int) {
+    if state.corrections.row(key) is some(added) and not (old state).corrections.has(key) {
+      key.0 == race and added.reason == list.reason
+    }
+  }
+
   claim identical(state, State {
     ..old state,
     entrants: state.entrants,
@@ -104,6 +121,7 @@ fn save_all(edit state: State, tx: Tx, race: Str, list: EntryList) -> FieldSize 
 
   // No bib is in the list twice, so saving one entry leaves the others as they were.
   prove list.entrants.all_distinct(entry => entry.bib)
+  spec var positions: [Size] = []  // Where each entry's correction goes, if it makes one.
   for done, entry in list.entrants {
     invariant every i in 0..done { is_saved(state, race, list.entrants[i]) }
     invariant every i in 0..done {
@@ -116,6 +134,24 @@ fn save_all(edit state: State, tx: Tx, race: Str, list: EntryList) -> FieldSize 
         == (old state).entrants.row((race, list.entrants[i].bib))
     }
 
+    invariant every key: (Text, Int) {
+      if (old state).corrections.has(key) {
+        state.corrections.has(key)
+      } else if state.corrections.row(key) is some(added) {
+        key.0 == race and added.reason == list.reason
+      }
+    }
+
+    invariant positions.size == done
+    invariant every i in 0..done {
+      if (old state).entrants.has((race, list.entrants[i].bib))
+          and not is_saved(old state, race, list.entrants[i]) {
+        not (old state).corrections.has((race, positions[i]))
+          and state.corrections.row((race, positions[i]))?.bib == some(list.entrants[i].bib)
+      }
+    }
+
+    spec positions += [state.corrections.count_under(race)]
     save(edit state, tx, race, entry, list.reason)
   }
 

@@ -39,10 +39,12 @@ pub data Correction {
 }
 
 pub Correction is Json { writes_null = true }
-pub data CorrectionIndexes { bib: store.Index<Bib> }
+pub data CorrectionIndexes { bib: store.Index<(Text, Bib)> }
 
 pub CorrectionIndexes is store.Indexes<(Text, Int), Correction> {
-  fn add_keys(edit self, _key: (Text, Int), correction: Correction) { @bib.add(correction.bib) }
+  fn add_keys(edit self, key: (Text, Int), correction: Correction) {
+    @bib.add((key.0, correction.bib))
+  }
 }
 
 pub type State {
@@ -101,12 +103,30 @@ fn is_true(correction: Correction, race: Str, before: State, after: State, tx: T
     and correction.at == tx.now
 }
 
-// Whether this change adds a correction of the bib to the end of its race's record.
+// Whether the race's record has a correction of this bib that it didn't have before.
+pub spec fn has_new_correction(before: State, after: State, race: Str, bib: Bib) -> Bool {
+  any key: (Text, Int) {
+    key.0 == race
+      and not before.corrections.has(key)
+      and after.corrections.row(key)?.bib == some(bib)
+  }
+}
+
 fn adds_correction(before: State, after: State, race: Str, bib: Bib) -> Bool {
-  of_bib = after.corrections.all_with_key(it => it.bib, bib).under(race)
-  of_bib.from((race, before.corrections.count_under(race)))
-    .keys()
-    .any(key => not before.corrections.has(key))
+  claim result == has_new_correction(before, after, race, bib)
+
+  // Going backward finds it at once, however often the bib has been corrected.
+  for row in after.corrections.all_with_key(it => it.bib, (race, bib)).reversed() {
+    invariant every key: (Text, Int) {
+      if key.0 == race and after.corrections.row(key)?.bib == some(bib) {
+        before.corrections.has(key) or _rest.rows_left().has(key)
+      }
+    }
+
+    if not before.corrections.has(row.key()) { return true }
+  }
+
+  false
 }
 
 pub State is saved_state.Stored {
