@@ -123,6 +123,7 @@ fn save_all(edit state: State, tx: Tx, race: Str, list: EntryList) -> FieldSize 
   prove list.entrants.all_distinct(entry => entry.bib)
   spec var positions: [Size] = []  // Where each entry's correction goes, if it makes one.
   for done, entry in list.entrants {
+    // The entries so far are saved, and none of them changed a disqualified runner.
     invariant every i in 0..done { is_saved(state, race, list.entrants[i]) }
     invariant every i in 0..done {
       is_saved(old state, race, list.entrants[i])
@@ -142,6 +143,7 @@ fn save_all(edit state: State, tx: Tx, race: Str, list: EntryList) -> FieldSize 
       }
     }
 
+    // Each entry so far that changed a runner has a new correction at its position.
     invariant positions.size == done
     invariant every i in 0..done {
       if (old state).entrants.has((race, list.entrants[i].bib))
