@@ -54,6 +54,15 @@ test "a reason goes by the time that a bib has before the list, and not the one 
   })
 }
 
+test "the refusal names the first bib in the list that needs a reason" {
+  with_server(() => {
+    set_up_city()
+    for chip in ["A", "B"] { upload_run(chip, "08:00:00", "09:00:00") }
+    reply = enter([(3, "Cyd", "C"), (2, "Bob", "B"), (1, "Anne", "A")])
+    expect reply.text_at("message").starts_with("Bib 2 ")
+  })
+}
+
 fn total() -> Int { record().int_at("total") }
 fn withdraw(bib: Int) -> Reply { organizer().delete("/races/city/entrants/{bib}") }
 fn refusal(reply: Reply) -> Text { "{reply.status()} {reply.text_at("error")}" }
