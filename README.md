@@ -34,13 +34,14 @@ If callers reach it by a domain name, list that in `HOSTS`.
 | Route | Who | What it does |
 |-|-|-|
 | `PUT /races/:race` | organizer | Sets up or corrects a race |
-| `POST /races/:race/entrants` | organizer | Adds runners, or corrects them by bib |
+| `POST /races/:race/entrants` | organizer | Adds runners, or corrects them by bib, with an optional `reason` |
 | `DELETE /races/:race/entrants/:bib` | organizer | Withdraws a runner who has no time or ruling |
 | `POST /races/:race/reads` | station | Stores reads, and counts those `added` and the `duplicates` |
 | `POST /races/:race/entrants/:bib/rulings` | referee | Records a `disqualify` or a `reinstate` |
 | `GET /races/:race/results?offset=0&limit=1000` | any role | The ranked field, and then those with no place |
 | `GET /races/:race/results/:bib` | any role | One runner's result |
 | `GET /races/:race/entrants/:bib/rulings` | any role | Who ruled what, when and why |
+| `GET /races/:race/corrections?offset=0&limit=1000` | any role | The `total` and the `corrections`, oldest first |
 | `GET /races/:race/chips/:chip/reads?from=` | any role | A chip's reads. Pass a page's `next` as `from` |
 | `GET /races/:race`, `GET /races/:race/entrants/:bib` | any role | What was set up |
 | `GET /healthz` | no token | Whether the server is up |
@@ -55,6 +56,17 @@ reads a runner in the race, warming up over the start or walking back over the f
 
 **Problems.** A read is *in sequence* if it's later than an in-sequence read of each earlier mat
 that has one. A mat with no read is missing, and one whose reads all fail that is out of sequence.
+
+**Corrections.** A *correction* is a change to an entered bib's name or chip, or a withdrawal. A time
+comes from the chip's reads, so an organizer's correction can change who has a time. Rulings stay
+with the bib, whatever its name becomes. Each correction is recorded for good, as in
+
+    {"bib": 1, "before": {"name": "Ann", "chip": "A"}, "after": {"name": "Ann", "chip": "B"},
+     "organizer": "olga", "at": "2027-03-01T10:15:00.000Z", "reason": "Chips were mixed up"}
+
+`after` is null for a withdrawal, and `reason` is null if none was given. A list that corrects a bib
+that has a chip time, or has had any ruling, needs a `reason` beside `entrants`, or it gets 409
+`reason_needed`. Withdrawing such a bib gets 409 `has_time` or `ruled_on`.
 
 ## What's proved, and what's tested
 **Proved** for calls that return, taking the library's sign-in and store as given.
@@ -90,8 +102,16 @@ Rulings and set-up:
 - Only an organizer changes a race or an entry, and only a station adds a read.
 - An organizer can set any course until the race has a read, can always correct its name, and can
   withdraw any runner who has no time or ruling. Their list of entrants is accepted unless the race
-  is unknown, or it would change a disqualified runner, share a chip or overfill the field. A race or
-  an entry is saved as it was sent, and saving or withdrawing one changes nothing else.
+  is unknown, it lacks a reason that it needs, or it would change a disqualified runner, share a chip
+  or overfill the field. A race or an entry is saved as it was sent, and saving or withdrawing one
+  changes nothing else, except to record a correction.
+
+Corrections:
+- No route changes a runner's name or chip, or withdraws them, without adding a correction in the
+  same change. It has their entry before and after, the organizer's name and the server's time.
+- No route edits or removes a correction, or adds one for a bib that's new or unchanged.
+- If the runner's result showed a chip time just before, or they had had a ruling, the correction
+  has a reason. A list's corrections have the reason that was sent with it.
 
 **Where the proofs stop.** They begin with a request that's been parsed and given a role, and end
 with the record that's written as JSON. What's said of "no route" and of who may change what covers
@@ -109,9 +129,11 @@ share a chip, and the limits on names and sizes in NOTES.md.
   missing.
 - Which handler a path reaches, reading and writing JSON and dates, the `h:mm:ss` text of a time,
   and which error code a refusal has.
-- The routes that show a race, an entry, a runner's rulings and a chip's reads.
-- That acknowledged uploads and rulings survive crashes, power cuts and disk faults.
-- That a referee can still rule once uploads have filled the server's memory.
+- The routes that show a race, an entry, a runner's rulings, a chip's reads and the corrections.
+- That corrections are listed once each, in the order that they were made.
+- That acknowledged uploads, rulings and corrections survive crashes, power cuts and disk faults.
+- That a referee can still rule, and an organizer correct an entry, once uploads have filled the
+  server's memory.
 - That callers who act at once get the answers that they would if they took turns.
 
 The whole server is also compared with a plain model, src/model.tests, after shuffled and concurrent
@@ -122,3 +144,7 @@ Each page, and each placed runner's result, ranks the field afresh. For 100,000 
 slow/ has that run. On four cores, 4 such requests at once were all answered, but of 16, most got 504
 after 30 s. Uploads, rulings and the results of runners with no place stayed quick meanwhile. A page
 that would take over 512 MiB to write gets 507, and needs a smaller `limit`.
+
+A list of 10,000 corrections takes about 0.3 s. With no reason, the server has to find out who has a
+time, while other writes wait. That took 3 s for 10,000 runners who crossed 102 mats out of order, and
+5 s to withdraw a runner whose chip had all 5 million reads.
