@@ -2,15 +2,14 @@
 
 ## Open questions
 The spec is silent on these. Each has the answer that the program gives today.
-- **Should a run before the race count?** It does, as there's no gun time. On a course with no
-  checkpoints, a runner who warms up over the start and then the finish can win with that time, and
-  a referee can only disqualify them. A race could have an opening time, before which no read counts.
-- **What if a station's clock is wrong, or its token is stolen?** Its reads count as sent, can't be
-  withdrawn, and can fill a race to its limit. A referee could be allowed to void reads.
+- **What if a station's token is stolen?** A referee can void its reads, but they stay stored, so
+  they can still fill a race to its limit.
+- **Should a lifted void count toward a race's 1,000?** It does, as it stays on record.
 
 ## What must always hold
-1. I get a time only if my reads show the start, every checkpoint and the finish in course order.
-   If they do, I get one, and if they don't, my result says what's missing or out of sequence.
+1. I get a time only if my reads that count show the start, every checkpoint and the finish in course
+   order. If they do, I get one, and if they don't, my result says what's missing, out of sequence
+   or outside my wave's window.
 2. My time runs from my own start crossing to my finish.
 3. Nobody slower is placed ahead of me, and nobody disqualified or without a time has a place.
 4. The same reads give the same results, in whatever order and however often they're uploaded.
@@ -18,9 +17,15 @@ The spec is silent on these. Each has the answer that the program gives today.
 5. Only a referee can disqualify or reinstate me, and the reason is always on record.
 6. No upload undoes a ruling.
 7. While I have a chip time, nobody can withdraw me.
-8. My name and chip never change, and my entry never goes, without a lasting record of who did it,
-   when, and what it was before.
+8. My name, chip and wave never change, and my entry never goes, without a lasting record of who did
+   it, when, and what it was before.
 9. If I had a time or a ruling then, the record also says why.
+10. My result comes from exactly the reads that count, in whatever order the reads, waves and voids
+    arrived. A voided read doesn't count. If I'm in a wave, nor does a read before its gun, or a
+    start read after it closes. Every span includes both its ends.
+11. Only a referee voids or lifts. No read of mine stops counting without a lasting record of who
+    did it and when, and why if I had a time.
+12. No wave, void or lift disqualifies or reinstates me.
 
 ## Other rules
 - A role has only its own rights: an organizer can't rule or upload, and a referee can't set up.
@@ -28,10 +33,16 @@ The spec is silent on these. Each has the answer that the program gives today.
 - The server won't start without all three lists of tokens, or if a token is in two of them.
   A list that's meant to be empty is written `{}`.
 - Times are kept to the millisecond, and anything finer is dropped. Two reads at the same
-  millisecond aren't in order.
-- A read may have any date in the years 0000 to 9999 in UTC, and gets 400 outside them.
+  millisecond aren't in order. A wave's or a void's times are cut short before they're compared.
+- A read, a wave or a void may have any date in the years 0000 to 9999 in UTC, or else gets 400.
 - Crossing the start again before the first checkpoint, or before the finish if there's none,
-  restarts the clock.
+  restarts the clock, if that read counts.
+- A runner in no wave has no gun, so a run before the race counts unless it's voided.
+- Waves aren't deleted. Sending a wave's times again records nothing, even with a reason.
+- A list that leaves out a runner's wave takes them out of it, which is a correction.
+- A wave can be moved while a runner in it is disqualified, which may change the time that they show.
+- A void may name a chip that nobody wears, or repeat another void. If its mat is taken off the
+  course before the first read, it stays listed.
 - Runners who tie share a place (1, 2, 2, 4). They, and those with no place, are listed by bib.
 - A read of a chip that nobody wears is kept, and counts once a runner is entered with it.
 - An upload or a list of entrants is saved whole or not at all. A mat that isn't on the course
@@ -43,15 +54,14 @@ The spec is silent on these. Each has the answer that the program gives today.
 - A disqualified runner's result still shows their time. Reinstating a runner doesn't give them one.
 - A name or a reason needs a visible character, so blank, zero-width or control ones alone get 400.
 - Disqualifying a runner who already is, or reinstating one who isn't, gets 409 and isn't recorded.
-- Once the data takes three quarters of the server's memory, new reads and entries get 507. Results
-  are still shown, and a ruling is still saved if its reason has up to 900 bytes. So is a
-  withdrawal, or a list that adds nobody and whose corrections take up to about 1 KB. These share a
-  reserve, which had room for about 3,000 corrections on a server with 128 MB.
+- Once the data takes three quarters of the server's memory, new reads, entries, corrections and
+  waves get 507. A withdrawal is a correction, and gets it from 74%. Results are still shown, and a
+  ruling, a void or a lift is still saved, out of a reserve, if its reason has up to 900 bytes.
 - An entry can't be changed while it's disqualified, or withdrawn once it has had any ruling. The
   latter gets `ruled_on`, even if the runner has a time.
 - A list only gets `reason_needed` if nothing else refuses it, and a reason lifts no other refusal.
   The message names the first bib in the list that needs one.
-- Races, mats and chips are named by 1 to 64 letters, digits, hyphens or underscores, and case
+- Races, mats, waves and chips are named by 1 to 64 letters, digits, hyphens or underscores, and case
   matters. A bib is a number from 0 to 999,999,999. A name has up to 200 bytes, and a reason 2,000.
-- A race has up to 100 checkpoints, 100,000 entrants and 5,000,000 reads. One request sends up to
-  10,000 entrants or reads, in up to 4 MiB, or gets up to 10,000 results.
+- A race has up to 100 checkpoints, 100 waves, 1,000 voids, 100,000 entrants and 5,000,000 reads.
+  One request sends up to 10,000 entrants or reads, in up to 4 MiB, or gets up to 10,000 results.
