@@ -1,6 +1,7 @@
 // The routes that say who is running, and with which chip.
 import error
 import json { Json }
+import runtime
 import server/http { Request, Response, SignedIn }
 import server/saved_state { Tx }
 import server/verbs { Verbs }
@@ -35,8 +36,6 @@ data FieldSize is Json { field_size: Int }
 
 fn enter(caller: SignedIn<Text>, request: Request, race: Code, list: EntryList) -> Response {
   database.write(request, caller, (state, tx) => {
-    // A full store takes no new runners, but a correction isn't refused just for its record.
-    if list.entrants.all(entry => state.entrants.has((race, entry.bib))) { tx.allow_when_full() }
     http.json_of(200, save_all(edit state, tx, race, list))
   })
 }
@@ -225,14 +224,17 @@ fn show(_: SignedIn<Text>, race: Code, bib: Bib) -> SavedEntry {
 }
 
 fn withdraw(caller: SignedIn<Text>, request: Request, race: Code, bib: Bib) -> Response {
+  is_full = is_store_full()
   database.write(request, caller, (state, tx) => {
-    // An organizer can withdraw any runner who has no time or ruling, and nothing else changes.
+    // While there's room, an organizer can withdraw any runner who has no time or ruling, and
+    // nothing else changes.
     claim succeeds
       == (access.is_by(tx, :organizer)
         and (old state).races.has(race)
         and (old state).entrants.has((race, bib))
         and not (old state).rulings.has((race, bib))
-        and not results.has_time(old state, race, bib))
+        and not results.has_time(old state, race, bib)
+        and not is_full)
     claim if succeeds { not state.entrants.has((race, bib)) }
     claim state.entrants.differs_only_at((old state).entrants, (race, bib))
     claim identical(state, State {
@@ -251,8 +253,21 @@ fn withdraw(caller: SignedIn<Text>, request: Request, race: Code, bib: Bib) -> R
       fail error.conflict("Bib {bib} has a chip time, so it can't be withdrawn.", code: "has_time")
     }
 
+    // The store lets any removal use the referees' reserve, but this one also adds a correction.
+    if is_full {
+      fail error.new_with_cause(507, "memory is full", :no_memory, code: "memory")
+    }
+
     state.entrants.remove((race, bib))
     record(edit state, tx, race, bib, entrant, after: none, reason: none)
     http.empty(204)
   })
+}
+
+// The store refuses new data at 75% of the memory limit. This says so at 74%, since the measure
+// wavers by a few tenths.
+fn is_store_full() -> Bool {
+  runtime.read(:memory_long_lived) is some(used)
+    and runtime.read(:memory_limit) is some(limit)
+    and used >= limit / 100 * 74
 }

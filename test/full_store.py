@@ -1,8 +1,9 @@
 #!/usr/bin/env python3
-"""Has a station fill the built server's memory with reads, and then has officials rule and correct."""
+"""Has a station fill the built server's memory with reads, after which only referees can write."""
 import http.client, json, os, random, subprocess
 
 ROLES = ("organizer", "referee", "station")
+FULL = (507, {"error": "memory", "message": "there's no room to save it"})
 rng = random.Random(1)
 
 
@@ -28,13 +29,21 @@ def enter(bib, name):
     return call("organizer", "POST", "/entrants", {"entrants": entrants, "reason": "As on the form"})
 
 
-def fill_memory():
-    for _ in range(5000):
-        status, reply = upload_strays(500)
-        if status != 200:
-            assert status == 507, (status, reply)
+def upload_until_refused(count, times):
+    in_a_row = 0
+    for _ in range(50_000):
+        status, reply = upload_strays(count)
+        assert status in (200, 507), (status, reply)
+        in_a_row = in_a_row + 1 if status == 507 else 0
+        if in_a_row == times:
             return
     assert False, "the memory never filled"
+
+
+def fill_memory():
+    """The server's measure of its memory wavers, so one refusal doesn't mean that it stays full."""
+    upload_until_refused(count=500, times=1)
+    upload_until_refused(count=5, times=500)
 
 
 tokens = {f"{role.upper()}_TOKENS": f"{role}:{role}-0123456789abcdef" for role in ROLES}
@@ -54,8 +63,9 @@ try:
         assert status == 201, (status, reply)
         assert call("referee", "GET", "/results/1")[1]["status"] == outcome
     fill_memory()
-    assert enter(2, "Bob")[0] == 200
-    assert call("organizer", "DELETE", "/entrants/2")[0] == 204
-    assert call("referee", "GET", "/corrections")[1]["total"] == 2
+    assert enter(2, "Bob") == FULL
+    assert call("organizer", "DELETE", "/entrants/2") == FULL
+    assert call("organizer", "DELETE", "/entrants/1")[1]["error"] == "ruled_on"
+    assert call("referee", "GET", "/corrections")[1]["total"] == 0
 finally:
     server.kill()
