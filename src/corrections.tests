@@ -1,7 +1,7 @@
 import server/scenarios { Reply, anonymous, kill, start, wait }
 import ./scenes {
-  city_race, enter, organizer, places, referee, result_for, rule_on, set_up_city, station, upload,
-  upload_run, with_server,
+  city_race, enter, organizer, places, referee, refusal, result_for, rule_on, set_up_city, station,
+  upload, upload_run, with_server,
 }
 
 with scenarios
@@ -65,7 +65,6 @@ test "the refusal names the first bib in the list that needs a reason" {
 
 fn total() -> Int { record().int_at("total") }
 fn withdraw(bib: Int) -> Reply { organizer().delete("/races/city/entrants/{bib}") }
-fn refusal(reply: Reply) -> Text { "{reply.status()} {reply.text_at("error")}" }
 
 // The correction at this offset, in a few words.
 fn summary(offset: Int) -> Text {

@@ -13,9 +13,11 @@ import ./reads
 import ./results
 import ./rulings
 import ./state { database }
+import ./waves
 
 fn add_routes(edit router: http.Router<Text>) {
   races.add_routes(edit router)
+  waves.add_routes(edit router)
   entrants.add_routes(edit router)
   corrections.add_routes(edit router)
   reads.add_routes(edit router)
@@ -29,7 +31,7 @@ fn main() {
   host = settings.host("HOST") else "127.0.0.1"
   port = settings.port("PORT") else 8080
   credentials = Credentials.from_settings()
-  http_config = http.Config { max_body: 65_536, logged_params: ["race", "bib"] }
+  http_config = http.Config { max_body: 65_536, logged_params: ["race", "bib", "wave"] }
 
   // Check the settings first, since opening the data may upgrade it, and that can't be undone.
   http_config.validate(host)

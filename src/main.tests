@@ -164,6 +164,8 @@ test "whatever fails, an entry changes just if its correction is kept, as an ack
 fn set_up_customer(name: Str) -> Customer {
   race = "/races/{name}"
   _ = organizer().put(race, scenes.city_race.replace("City", name))
+  _ = organizer()
+    .put("{race}/waves/red", `{"gun":"2027-03-01T07:00:00Z","closes":"2027-03-01T07:05:00Z"}`)
   entrants = `{"entrants":[{"bib":1,"name":"NAME","chip":"A"},{"bib":2,"name":"NAME","chip":"B"}]}`
   _ = organizer().post("{race}/entrants", entrants.replace("NAME", name))
   _ = station()

@@ -1,9 +1,10 @@
-// The names and numbers that callers send.
+// The names, numbers and times that callers send.
+import time
 import unicode
 
 const code_characters = ascii_set_where(c => c is 'a'..='z' | 'A'..='Z' | '0'..='9' | '-' | '_')
 
-// What identifies a race, a mat or a chip. It's compared exactly, and is safe in a path.
+// What identifies a race, a mat, a wave or a chip. It's compared exactly, and is safe in a path.
 pub type Code = Text
   where 1 <= it.size <= 64 and it.bytes.all(c => code_characters.has(c)),
     "must be 1 to 64 letters, digits, hyphens or underscores"
@@ -11,11 +12,22 @@ pub type Code = Text
 // The number that identifies a runner within a race.
 pub type Bib = Int where 0 <= it <= 999_999_999
 
+// RFC 3339 can't write any other time, and many clients couldn't read a result that showed one.
+pub type SentTime = Moment
+  where time.min_millis <= it.ms() <= time.max_millis, "must be in the years 0000 to 9999 in UTC"
+
+// Races are timed to the millisecond.
+pub fn to_millisecond(at: SentTime) -> Moment {
+  claim result == Moment.from_ms(at.ms())
+
+  at.round_down(1ms)
+}
+
 // What people call a race or a runner.
 pub type Name = Text
   where it.size <= 200 and not is_blank(it), "must be 1 to 200 bytes, and not blank"
 
-// Why a referee ruled as they did, or an organizer corrected an entry.
+// Why a referee or an organizer did what they did.
 pub type Reason = Text
   where it.size <= 2000 and not is_blank(it), "must be 1 to 2,000 bytes, and not blank"
 

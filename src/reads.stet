@@ -1,13 +1,12 @@
 // The routes by which stations upload what their mats have read, and referees look it over.
 import error
 import json { Json }
-import time
 import server/http { Request, Response, SignedIn }
 import server/rules
 import server/saved_state { Tx }
 import server/verbs { Verbs }
 import ./access
-import ./names { Code }
+import ./names { Code, SentTime, to_millisecond }
 import ./state { database, ReadKey, State }
 
 const max_reads_in_race = 5_000_000
@@ -20,11 +19,7 @@ pub fn add_routes(edit router: http.Router<Text>) {
   router.read("GET /races/:race/chips/:chip/reads", list)
 }
 
-// RFC 3339 can't write any other time, and many clients couldn't read a result that showed one.
-type ReadTime = Moment
-  where time.min_millis <= it.ms() <= time.max_millis, "must be in the years 0000 to 9999 in UTC"
-
-data Read is Json { chip: Code, mat: Code, at: ReadTime }
+data Read is Json { chip: Code, mat: Code, at: SentTime }
 
 type Reads = List<Read> where it.size <= 10_000, "can have at most 10,000 reads"
 
@@ -122,12 +117,11 @@ fn add_reads(edit state: State, race: Str, reads: [Read]) {
   }
 }
 
-// Races are timed to the millisecond.
 fn key_of(race: Str, sent: Read) -> ReadKey {
   claim result.0 == race and result.1 == sent.chip and result.2 == sent.mat
   claim result.3 == Moment.from_ms(sent.at.ms())
 
-  (race, sent.chip, sent.mat, sent.at.round_down(1ms))
+  (race, sent.chip, sent.mat, to_millisecond(sent.at))
 }
 
 data Wanted is http.Query { from: Text = "" }

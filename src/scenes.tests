@@ -84,3 +84,20 @@ pub fn rule_on(bib: Int, decision: Str, reason: Str, client: TestClient = refere
   body = json.object().put("decision", decision).put("reason", reason).finish()
   client.post("/races/city/entrants/{bib}/rulings", body)
 }
+
+pub fn refusal(reply: Reply) -> Text { "{reply.status()} {reply.text_at("error")}" }
+
+// The times are times of day on race day.
+pub fn set_wave(
+  name: Str,
+  gun: Str,
+  closes: Str,
+  reason: Text? = none,
+  client: TestClient = organizer(),
+) -> Reply {
+  body = json.object()
+    .put("gun", "2027-03-01T{gun}Z")
+    .put("closes", "2027-03-01T{closes}Z")
+    .put("reason", reason)
+  client.put("/races/city/waves/{name}", body.finish())
+}

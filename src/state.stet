@@ -10,6 +10,22 @@ import ./results
 
 pub data Race { name: Name, course: Course }
 
+// When a wave's gun goes, and the last moment at which its runners may start.
+pub data Window { gun: Moment, closes: Moment }
+
+// The times that an organizer gave a wave.
+pub data Setting { gun: Moment, closes: Moment, organizer: Text, at: Moment, reason: Reason? }
+pub Setting is Json { writes_null = true }
+
+// A wave's settings, oldest first. Its times are kept nowhere else, so they can't change
+// unrecorded.
+pub data Wave { history: List<Setting> } where history.size > 0
+
+pub fn Wave.window(self) -> Window {
+  latest = @history[@history.size - 1]
+  Window { gun: latest.gun, closes: latest.closes }
+}
+
 pub data Entrant { name: Name, chip: Code }
 pub Entrant is Json
 pub data EntrantIndexes { chip: store.Index<(Text, Text)> }
@@ -57,6 +73,8 @@ pub type State {
   // By race and position in its record, which counts from 0.
   pub corrections: store.Table<(Text, Int), Correction, store.InMemory, CorrectionIndexes> =
     store.Table(),
+  // By race and name.
+  pub waves: store.Table<(Text, Text), Wave> = store.Table(),
 }
 
 pub State is store.Tables
@@ -92,6 +110,12 @@ pub fn State.is_disqualified(self, race: Str, bib: Bib) -> Bool {
 fn adds_own_ruling(before: [Ruling], after: [Ruling], tx: Tx) -> Bool {
   added = after.last() else return false
   after[..after.size - 1] == before and added.referee == tx.user_id and added.at == tx.now
+}
+
+// Whether `after` is `before` and one more setting, which names the caller and the present time.
+fn adds_own_setting(before: [Setting], after: [Setting], tx: Tx) -> Bool {
+  added = after.last() else return false
+  after[..after.size - 1] == before and added.organizer == tx.user_id and added.at == tx.now
 }
 
 // Whether a correction is a true account of what this change did to its bib.
@@ -132,10 +156,11 @@ fn adds_correction(before: State, after: State, race: Str, bib: Bib) -> Bool {
 pub State is saved_state.Stored {
   fn rules(before: State, after: State, edit tx: Tx) {
     // A new table won't compile until it's listed here.
-    State { races, entrants, reads, rulings, corrections } = after
+    State { races, entrants, reads, rulings, corrections, waves } = after
 
     organizer_sets_up = races.all_changes(before.races, (_, _, _) => access.is_by(tx, :organizer))
       and entrants.all_changes(before.entrants, (_, _, _) => access.is_by(tx, :organizer))
+      and waves.all_changes(before.waves, (_, _, _) => access.is_by(tx, :organizer))
     kept_organizer_sets_up = tx.keeps_rule("only an organizer sets up a race", organizer_sets_up)
     proved require kept_organizer_sets_up
 
@@ -209,5 +234,23 @@ pub State is saved_state.Stored {
     kept_says_why =
       tx.keeps_rule("a correction says why if its bib had a time or a ruling", says_why)
     proved require kept_says_why
+
+    history_grows = waves.all_changes(before.waves, (_, old_wave, new_wave) => {
+      adds_own_setting(old_wave?.history else [], new_wave?.history else [], tx)
+    })
+
+    kept_history_grows =
+      tx.keeps_rule("a wave's history is only added to, in its organizer's name", history_grows)
+    proved require kept_history_grows
+
+    move_says_why = waves.all_changes(before.waves, ((race, _), old_wave, new_wave) => {
+      old_wave is none
+        or before.reads.count_under(race) == 0
+        or new_wave?.history.last()?.reason is not none
+    })
+
+    kept_move_says_why =
+      tx.keeps_rule("a wave only moves with a reason once its race has reads", move_says_why)
+    proved require kept_move_says_why
   }
 }

@@ -30,9 +30,10 @@ fn correct(edit state: State, bib: Bib, after: Entrant?) {
 }
 
 const di = Entrant { name: "Di", chip: "D" }
+const setting = Setting { gun: now, closes: now, organizer: "kim", at: now, reason: none }
 
 // Whether the rules let Kim make this edit in this role. Bib 1 is disqualified, bib 2 has been
-// reinstated, bib 3 has had one correction, and bib 4 has a time.
+// reinstated, bib 3 has had one correction, and bib 4 has a time. Only "city" has reads.
 fn is_allowed(role: Role, make_edit: fn(edit State)) -> Bool {
   var before = State {}
   before.races.put("city", race_through("5k"))
@@ -48,6 +49,8 @@ fn is_allowed(role: Role, make_edit: fn(edit State)) -> Bool {
     ..correction_of(before, 3, before.entrants.get(("city", 3))),
     before: di,
   })
+
+  for race in ["city", "town"] { before.waves.put((race, "red"), Wave { history: [setting] }) }
 
   var after = copy before, tx = saved_state.fake_tx("kim", now, role.number)
   make_edit(edit after)
@@ -140,4 +143,23 @@ test "a correction needs a reason if its bib had a time or a ruling" {
   bib = each(2, 3, 4)
   expect may_correct(bib, _ => {})
   expect may_correct(bib, it => it.reason = none) == (bib == 3)
+}
+
+fn may_set(race: Str, history: List<Setting>, role: Role = :organizer) -> Bool {
+  is_allowed(role, state => state.waves.put((race, "red"), Wave { history }))
+}
+
+test "only an organizer adds to a wave's history, and nobody erases, backdates or misattributes it" {
+  (role, next) = (each(Role.all), Setting { ..setting, closes: now + 1m })
+  expect may_set("town", [setting, next], role) == (role == :organizer)
+  expect not may_set("town", [next], role) and not may_set("town", [next, next], role)
+  expect not may_set("town", [setting, Setting { ..next, at: now - 1s }], role)
+  expect not may_set("town", [setting, Setting { ..next, organizer: "olga" }], role)
+  expect not is_allowed(role, state => state.waves.remove(("town", "red")))
+}
+
+test "moving a wave needs a reason if its race has reads" {
+  next = Setting { ..setting, closes: now + 1m }
+  expect not may_set("city", [setting, next])
+  expect may_set("city", [setting, Setting { ..next, reason: "Crowded" }])
 }
