@@ -1,4 +1,4 @@
-// The routes that say who is running, and with which chip.
+// The routes that say who is running, with which chip and in which wave.
 import error
 import json { Json }
 import runtime
@@ -25,7 +25,9 @@ pub fn add_routes(edit router: http.Router<Text>) {
   router.read("GET /races/:race/entrants/:bib", show)
 }
 
-data Entry is Json { bib: Bib, name: NewName, chip: Code }
+data Entry is Json { bib: Bib, name: NewName, chip: Code, wave: Code? }
+
+fn Entry.entrant(self) -> Entrant { Entrant { name: @name, chip: @chip, wave: @wave } }
 
 type Entries = List<Entry> where it.size <= 10_000, "can have at most 10,000 entrants"
 
@@ -44,13 +46,15 @@ spec fn is_saved(state: State, race: Str, entry: Entry) -> Bool {
   state.entrants.row((race, entry.bib)) is some(saved)
     and saved.name == entry.name
     and saved.chip == entry.chip
+    and saved.wave == entry.wave
 }
 
-// Whether an organizer is sending a list, for a race that exists, that changes nobody who's
-// disqualified.
+// Whether an organizer is sending a list, for a race that exists, that names only that race's waves
+// and changes nobody who's disqualified.
 spec fn is_valid(state: State, tx: Tx, race: Str, list: EntryList) -> Bool {
   access.is_by(tx, :organizer) and state.races.has(race) and every entry in list.entrants {
-    is_saved(state, race, entry) or not state.is_disqualified(race, entry.bib)
+    (entry.wave is not some(wave) or state.waves.has((race, wave)))
+      and (is_saved(state, race, entry) or not state.is_disqualified(race, entry.bib))
   }
 }
 
@@ -75,7 +79,7 @@ fn save_all(edit state: State, tx: Tx, race: Str, list: EntryList) -> FieldSize 
         state.entrants.count_by(it => it.chip, (race, entry.chip)) <= 1
       })
 
-  // Each bib gets the name and the chip that were sent with it, and nothing else changes.
+  // Each bib gets the name, chip and wave that were sent with it, and nothing else changes.
   claim if is_valid(old state, tx, race, list) {
     every entry in list.entrants { is_saved(state, race, entry) }
   }
@@ -110,6 +114,7 @@ fn save_all(edit state: State, tx: Tx, race: Str, list: EntryList) -> FieldSize 
 
   access.permit(tx, :organizer)
   _ = state.race(race)
+  for entry in list.entrants { check_wave(state, race, entry) }
 
   // This goes by the entries as they are before the list, though it's the last refusal.
   unexplained = if list.reason is none {
@@ -176,12 +181,12 @@ fn save_all(edit state: State, tx: Tx, race: Str, list: EntryList) -> FieldSize 
 
 fn needs_reason(state: State, race: Str, entry: Entry) -> Bool {
   state.entrants.get((race, entry.bib)) is some(current)
-    and current != Entrant { name: entry.name, chip: entry.chip }
+    and current != entry.entrant()
     and (state.rulings.has((race, entry.bib)) or results.has_time(state, race, entry.bib))
 }
 
 fn save(edit state: State, tx: Tx, race: Str, entry: Entry, reason: Reason?) {
-  entrant = Entrant { name: entry.name, chip: entry.chip }
+  entrant = entry.entrant()
   current = state.entrants.get((race, entry.bib))
   if current == some(entrant) { return }
   if state.is_disqualified(race, entry.bib) {
@@ -210,17 +215,24 @@ fn record(
   state.corrections.insert((race, state.corrections.count_under(race)), correction)
 }
 
+fn check_wave(state: State, race: Str, entry: Entry) {
+  if entry.wave is some(wave) and not state.waves.has((race, wave)) {
+    fail error.new(422, "Bib {entry.bib}'s wave isn't in this race.", code: "unknown_wave")
+  }
+}
+
 fn check_chip(state: State, race: Str, entry: Entry) {
   if state.entrants.count_by(it => it.chip, (race, entry.chip)) > 1 {
     fail error.conflict("Bib {entry.bib} would share a chip with another.", code: "chip_taken")
   }
 }
 
-data SavedEntry is Json { bib: Bib, name: Name, chip: Code }
+data SavedEntry { bib: Bib, name: Name, chip: Code, wave: Code? }
+SavedEntry is Json { writes_null = true }
 
 fn show(_: SignedIn<Text>, race: Code, bib: Bib) -> SavedEntry {
-  Entrant { name, chip } = database.state().entrant(race, bib)
-  SavedEntry { bib, name, chip }
+  Entrant { name, chip, wave } = database.state().entrant(race, bib)
+  SavedEntry { bib, name, chip, wave }
 }
 
 fn withdraw(caller: SignedIn<Text>, request: Request, race: Code, bib: Bib) -> Response {

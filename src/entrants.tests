@@ -1,6 +1,8 @@
 import tasks
 import server/scenarios
-import ./scenes { city_race, organizer, referee, set_up_city, station, with_server }
+import ./scenes {
+  city_race, organizer, referee, refusal, set_up_city, set_wave, station, with_server,
+}
 
 with scenarios
 
@@ -10,7 +12,8 @@ test "entering a bib again corrects it, and two runners can swap chips" {
   with_server(() => {
     set_up_city()
     expect scenes.enter([(1, "Anne", "B"), (2, "Bo", "A")]).int_at("field_size") == 3
-    expect referee().get("/races/city/entrants/1").body == `{"bib":1,"name":"Anne","chip":"B"}`
+    expect referee().get("/races/city/entrants/1").body
+      == `{"bib":1,"name":"Anne","chip":"B","wave":null}`
     expect chip_of(2) == "A"
   })
 }
@@ -79,5 +82,38 @@ test "a runner whose reads give no time can be withdrawn" {
     for bib in [1, 2] {
       expect organizer().delete("/races/city/entrants/{bib}").status() == 204
     }
+  })
+}
+
+test "joining or leaving a wave is a correction" {
+  with_server(() => {
+    set_up_city()
+    _ = set_wave("red", "08:00:00", "08:05:00")
+    scenes.upload_run("A", "08:00:00", "09:00:00")
+    expect refusal(scenes.enter([(1, "Ann", "A")], wave: "red")) == "409 reason_needed"
+    expect scenes.enter([(1, "Ann", "A")], reason: "Seeded", wave: "red").status() == 200
+    expect referee().get("/races/city/entrants/1").text_at("wave") == "red"
+    expect scenes.result_for(1).text_at("wave") == "red"
+
+    expect scenes.enter([(1, "Ann", "A")], wave: "red").status() == 200
+    expect refusal(scenes.enter([(1, "Ann", "A")])) == "409 reason_needed"
+    no_wave = `{"entrants":[{"bib":1,"name":"Ann","chip":"A","wave":null}],"reason":"Unseeded"}`
+    expect organizer().post("/races/city/entrants", no_wave).status() == 200
+
+    record = referee().get("/races/city/corrections")
+    waves = ["0.before", "0.after", "1.before", "1.after"].map(
+      side => record.json_at("corrections.{side}.wave")
+    )
+    expect record.int_at("total") == 2 and waves.join(" ") == `null "red" "red" null`
+  })
+}
+
+test "an unknown wave is refused before any conflict, wherever it is in the list" {
+  with_server(() => {
+    set_up_city()
+    _ = scenes.rule_on(1, "disqualify", "Bus")
+    list = `{"entrants":[{"bib":1,"name":"Ann","chip":"B"},`
+      + `{"bib":4,"name":"Di","chip":"D","wave":"red"}]}`
+    expect refusal(organizer().post("/races/city/entrants", list)) == "422 unknown_wave"
   })
 }

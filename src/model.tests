@@ -2,18 +2,20 @@
 // code, so that a slip there can't be in both.
 import json { Json }
 
-pub data Entry is Json { bib: Int, name: Text, chip: Text }
+pub data Entry is Json { bib: Int, name: Text, chip: Text, wave: Text? = none }
 pub data Read is Json { chip: Text, mat: Text, at: Moment }
+pub data Wave is Json { wave: Text, gun: Moment, closes: Moment }
 pub data Ruling is Json { decision: Text, reason: Text, referee: Text }
 pub data Problem is Json { kind: Text, mat: Text, after: Text? = none }
 
-pub data Holder is Json { name: Text, chip: Text }
+pub data Holder is Json { name: Text, chip: Text, wave: Text? = none }
 pub data Correction is Json { bib: Int, before: Holder, after: Holder?, reason: Text? }
 
 // A runner's line in the results.
 pub data Line is Json {
   bib: Int,
   name: Text,
+  wave: Text?,
   ruling: Ruling?,
   status: Text = "no_time",
   place: Int? = none,
@@ -31,6 +33,7 @@ pub data Race {
   reads: List<Read> = [],
   rulings: List<(Int, Ruling)> = [],  // With their bibs, oldest first.
   corrections: List<Correction> = [],
+  waves: List<Wave> = [],
 }
 
 pub fn Race.rulings_on(self, bib: Int) -> List<Ruling> {
@@ -61,7 +64,13 @@ pub fn Race.results(self) -> Page {
 }
 
 fn Race.line_for(self, entry: Entry) -> Line {
-  var line = Line { bib: entry.bib, name: entry.name, ruling: @rulings_on(entry.bib).last() }
+  var line = Line {
+    bib: entry.bib,
+    name: entry.name,
+    wave: entry.wave,
+    ruling: @rulings_on(entry.bib).last(),
+  }
+
   runs = @runs(entry.chip, @mats)
   if runs.map(run => run[run.size - 1]).min() is some(finish) {
     start = runs.filter(run => run.last() == some(finish)).map(run => run[0]).max()
@@ -103,6 +112,7 @@ fn Race.problems(self, chip: Str) -> List<Problem> {
 
 pub type Action =
   | set_course(List<Text>)
+  | set_wave(Wave, reason: Text?)
   | enter(List<Entry>, reason: Text?)
   | withdraw(bib: Int)
   | upload(List<Read>)
@@ -113,6 +123,7 @@ pub type Action =
 pub fn Race.apply(edit self, action: Action) -> Text {
   match action {
     :set_course(mats) => @set_course(mats)
+    :set_wave(wave, reason) => @set_wave(wave, reason)
     :enter(entries, reason) => @enter(entries, reason)
     :withdraw(bib) => @withdraw(bib)
     :upload(reads) => @upload(reads)
@@ -126,7 +137,19 @@ fn Race.set_course(edit self, mats: [Text]) -> Text {
   "ok"
 }
 
+fn Race.set_wave(edit self, sent: Wave, reason: Text?) -> Text {
+  is_moved = @waves.any(it => it.wave == sent.wave and it != sent)
+  if is_moved and reason is none and not @reads.is_empty() { return "reason_needed" }
+  @waves = @waves.filter(it => it.wave != sent.wave) + [sent]
+  "ok"
+}
+
+fn Race.wave_of(self, entry: Entry) -> Wave? {
+  @waves.first_where(it => some(it.wave) == entry.wave)
+}
+
 fn Race.enter(edit self, sent: [Entry], reason: Text?) -> Text {
+  if sent.any(entry => entry.wave is not none and @wave_of(entry) is none) { return "unknown_wave" }
   if sent.any(entry => @is_disqualified(entry.bib) and not @entries.has(entry)) {
     return "disqualified"
   }
@@ -137,7 +160,7 @@ fn Race.enter(edit self, sent: [Entry], reason: Text?) -> Text {
   var made = List<Correction>()
   for entry in sent {
     if @holder_of(entry.bib) is some(before) and not @entries.has(entry) {
-      after = Holder { name: entry.name, chip: entry.chip }
+      after = Holder { name: entry.name, chip: entry.chip, wave: entry.wave }
       made.push(Correction { bib: entry.bib, before, after, reason })
     }
   }
@@ -162,7 +185,7 @@ fn Race.withdraw(edit self, bib: Int) -> Text {
 
 fn Race.holder_of(self, bib: Int) -> Holder? {
   entry = try @entries.first_where(it => it.bib == bib)
-  Holder { name: entry.name, chip: entry.chip }
+  Holder { name: entry.name, chip: entry.chip, wave: entry.wave }
 }
 
 fn Race.upload(edit self, sent: [Read]) -> Text {

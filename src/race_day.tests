@@ -1,10 +1,10 @@
-// Plays random race days on both the server and the model: courses, entries, corrections,
+// Plays random race days on both the server and the model: courses, waves, entries, corrections,
 // withdrawals, uploads and rulings, all mixed together.
 import json { Json }
 import random
 import tasks
 import server/scenarios { Reply, power_loss, start }
-import ./model { Action, Correction, Entry, Line, Page, Race, Read, Ruling }
+import ./model { Action, Correction, Entry, Line, Page, Race, Read, Ruling, Wave }
 import ./scenes { organizer, referee, signed_in, station, with_server }
 
 with scenarios
@@ -14,6 +14,7 @@ const race_names: [Str] = ["city", "city2"]
 const chips: [Str] = ["A", "AA", "a", "B", "C", "D", "E", "F"]
 const bibs: [Int] = [0, 1, 2, 10, 11, 999_999_999]
 const mat_names: [Str] = ["m", "m1", "m10", "m2", "arch"]
+const wave_names: [Str] = ["w", "w1"]
 
 fn one_of<T: Copy>(edit rng: random.Rng, items: [T]) -> T { items[rng.below(items.size)] }
 
@@ -34,7 +35,13 @@ fn random_entries(edit rng: random.Rng, race: Race) -> List<Entry> {
     bib,
     name: "Runner {rng.below(100)}",
     chip: one_of(edit rng, chips),
+    wave: if rng.below(2) == 0 { one_of(edit rng, wave_names) } else { none },
   })
+}
+
+fn random_wave(edit rng: random.Rng) -> Wave {
+  gun = Moment.from_ms(rng.below(4))
+  Wave { wave: one_of(edit rng, wave_names), gun, closes: gun + 1ms * rng.below(3) }
 }
 
 // One chip's trip round the course. A mat may miss it or read it twice, and the times are close
@@ -66,11 +73,12 @@ fn random_ruling(edit rng: random.Rng) -> Ruling {
 }
 
 fn random_action(edit rng: random.Rng, race: Race) -> Action {
-  match rng.below(16) {
+  match rng.below(18) {
     0 => :set_course(if rng.below(3) == 0 { race.mats } else { random_course(edit rng) })
     1..=5 => :enter(random_entries(edit rng, race), random_reason(edit rng))
     6 => :withdraw(one_of(edit rng, bibs))
     7..=11 => :upload(random_reads(edit rng, race))
+    12..=13 => :set_wave(random_wave(edit rng), random_reason(edit rng))
     else => :rule(one_of(edit rng, bibs), random_ruling(edit rng))
   }
 }
@@ -82,7 +90,7 @@ fn send(name: Str, action: Action) -> Text {
   match action {
     :enter(_, _) => "field of {reply.int_at("field_size")}"
     :upload(_) => "{reply.int_at("added")} added, {reply.int_at("duplicates")} duplicates"
-    :set_course(_) | :withdraw(_) | :rule(_, _) => "ok"
+    :set_course(_) | :set_wave(_, _) | :withdraw(_) | :rule(_, _) => "ok"
   }
 }
 
@@ -96,6 +104,10 @@ fn request(name: Str, action: Action) -> Reply {
       organizer()
         .put("/races/{name}", json.object().put("name", name).object("course", course).finish())
     }
+    :set_wave(Wave { wave, gun, closes }, reason) => organizer().put(
+      "/races/{name}/waves/{wave}",
+      json.object().put("gun", gun).put("closes", closes).put("reason", reason).finish(),
+    )
     :enter(entries, reason) => organizer().post(
       "/races/{name}/entrants",
       json.object().put("entrants", entries).put("reason", reason).finish(),
@@ -200,6 +212,7 @@ test "those race days reach every refusal, and every kind of result" {
     "has_time",
     "reason_needed",
     "unknown_mat",
+    "unknown_wave",
     "already_disqualified",
     "not_disqualified",
     "no_time",

@@ -28,6 +28,7 @@ data RunnerResult {
   place: Int?,
   bib: Int,
   name: Text,
+  wave: Code?,
   status: Status,
   chip_time: Text?,
   chip_time_ms: Int?,
@@ -98,12 +99,13 @@ fn look_up(state: State, race: Str, bib: Bib) -> RunnerResult {
   spec history = state.rulings.row((race, bib)) else []
   spec is_out = history.last() is some(latest) and latest.decision is :disqualify
 
-  // Every entrant has a result, with their own name and latest ruling.
+  // Every entrant has a result, with their own name, wave and latest ruling.
   claim succeeds == (state.races.has(race) and state.entrants.has((race, bib)))
   claim if succeeds {
     result.bib == bib
       and state.entrants.row((race, bib)) is some(entrant)
       and result.name == entrant.name
+      and result.wave == entrant.wave
       and result.ruling == history.last()
   }
 
@@ -328,6 +330,7 @@ fn result_of(
     place: if status is :finished { place_of(standing) } else { none },
     bib,
     name: entrant.name,
+    wave: entrant.wave,
     status,
     chip_time: standing.chip_time.map(clock_text),
     chip_time_ms: standing.chip_time.map(time => time.ms()),

@@ -19,7 +19,7 @@ test "the field is ranked by chip time, and not by who crossed the line first" w
     upload_run("C", "08:05:00", "09:04:59.750")
     expect places() == "3:1 1:2 2:null"
     expect result_for(3).body
-      == `{"place":1,"bib":3,"name":"Cy","status":"finished",`
+      == `{"place":1,"bib":3,"name":"Cy","wave":null,"status":"finished",`
         + `"chip_time":"0:59:59.750","chip_time_ms":3599750,"started_at":"2027-03-01T08:05:00.000Z",`
         + `"finished_at":"2027-03-01T09:04:59.750Z","problems":[],"ruling":null}`
   })
@@ -30,7 +30,7 @@ test "a result says what's missing or out of sequence, until late reads mend it"
     set_up_city()
     _ = upload([("A", "finish", "09:00:00"), ("A", "10k", "08:10:00"), ("A", "5k", "08:20:00")])
     expect result_for(1).body
-      == `{"place":null,"bib":1,"name":"Ann","status":"no_time",`
+      == `{"place":null,"bib":1,"name":"Ann","wave":null,"status":"no_time",`
         + `"chip_time":null,"chip_time_ms":null,"started_at":null,"finished_at":null,"problems":[`
         + `{"kind":"missing","mat":"start"},{"kind":"out_of_sequence","mat":"10k","after":"5k"}],`
         + `"ruling":null}`

@@ -32,12 +32,14 @@ pub fn enter(
   entries: [(Int, Str, Str)],
   client: TestClient = organizer(),
   reason: Str? = none,
+  wave: Text? = none,
 ) -> Reply {
   items = entries.map(
     ((bib, name, chip)) => json.object()
       .put("bib", bib)
       .put("name", name)
       .put("chip", chip)
+      .put("wave", wave)
       .finish()
   )
   rest = if reason is some(text) { `,"reason":` + json.quote(text) } else { "" }

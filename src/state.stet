@@ -26,8 +26,8 @@ pub fn Wave.window(self) -> Window {
   Window { gun: latest.gun, closes: latest.closes }
 }
 
-pub data Entrant { name: Name, chip: Code }
-pub Entrant is Json
+pub data Entrant { name: Name, chip: Code, wave: Code? = none }
+pub Entrant is Json { writes_null = true }
 pub data EntrantIndexes { chip: store.Index<(Text, Text)> }
 
 pub EntrantIndexes is store.Indexes<(Text, Bib), Entrant> {
@@ -44,7 +44,7 @@ pub type Decision = disqualify | reinstate
 pub data Ruling { decision: Decision, reason: Reason, referee: Text, at: Moment }
 pub Ruling is Json
 
-// A change to an entry's name or chip, or its withdrawal, which has no `after`.
+// A change to an entry's name, chip or wave, or its withdrawal, which has no `after`.
 pub data Correction {
   bib: Bib,
   before: Entrant,
@@ -234,6 +234,13 @@ pub State is saved_state.Stored {
     kept_says_why =
       tx.keeps_rule("a correction says why if its bib had a time or a ruling", says_why)
     proved require kept_says_why
+
+    wave_exists = entrants.all_changes(before.entrants, ((race, _), _, new_entry) => {
+      new_entry?.wave is not some(wave) or waves.has((race, wave))
+    })
+
+    kept_wave_exists = tx.keeps_rule("an entry only names a wave of its race", wave_exists)
+    proved require kept_wave_exists
 
     history_grows = waves.all_changes(before.waves, (_, old_wave, new_wave) => {
       adds_own_setting(old_wave?.history else [], new_wave?.history else [], tx)
