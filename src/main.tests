@@ -166,7 +166,8 @@ fn set_up_customer(name: Str) -> Customer {
   _ = organizer().put(race, scenes.city_race.replace("City", name))
   _ = organizer()
     .put("{race}/waves/red", `{"gun":"2027-03-01T07:00:00Z","closes":"2027-03-01T07:05:00Z"}`)
-  entrants = `{"entrants":[{"bib":1,"name":"NAME","chip":"A"},{"bib":2,"name":"NAME","chip":"B"}]}`
+  entrants = `{"entrants":[{"bib":1,"name":"NAME","chip":"A","wave":"red"},`
+    + `{"bib":2,"name":"NAME","chip":"B"}]}`
   _ = organizer().post("{race}/entrants", entrants.replace("NAME", name))
   _ = station()
     .post("{race}/reads", `{"reads":[{"chip":"A","mat":"5k","at":"2027-03-01T08:00:00Z"}]}`)

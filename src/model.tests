@@ -20,6 +20,7 @@ pub data Line is Json {
   status: Text = "no_time",
   place: Int? = none,
   chip_time_ms: Int? = none,
+  gun_time_ms: Int? = none,
   started_at: Moment? = none,
   finished_at: Moment? = none,
   problems: List<Problem> = [],
@@ -71,7 +72,7 @@ fn Race.line_for(self, entry: Entry) -> Line {
     ruling: @rulings_on(entry.bib).last(),
   }
 
-  runs = @runs(entry.chip, @mats)
+  runs = @runs(entry, @mats)
   if runs.map(run => run[run.size - 1]).min() is some(finish) {
     start = runs.filter(run => run.last() == some(finish)).map(run => run[0]).max()
       else panic("it has one")
@@ -79,28 +80,36 @@ fn Race.line_for(self, entry: Entry) -> Line {
     line.started_at = start
     line.finished_at = finish
     line.chip_time_ms = finish.ms() - start.ms()
+    line.gun_time_ms = @wave_of(entry).map(wave => finish.ms() - wave.gun.ms())
   } else {
-    line.problems = @problems(entry.chip)
+    line.problems = @problems(entry)
   }
 
   if @is_disqualified(entry.bib) { line.status = "disqualified" }
   line
 }
 
-// Every way to choose one of the chip's reads from each of these mats, each later than the last.
-fn Race.runs(self, chip: Str, mats: [Text]) -> List<List<Moment>> {
+fn Race.counts(self, crossing: Read, entry: Entry) -> Bool {
+  if crossing.chip != entry.chip { return false }
+  wave = @wave_of(entry) else return true
+  not (crossing.at < wave.gun or (crossing.mat == @mats[0] and crossing.at > wave.closes))
+}
+
+// Every way to choose a read that counts from each of these mats, each later than the last.
+fn Race.runs(self, entry: Entry, mats: [Text]) -> List<List<Moment>> {
   mat = mats.last() else return [[]]
-  times = @reads.filter(it => it.chip == chip and it.mat == mat).map(it => it.at)
-  @runs(chip, mats[..mats.size - 1])
+  times = @reads.filter(it => it.mat == mat and @counts(it, entry)).map(it => it.at)
+  @runs(entry, mats[..mats.size - 1])
     .flat_map(run => times.filter(at => run.all(earlier => earlier < at)).map(at => run + [at]))
 }
 
-fn Race.problems(self, chip: Str) -> List<Problem> {
+fn Race.problems(self, entry: Entry) -> List<Problem> {
   var passed = List<Text>(), problems = List<Problem>()
   for mat in @mats {
-    if @runs(chip, [mat]).is_empty() {
-      problems.push(Problem { kind: "missing", mat })
-    } else if @runs(chip, passed + [mat]).is_empty() {
+    if @runs(entry, [mat]).is_empty() {
+      is_outside = mat == @mats[0] and @reads.any(it => it.chip == entry.chip and it.mat == mat)
+      problems.push(Problem { kind: if is_outside { "outside_window" } else { "missing" }, mat })
+    } else if @runs(entry, passed + [mat]).is_empty() {
       problems.push(Problem { kind: "out_of_sequence", mat, after: passed.last() })
     } else {
       passed.push(mat)

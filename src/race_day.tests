@@ -192,6 +192,7 @@ fn features_of(lines: [Line]) -> List<Text> {
       features.push("ruled on, timed and {line.status}")
     }
 
+    if line.gun_time_ms is not none { features.push("gun time") }
     features
   })
 }
@@ -218,6 +219,8 @@ test "those race days reach every refusal, and every kind of result" {
     "no_time",
     "missing",
     "out_of_sequence",
+    "outside_window",
+    "gun time",
     "tie",
     "ruled on, timed and disqualified",
     "ruled on, timed and finished",

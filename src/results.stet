@@ -3,10 +3,11 @@
 import json { Json }
 import server/http { Request, Response, SignedIn }
 import server/verbs { Verbs }
+import ./counting { reads_of, times_at }
 import ./course { Course }
 import ./names { Bib, Code }
 import ./ranking { Leaderboard, Standing }
-import ./state { database, Ruling, State }
+import ./state { database, Entrant, Ruling, State, Window }
 import ./timing { Fault, Timing }
 
 pub fn add_routes(edit router: http.Router<Text>) {
@@ -22,7 +23,7 @@ type Status = finished | no_time | disqualified
 
 // `after` is the earlier mat that an out-of-sequence one should have followed.
 data Problem is Json { kind: ProblemKind, mat: Text, after: Text? }
-type ProblemKind = missing | out_of_sequence
+type ProblemKind = missing | out_of_sequence | outside_window
 
 data RunnerResult {
   place: Int?,
@@ -32,6 +33,8 @@ data RunnerResult {
   status: Status,
   chip_time: Text?,
   chip_time_ms: Int?,
+  gun_time: Text?,
+  gun_time_ms: Int?,
   started_at: Moment?,
   finished_at: Moment?,
   problems: List<Problem>,
@@ -109,19 +112,32 @@ fn look_up(state: State, race: Str, bib: Bib) -> RunnerResult {
       and result.ruling == history.last()
   }
 
-  // It shows the judgment of their own chip's reads, on this race's course.
+  // It shows the judgment of their own reads that count, on this race's course.
   claim if succeeds {
     state.races.row(race) is some(found)
       and state.entrants.row((race, bib)) is some(entrant)
       and shows(
         result,
-        timing.judge(reads_of(state, race, entrant.chip, found.course.mats())),
+        timing.judge(reads_of(state, race, entrant, found.course.mats())),
         found.course.mats(),
+        any at: Moment {
+          state.reads.has((race, entrant.chip, found.course.start, at))
+        },
       )
   }
 
   claim if succeeds and result.started_at is some(start) and result.finished_at is some(finish) {
     result.chip_time == some(clock_text(finish - start))
+  }
+
+  // A gun time runs from their wave's gun to the finish that's shown, and needs both.
+  claim if succeeds and state.entrants.row((race, bib)) is some(entrant) {
+    if state.window_of(race, entrant) is some(window) and result.finished_at is some(finish) {
+      result.gun_time_ms == some((finish - window.gun).ms())
+        and result.gun_time == some(clock_text(finish - window.gun))
+    } else {
+      result.gun_time_ms is none and result.gun_time is none
+    }
   }
 
   // Nobody who is disqualified or has no time is shown with a place, and everyone else is.
@@ -159,14 +175,15 @@ pub fn has_time(state: State, race: Str, bib: Bib) -> Bool {
     and state.entrants.get((race, bib)) is some(entrant)
     // Most runners with no time haven't finished, which spares a look at every other mat.
     and not times_at(state, race, entrant.chip, found.course.finish).is_empty()
-    and timing.judge(reads_of(state, race, entrant.chip, found.course.mats())) is :timed(_)
+    and timing.judge(reads_of(state, race, entrant, found.course.mats())) is :timed(_)
 }
 
 // The harm to rule out: a time for someone whose own chip wasn't read all along the way.
-pub proof fn time_is_earned(state: State, race: Str, bib: Bib, course: Course, chip: Str) {
+pub proof fn time_is_earned(state: State, race: Str, bib: Bib, course: Course, entrant: Entrant) {
   require state.races.row(race) is some(found) and found.course == course
-  require state.entrants.row((race, bib)) is some(entrant) and entrant.chip == chip
+  require state.entrants.row((race, bib)) == some(entrant)
 
+  spec chip = entrant.chip
   claim if look_up(state, race, bib) returns shown and shown.chip_time_ms is not none {
     shown.started_at is some(start)
       and shown.finished_at is some(finish)
@@ -179,7 +196,7 @@ pub proof fn time_is_earned(state: State, race: Str, bib: Bib, course: Course, c
       }
   }
 
-  if timing.judge(reads_of(state, race, chip, course.mats())) is :timed(run) {
+  if timing.judge(reads_of(state, race, entrant, course.mats())) is :timed(run) {
     prove every i, mat in course.checkpoints {
       run[0] < run[i + 1] < run[run.size - 1] and state.reads.has((race, chip, mat, run[i + 1]))
     }
@@ -204,7 +221,7 @@ pub proof fn faster_is_shown_ahead(state: State, race: Str, one: Bib, other: Bib
   }
 }
 
-spec fn shows(shown: RunnerResult, judged: Timing, mats: [Code]) -> Bool {
+spec fn shows(shown: RunnerResult, judged: Timing, mats: [Code], has_start_read: Bool) -> Bool {
   match judged {
     :timed(run) => run.first() is some(start)
       and run.last() is some(finish)
@@ -217,13 +234,17 @@ spec fn shows(shown: RunnerResult, judged: Timing, mats: [Code]) -> Bool {
       and shown.chip_time_ms is none
       and shown.chip_time is none
       and shown.problems.size == faults.size
-      and every i, fault in faults { describes(shown.problems[i], fault, mats) }
+      and every i, fault in faults { describes(shown.problems[i], fault, mats, has_start_read) }
   }
 }
 
-spec fn describes(problem: Problem, fault: Fault, mats: [Code]) -> Bool {
+spec fn describes(problem: Problem, fault: Fault, mats: [Code], has_start_read: Bool) -> Bool {
   match fault {
-    :missing(mat) => problem.kind is :missing
+    :missing(mat) => (if mat == 0 and has_start_read {
+      problem.kind is :outside_window
+    } else {
+      problem.kind is :missing
+    })
       and mat < mats.size
       and problem.mat == mats[mat]
       and problem.after is none
@@ -242,10 +263,10 @@ fn board_of(state: State, race: Str, mats: [Code]) -> Leaderboard {
       == if state.entrants.has((race, bib)) { 1 } else { 0 }
   }
 
-  // Each is ranked by their own chip's reads, and their own latest ruling.
+  // Each is ranked by their own reads that count, and their own latest ruling.
   claim every runner in result.order {
     state.entrants.row((race, runner.bib)) is some(entrant)
-      and runner.chip_time == timing.judge(reads_of(state, race, entrant.chip, mats)).chip_time()
+      and runner.chip_time == timing.judge(reads_of(state, race, entrant, mats)).chip_time()
       and runner.is_disqualified == state.is_disqualified(race, runner.bib)
   }
 
@@ -262,47 +283,16 @@ fn board_of(state: State, race: Str, mats: [Code]) -> Leaderboard {
 
     invariant every runner in field {
       state.entrants.row((race, runner.bib)) is some(entrant)
-        and runner.chip_time == timing.judge(reads_of(state, race, entrant.chip, mats)).chip_time()
+        and runner.chip_time == timing.judge(reads_of(state, race, entrant, mats)).chip_time()
         and runner.is_disqualified == state.is_disqualified(race, runner.bib)
     }
 
     prove row.key().0 == race
-    judged = timing.judge(reads_of(state, race, row.value().chip, mats))
+    judged = timing.judge(reads_of(state, race, row.value(), mats))
     field.push(standing_of(state, race, row.key().1, judged))
   }
 
   Leaderboard(field)
-}
-
-// When a chip was read at each of the mats.
-fn reads_of(state: State, race: Str, chip: Str, mats: [Code]) -> List<List<Moment>> {
-  claim result.size == mats.size
-  claim every index, mat in mats {
-    every at: Moment {
-      result[index].has(at) == state.reads.has((race, chip, mat, at))
-    }
-  }
-
-  mats.map(mat => times_at(state, race, chip, mat))
-}
-
-fn times_at(state: State, race: Str, chip: Str, mat: Str) -> List<Moment> {
-  claim every at: Moment { result.has(at) == state.reads.has((race, chip, mat, at)) }
-
-  // `keys()` would copy every key's texts, and a chip that's left on a mat has a great many.
-  var times = List<Moment>()
-  for row in state.reads.all().under((race, chip, mat)) {
-    invariant every at in times { state.reads.has((race, chip, mat, at)) }
-    invariant every at: Moment {
-      if state.reads.has((race, chip, mat, at)) {
-        times.has(at) or _rest.rows_left().has((race, chip, mat, at))
-      }
-    }
-
-    times.push(row.key().3)
-  }
-
-  times
 }
 
 fn standing_of(state: State, race: Str, bib: Bib, judged: Timing) -> Standing {
@@ -318,14 +308,18 @@ fn result_of(
   place_of: fn(Standing) -> Int?,
 ) -> RunnerResult {
   entrant = state.entrant(race, bib)
-  judged = timing.judge(reads_of(state, race, entrant.chip, mats))
+  judged = timing.judge(reads_of(state, race, entrant, mats))
   standing = standing_of(state, race, bib, judged)
   status = status_of(standing)
   (started_at, finished_at, problems): (Moment?, Moment?, List<Problem>) = match judged {
     :timed(run) => (run.first(), run.last(), [])
-    :untimed(faults) => (none, none, faults.map(fault => problem_of(fault, mats)))
+    :untimed(faults) => {
+      has_start_read = not times_at(state, race, entrant.chip, mats[0]).is_empty()
+      (none, none, faults.map(fault => problem_of(fault, mats, has_start_read)))
+    }
   }
 
+  gun_time = gun_time_of(state.window_of(race, entrant), finished_at)
   RunnerResult {
     place: if status is :finished { place_of(standing) } else { none },
     bib,
@@ -334,12 +328,16 @@ fn result_of(
     status,
     chip_time: standing.chip_time.map(clock_text),
     chip_time_ms: standing.chip_time.map(time => time.ms()),
+    gun_time: gun_time.map(clock_text),
+    gun_time_ms: gun_time.map(time => time.ms()),
     started_at,
     finished_at,
     problems,
     ruling: state.latest_ruling(race, bib),
   }
 }
+
+fn gun_time_of(window: Window?, finish: Moment?) -> Duration? { (try finish) - (try window).gun }
 
 fn status_of(runner: Standing) -> Status {
   if runner.is_disqualified {
@@ -351,8 +349,9 @@ fn status_of(runner: Standing) -> Status {
   }
 }
 
-fn problem_of(fault: Fault, mats: [Code]) -> Problem {
+fn problem_of(fault: Fault, mats: [Code], has_start_read: Bool) -> Problem {
   match fault {
+    :missing(0) if has_start_read => Problem { kind: :outside_window, mat: mats[0], after: none }
     :missing(mat) => Problem { kind: :missing, mat: mats[mat], after: none }
     :out_of_sequence(mat, after) => Problem {
       kind: :out_of_sequence,

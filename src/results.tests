@@ -1,5 +1,7 @@
 import server/scenarios
-import ./scenes { enter, places, referee, result_for, set_up_city, upload, upload_run, with_server }
+import ./scenes {
+  enter, places, referee, result_for, set_up_city, set_wave, upload, upload_run, with_server,
+}
 
 expect clock_text(1h + 2m + 3s + 50ms) == "1:02:03.050"
 expect clock_text(26h + 59s + 999ms) == "26:00:59.999"
@@ -20,7 +22,8 @@ test "the field is ranked by chip time, and not by who crossed the line first" w
     expect places() == "3:1 1:2 2:null"
     expect result_for(3).body
       == `{"place":1,"bib":3,"name":"Cy","wave":null,"status":"finished",`
-        + `"chip_time":"0:59:59.750","chip_time_ms":3599750,"started_at":"2027-03-01T08:05:00.000Z",`
+        + `"chip_time":"0:59:59.750","chip_time_ms":3599750,"gun_time":null,"gun_time_ms":null,`
+        + `"started_at":"2027-03-01T08:05:00.000Z",`
         + `"finished_at":"2027-03-01T09:04:59.750Z","problems":[],"ruling":null}`
   })
 }
@@ -31,7 +34,8 @@ test "a result says what's missing or out of sequence, until late reads mend it"
     _ = upload([("A", "finish", "09:00:00"), ("A", "10k", "08:10:00"), ("A", "5k", "08:20:00")])
     expect result_for(1).body
       == `{"place":null,"bib":1,"name":"Ann","wave":null,"status":"no_time",`
-        + `"chip_time":null,"chip_time_ms":null,"started_at":null,"finished_at":null,"problems":[`
+        + `"chip_time":null,"chip_time_ms":null,"gun_time":null,"gun_time_ms":null,`
+        + `"started_at":null,"finished_at":null,"problems":[`
         + `{"kind":"missing","mat":"start"},{"kind":"out_of_sequence","mat":"10k","after":"5k"}],`
         + `"ruling":null}`
 
@@ -70,5 +74,42 @@ test "a later page keeps the whole field's places" with scenarios {
     expect places("?offset=1") == "2:1 3:3" and places("?offset=1&limit=1") == "2:1"
     expect places("?offset=9") == ""
     expect referee().get("/races/city/results?offset=-1").status() == 400
+  })
+}
+
+fn with_ann_in_wave(scene: fn()) {
+  with_server(() => {
+    set_up_city()
+    _ = set_wave("red", "08:00:00", "08:05:00")
+    _ = enter([(1, "Ann", "A")], wave: "red")
+    scene()
+  })
+}
+
+test "a start counts from the gun until the wave closes, including both" with scenarios {
+  (started, counts) =
+    each(("07:59:59.999", false), ("08:00:00", true), ("08:05:00", true), ("08:05:00.001", false))
+  with_ann_in_wave(() => {
+    upload_run("A", started, "09:00:00")
+    shown = ["gun_time", "gun_time_ms", "problems"].map(field => result_for(1).json_at(field))
+    withdrawal = scenes.organizer().delete("/races/city/entrants/1")
+    if counts {
+      expect shown.join(" ") == `"1:00:00.000" 3600000 []` and withdrawal.status() == 409
+    } else {
+      expect shown.join(" ") == `null null [{"kind":"outside_window","mat":"start"}]`
+      expect withdrawal.status() == 204
+    }
+  })
+}
+
+test "in a wave, neither a warm-up nor a late recrossing of the start counts" with scenarios {
+  with_ann_in_wave(() => {
+    for i, mat in ["start", "5k", "10k", "finish"] { _ = upload([("A", mat, "07:0{i}:00")]) }
+    kinds = [0, 1, 2, 3].map(i => result_for(1).text_at("problems.{i}.kind"))
+    expect kinds.join(" ") == "outside_window missing missing missing"
+
+    upload_run("A", "08:01:00", "09:00:00")
+    _ = upload([("A", "start", "08:10:00")])
+    expect result_for(1).text_at("chip_time") == "0:59:00.000"
   })
 }

@@ -90,6 +90,11 @@ pub fn State.entrant(self, race: Str, bib: Bib) -> Entrant {
   @entrants.get((race, bib)) else fail error.new(404, "Nobody has bib {bib}.", code: "unknown_bib")
 }
 
+pub fn State.window_of(self, race: Str, entrant: Entrant) -> Window? {
+  name = try entrant.wave
+  @waves.read((race, name), wave => wave.window()) else panic("the rules keep an entry's wave")
+}
+
 pub fn State.rulings_on(self, race: Str, bib: Bib) -> List<Ruling> {
   @rulings.get((race, bib)) else []
 }
