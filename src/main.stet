@@ -13,6 +13,7 @@ import ./reads
 import ./results
 import ./rulings
 import ./state { database }
+import ./voids
 import ./waves
 
 fn add_routes(edit router: http.Router<Text>) {
@@ -23,6 +24,7 @@ fn add_routes(edit router: http.Router<Text>) {
   reads.add_routes(edit router)
   results.add_routes(edit router)
   rulings.add_routes(edit router)
+  voids.add_routes(edit router)
   router.health("/healthz", () => true)
 }
 
@@ -31,7 +33,7 @@ fn main() {
   host = settings.host("HOST") else "127.0.0.1"
   port = settings.port("PORT") else 8080
   credentials = Credentials.from_settings()
-  http_config = http.Config { max_body: 65_536, logged_params: ["race", "bib", "wave"] }
+  http_config = http.Config { max_body: 65_536, logged_params: ["race", "bib", "wave", "id"] }
 
   // Check the settings first, since opening the data may upgrade it, and that can't be undone.
   http_config.validate(host)

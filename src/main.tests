@@ -173,13 +173,18 @@ fn set_up_customer(name: Str) -> Customer {
     .post("{race}/reads", `{"reads":[{"chip":"A","mat":"5k","at":"2027-03-01T08:00:00Z"}]}`)
   _ = referee().post("{race}/entrants/1/rulings", `{"decision":"disqualify","reason":"Bus"}`)
   _ = referee().post("{race}/entrants/1/rulings", `{"decision":"reinstate","reason":"Twin"}`)
+  void = `{"mat":"10k","from":"2027-03-01T07:00:00Z","to":"2027-03-01T07:05:00Z",`
+    + `"chip":"A","reason":"Car"}`
+  for _ in 0..2 { _ = referee().post("{race}/voids", void) }
+  _ = referee().post("{race}/voids/1/lift", `{"reason":"Sent twice"}`)
   _ = referee().get("{race}/chips/A/reads")
   _ = organizer().delete("{race}/entrants/2")
+  voids = "/races/:race/voids /races/:race/voids/:id/lift"
   Customer {
     people: [organizer(), referee(), station()],
     refused: [
-      (organizer(), "POST /races/:race/reads /races/:race/entrants/:bib/rulings"),
-      (referee(), "POST PUT DELETE /* except /races/:race/entrants/:bib/rulings"),
+      (organizer(), "POST /races/:race/reads /races/:race/entrants/:bib/rulings {voids}"),
+      (referee(), "POST PUT DELETE /* except /races/:race/entrants/:bib/rulings {voids}"),
       (station(), "POST PUT DELETE /* except /races/:race/reads"),
     ],
   }

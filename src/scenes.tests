@@ -103,3 +103,24 @@ pub fn set_wave(
     .put("reason", reason)
   client.put("/races/city/waves/{name}", body.finish())
 }
+
+pub fn add_void(
+  mat: Str,
+  from: Str,
+  to: Str,
+  chip: Text? = none,
+  reason: Str = "Clock was slow",
+  client: TestClient = referee(),
+) -> Reply {
+  body = json.object()
+    .put("mat", mat)
+    .put("from", "2027-03-01T{from}Z")
+    .put("to", "2027-03-01T{to}Z")
+    .put("chip", chip)
+    .put("reason", reason)
+  client.post("/races/city/voids", body.finish())
+}
+
+pub fn lift_void(id: Int, reason: Str = "It was right", client: TestClient = referee()) -> Reply {
+  client.post("/races/city/voids/{id}/lift", json.object().put("reason", reason).finish())
+}

@@ -63,6 +63,22 @@ pub CorrectionIndexes is store.Indexes<(Text, Int), Correction> {
   }
 }
 
+// A referee's finding that a mat's reads in a span of time don't count, until it's lifted. With no
+// chip, it's about every chip.
+pub data Void {
+  mat: Code,
+  from: Moment,
+  to: Moment,
+  reason: Reason,
+  chip: Code?,
+  referee: Text,
+  at: Moment,
+  lifted: Lift?,
+}
+
+pub Void is Json { writes_null = true }
+pub data Lift { referee: Text, at: Moment, reason: Reason }
+
 pub type State {
   pub races: store.Table<Text, Race> = store.Table(),
   // By race and bib.
@@ -75,6 +91,8 @@ pub type State {
     store.Table(),
   // By race and name.
   pub waves: store.Table<(Text, Text), Wave> = store.Table(),
+  // By race and id, which counts from 1.
+  pub voids: store.Table<(Text, Int), Void> = store.Table(),
 }
 
 pub State is store.Tables
@@ -123,6 +141,16 @@ fn adds_own_setting(before: [Setting], after: [Setting], tx: Tx) -> Bool {
   after[..after.size - 1] == before and added.organizer == tx.user_id and added.at == tx.now
 }
 
+// Whether a void is being added or lifted, in the caller's name and at the present time.
+fn adds_or_lifts(before: Void?, after: Void, tx: Tx) -> Bool {
+  match after.lifted {
+    none => before is none and after.referee == tx.user_id and after.at == tx.now
+    some(lift) => before == some(Void { ..after, lifted: none })
+      and lift.referee == tx.user_id
+      and lift.at == tx.now
+  }
+}
+
 // Whether a correction is a true account of what this change did to its bib.
 fn is_true(correction: Correction, race: Str, before: State, after: State, tx: Tx) -> Bool {
   before.entrants.get((race, correction.bib)) == some(correction.before)
@@ -161,7 +189,7 @@ fn adds_correction(before: State, after: State, race: Str, bib: Bib) -> Bool {
 pub State is saved_state.Stored {
   fn rules(before: State, after: State, edit tx: Tx) {
     // A new table won't compile until it's listed here.
-    State { races, entrants, reads, rulings, corrections, waves } = after
+    State { races, entrants, reads, rulings, corrections, waves, voids } = after
 
     organizer_sets_up = races.all_changes(before.races, (_, _, _) => access.is_by(tx, :organizer))
       and entrants.all_changes(before.entrants, (_, _, _) => access.is_by(tx, :organizer))
@@ -264,5 +292,17 @@ pub State is saved_state.Stored {
     kept_move_says_why =
       tx.keeps_rule("a wave only moves with a reason once its race has reads", move_says_why)
     proved require kept_move_says_why
+
+    referees_void = voids.all_changes(before.voids, (_, _, _) => access.is_by(tx, :referee))
+    kept_referees_void = tx.keeps_rule("only a referee voids or lifts", referees_void)
+    proved require kept_referees_void
+
+    voids_last = voids.all_changes(before.voids, (_, old_void, new_void) => {
+      new_void is some(void) and adds_or_lifts(old_void, void, tx)
+    })
+
+    kept_voids_last =
+      tx.keeps_rule("a void is only added or lifted, each in its referee's name", voids_last)
+    proved require kept_voids_last
   }
 }

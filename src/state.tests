@@ -31,9 +31,22 @@ fn correct(edit state: State, bib: Bib, after: Entrant?) {
 
 const di = Entrant { name: "Di", chip: "D" }
 const setting = Setting { gun: now, closes: now, organizer: "kim", at: now, reason: none }
+const lift = Lift { referee: "kim", at: now, reason: "It was right" }
+
+const void = Void {
+  mat: "5k",
+  from: now,
+  to: now,
+  reason: "Slow clock",
+  chip: none,
+  referee: "kim",
+  at: now,
+  lifted: none,
+}
 
 // Whether the rules let Kim make this edit in this role. Bib 1 is disqualified, bib 2 has been
-// reinstated, bib 3 has had one correction, and bib 4 has a time. Only "city" has reads.
+// reinstated, bib 3 has had one correction, and bib 4 has a time. Only "city" has reads. It has two
+// voids, and the second is lifted.
 fn is_allowed(role: Role, make_edit: fn(edit State)) -> Bool {
   var before = State {}
   before.races.put("city", race_through("5k"))
@@ -51,6 +64,8 @@ fn is_allowed(role: Role, make_edit: fn(edit State)) -> Bool {
   })
 
   for race in ["city", "town"] { before.waves.put((race, "red"), Wave { history: [setting] }) }
+  before.voids.put(("city", 1), void)
+  before.voids.put(("city", 2), Void { ..void, lifted: lift })
 
   var after = copy before, tx = saved_state.fake_tx("kim", now, role.number)
   make_edit(edit after)
@@ -162,4 +177,26 @@ test "moving a wave needs a reason if its race has reads" {
   next = Setting { ..setting, closes: now + 1m }
   expect not may_set("city", [setting, next])
   expect may_set("city", [setting, Setting { ..next, reason: "Crowded" }])
+}
+
+fn may_void(id: Int, row: Void, role: Role = :referee) -> Bool {
+  is_allowed(role, state => state.voids.put(("city", id), row))
+}
+
+test "only a referee voids or lifts, and nobody erases a void" {
+  role = each(Role.all)
+  expect may_void(3, void, role) == (role == :referee)
+  expect may_void(1, Void { ..void, lifted: lift }, role) == (role == :referee)
+  expect not is_allowed(role, state => state.voids.remove(("city", 1)))
+}
+
+test "a void or a lift can't be reworded, undone, backdated or misattributed" {
+  expect not may_void(3, Void { ..void, at: now - 1s })
+  expect not may_void(3, Void { ..void, referee: "raj" })
+  expect not may_void(1, Void { ..void, to: now + 1s })
+  expect not may_void(1, Void { ..void, reason: "Car", lifted: lift })
+  expect not may_void(1, Void { ..void, lifted: Lift { ..lift, at: now - 1s } })
+  expect not may_void(1, Void { ..void, lifted: Lift { ..lift, referee: "raj" } })
+  expect not may_void(2, void)
+  expect not may_void(2, Void { ..void, lifted: Lift { ..lift, reason: "Typo" } })
 }
