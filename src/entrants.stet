@@ -6,6 +6,7 @@ import server/http { Request, Response, SignedIn }
 import server/saved_state { Tx }
 import server/verbs { Verbs }
 import ./access
+import ./cover { Cover }
 import ./names { Bib, Code, Name, NewName, NewReason, Reason }
 import ./results
 import ./state { Correction, database, Entrant, has_new_correction, State }
@@ -62,7 +63,8 @@ spec fn is_valid(state: State, tx: Tx, race: Str, list: EntryList) -> Bool {
 spec fn is_explained(state: State, race: Str, list: EntryList) -> Bool {
   list.reason is not none or every entry in list.entrants {
     if state.entrants.has((race, entry.bib)) and not is_saved(state, race, entry) {
-      not state.rulings.has((race, entry.bib)) and not results.has_time(state, race, entry.bib)
+      not state.rulings.has((race, entry.bib))
+        and not results.has_time(state, race, entry.bib, Cover(state, race))
     }
   }
 }
@@ -118,7 +120,8 @@ fn save_all(edit state: State, tx: Tx, race: Str, list: EntryList) -> FieldSize 
 
   // This goes by the entries as they are before the list, though it's the last refusal.
   unexplained = if list.reason is none {
-    list.entrants.first_where(entry => needs_reason(state, race, entry))
+    cover = Cover(state, race)
+    list.entrants.first_where(entry => needs_reason(state, race, entry, cover))
   } else {
     none
   }
@@ -179,10 +182,10 @@ fn save_all(edit state: State, tx: Tx, race: Str, list: EntryList) -> FieldSize 
   FieldSize { field_size }
 }
 
-fn needs_reason(state: State, race: Str, entry: Entry) -> Bool {
+fn needs_reason(state: State, race: Str, entry: Entry, cover: Cover) -> Bool {
   state.entrants.get((race, entry.bib)) is some(current)
     and current != entry.entrant()
-    and (state.rulings.has((race, entry.bib)) or results.has_time(state, race, entry.bib))
+    and (state.rulings.has((race, entry.bib)) or results.has_time(state, race, entry.bib, cover))
 }
 
 fn save(edit state: State, tx: Tx, race: Str, entry: Entry, reason: Reason?) {
@@ -245,7 +248,7 @@ fn withdraw(caller: SignedIn<Text>, request: Request, race: Code, bib: Bib) -> R
         and (old state).races.has(race)
         and (old state).entrants.has((race, bib))
         and not (old state).rulings.has((race, bib))
-        and not results.has_time(old state, race, bib)
+        and not results.has_time(old state, race, bib, Cover(old state, race))
         and not is_full)
     claim if succeeds { not state.entrants.has((race, bib)) }
     claim state.entrants.differs_only_at((old state).entrants, (race, bib))
@@ -261,7 +264,7 @@ fn withdraw(caller: SignedIn<Text>, request: Request, race: Code, bib: Bib) -> R
       fail error.conflict("Bib {bib} has a ruling, which has to stay on record.", code: "ruled_on")
     }
 
-    if results.has_time(state, race, bib) {
+    if results.has_time(state, race, bib, Cover(state, race)) {
       fail error.conflict("Bib {bib} has a chip time, so it can't be withdrawn.", code: "has_time")
     }
 

@@ -5,6 +5,7 @@ import json { Json }
 pub data Entry is Json { bib: Int, name: Text, chip: Text, wave: Text? = none }
 pub data Read is Json { chip: Text, mat: Text, at: Moment }
 pub data Wave is Json { wave: Text, gun: Moment, closes: Moment }
+pub data Void is Json { mat: Text, from: Moment, to: Moment, chip: Text?, reason: Text }
 pub data Ruling is Json { decision: Text, reason: Text, referee: Text }
 pub data Problem is Json { kind: Text, mat: Text, after: Text? = none }
 
@@ -35,6 +36,7 @@ pub data Race {
   rulings: List<(Int, Ruling)> = [],  // With their bibs, oldest first.
   corrections: List<Correction> = [],
   waves: List<Wave> = [],
+  voids: List<Void?> = [],  // Oldest first, with none in place of each that's lifted.
 }
 
 pub fn Race.rulings_on(self, bib: Int) -> List<Ruling> {
@@ -89,8 +91,17 @@ fn Race.line_for(self, entry: Entry) -> Line {
   line
 }
 
+pub fn Race.is_voided(self, crossing: Read) -> Bool {
+  @voids.any(
+    it => it is some(void)
+      and void.mat == crossing.mat
+      and (void.chip else crossing.chip) == crossing.chip
+      and void.from <= crossing.at <= void.to
+  )
+}
+
 fn Race.counts(self, crossing: Read, entry: Entry) -> Bool {
-  if crossing.chip != entry.chip { return false }
+  if crossing.chip != entry.chip or @is_voided(crossing) { return false }
   wave = @wave_of(entry) else return true
   not (crossing.at < wave.gun or (crossing.mat == @mats[0] and crossing.at > wave.closes))
 }
@@ -107,7 +118,8 @@ fn Race.problems(self, entry: Entry) -> List<Problem> {
   var passed = List<Text>(), problems = List<Problem>()
   for mat in @mats {
     if @runs(entry, [mat]).is_empty() {
-      is_outside = mat == @mats[0] and @reads.any(it => it.chip == entry.chip and it.mat == mat)
+      is_outside = mat == @mats[0]
+        and @reads.any(it => it.chip == entry.chip and it.mat == mat and not @is_voided(it))
       problems.push(Problem { kind: if is_outside { "outside_window" } else { "missing" }, mat })
     } else if @runs(entry, passed + [mat]).is_empty() {
       problems.push(Problem { kind: "out_of_sequence", mat, after: passed.last() })
@@ -126,6 +138,8 @@ pub type Action =
   | withdraw(bib: Int)
   | upload(List<Read>)
   | rule(bib: Int, Ruling)
+  | void(Void)
+  | lift(id: Int)
 
 // Takes an action by a caller who has the right role. Returns the refusal's code, or else the
 // counts in the reply, or "ok" if it has none.
@@ -137,6 +151,8 @@ pub fn Race.apply(edit self, action: Action) -> Text {
     :withdraw(bib) => @withdraw(bib)
     :upload(reads) => @upload(reads)
     :rule(bib, ruling) => @rule(bib, ruling)
+    :void(void) => @void(void)
+    :lift(id) => @lift(id)
   }
 }
 
@@ -210,5 +226,18 @@ fn Race.rule(edit self, bib: Int, ruling: Ruling) -> Text {
   if ruling.decision == "disqualify" and @is_disqualified(bib) { return "already_disqualified" }
   if ruling.decision == "reinstate" and not @is_disqualified(bib) { return "not_disqualified" }
   @rulings.push((bib, ruling))
+  "ok"
+}
+
+fn Race.void(edit self, sent: Void) -> Text {
+  if not @mats.has(sent.mat) { return "unknown_mat" }
+  @voids.push(sent)
+  "void {@voids.size}"
+}
+
+fn Race.lift(edit self, id: Int) -> Text {
+  if id < 1 or id > @voids.size { return "unknown_void" }
+  if @voids[id - 1] is none { return "already_lifted" }
+  @voids[id - 1] = none
   "ok"
 }

@@ -1,10 +1,10 @@
 // Plays random race days on both the server and the model: courses, waves, entries, corrections,
-// withdrawals, uploads and rulings, all mixed together.
+// withdrawals, uploads, rulings, voids and lifts, all mixed together.
 import json { Json }
 import random
 import tasks
 import server/scenarios { Reply, power_loss, start }
-import ./model { Action, Correction, Entry, Line, Page, Race, Read, Ruling, Wave }
+import ./model { Action, Correction, Entry, Line, Page, Race, Read, Ruling, Void, Wave }
 import ./scenes { organizer, referee, signed_in, station, with_server }
 
 with scenarios
@@ -72,13 +72,27 @@ fn random_ruling(edit rng: random.Rng) -> Ruling {
   }
 }
 
+fn random_void(edit rng: random.Rng, race: Race) -> Void {
+  position = rng.below(race.mats.size)
+  from = Moment.from_ms(2 * position + rng.below(4))
+  Void {
+    mat: if rng.below(12) == 0 { one_of(edit rng, mat_names) } else { race.mats[position] },
+    from,
+    to: from + 1ms * rng.below(3),
+    chip: if rng.below(2) == 0 { one_of(edit rng, chips) } else { none },
+    reason: "Report {rng.below(1000)}",
+  }
+}
+
 fn random_action(edit rng: random.Rng, race: Race) -> Action {
-  match rng.below(18) {
+  match rng.below(23) {
     0 => :set_course(if rng.below(3) == 0 { race.mats } else { random_course(edit rng) })
     1..=5 => :enter(random_entries(edit rng, race), random_reason(edit rng))
-    6 => :withdraw(one_of(edit rng, bibs))
-    7..=11 => :upload(random_reads(edit rng, race))
-    12..=13 => :set_wave(random_wave(edit rng), random_reason(edit rng))
+    6..=7 => :withdraw(one_of(edit rng, bibs))
+    8..=12 => :upload(random_reads(edit rng, race))
+    13..=14 => :set_wave(random_wave(edit rng), random_reason(edit rng))
+    15..=16 => :void(random_void(edit rng, race))
+    17..=18 => :lift(rng.below(race.voids.size + 2))
     else => :rule(one_of(edit rng, bibs), random_ruling(edit rng))
   }
 }
@@ -90,7 +104,8 @@ fn send(name: Str, action: Action) -> Text {
   match action {
     :enter(_, _) => "field of {reply.int_at("field_size")}"
     :upload(_) => "{reply.int_at("added")} added, {reply.int_at("duplicates")} duplicates"
-    :set_course(_) | :set_wave(_, _) | :withdraw(_) | :rule(_, _) => "ok"
+    :void(_) => "void {reply.int_at("id")}"
+    :set_course(_) | :set_wave(_, _) | :withdraw(_) | :rule(_, _) | :lift(_) => "ok"
   }
 }
 
@@ -119,6 +134,8 @@ fn request(name: Str, action: Action) -> Reply {
       "/races/{name}/entrants/{bib}/rulings",
       json.object().put("decision", ruling.decision).put("reason", ruling.reason).finish(),
     )
+    :void(void) => referee().post("/races/{name}/voids", json.encode(void))
+    :lift(id) => referee().post("/races/{name}/voids/{id}/lift", `{"reason":"It was right"}`)
   }
 }
 
@@ -135,6 +152,8 @@ fn corrections(name: Str) -> List<Correction> {
 }
 
 data Record is Json { rulings: List<Ruling> }
+data ListedRead is Json { mat: Text, at: Moment, voided: Bool }
+data ListedReads is Json { reads: List<ListedRead> }
 
 // Compares each of the other ways to read a race's results with the model.
 fn review(name: Str, race: Race) {
@@ -145,6 +164,12 @@ fn review(name: Str, race: Race) {
     expect json.decode<Line>(referee().get("/races/{name}/results/{line.bib}").body) == line
     record = json.decode<Record>(referee().get("/races/{name}/entrants/{line.bib}/rulings").body)
     expect record.rulings == race.rulings_on(line.bib)
+  }
+
+  for chip in chips {
+    listed = json.decode<ListedReads>(referee().get("/races/{name}/chips/{chip}/reads").body).reads
+    expect listed.size == race.reads.count(it => it.chip == chip)
+    expect listed.all(it => it.voided == race.is_voided(Read { chip, mat: it.mat, at: it.at }))
   }
 }
 
@@ -159,7 +184,7 @@ fn play(seed: u64) -> Set<Text> {
   var rng = random.new(seed), seen = Set<Text>()
   with_server(() => {
     var races = race_names.map(name => new_race(edit rng, name))
-    for _ in 0..100 {
+    for _ in 0..140 {
       which = rng.below(races.size)
       action = random_action(edit rng, races[which])
       answer = races[which].apply(action)
@@ -214,6 +239,8 @@ test "those race days reach every refusal, and every kind of result" {
     "reason_needed",
     "unknown_mat",
     "unknown_wave",
+    "unknown_void",
+    "already_lifted",
     "already_disqualified",
     "not_disqualified",
     "no_time",

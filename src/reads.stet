@@ -6,6 +6,7 @@ import server/rules
 import server/saved_state { Tx }
 import server/verbs { Verbs }
 import ./access
+import ./cover { Cover }
 import ./names { Code, SentTime, to_millisecond }
 import ./state { database, ReadKey, State }
 
@@ -125,7 +126,7 @@ fn key_of(race: Str, sent: Read) -> ReadKey {
 }
 
 data Wanted is http.Query { from: Text = "" }
-data SavedRead { chip: Text, mat: Text, at: Moment }
+data SavedRead { chip: Text, mat: Text, at: Moment, voided: Bool }
 data ReadsPage { reads: List<SavedRead>, next: Text? }
 ReadsPage is Json { writes_null = true }
 
@@ -135,8 +136,12 @@ const page_size = 1000
 fn list(_: SignedIn<Text>, request: Request, race: Code, chip: Code, wanted: Wanted) -> ReadsPage {
   database.read(request, state => {
     _ = state.race(race)
+    cover = Cover(state, race)
     rows = state.reads.all().under((race, chip))
-    page = rows.page(wanted.from, page_size, ((_, _, mat, at), _) => SavedRead { chip, mat, at })
+    page = rows.page(wanted.from, page_size, ((_, _, mat, at), _) => {
+      SavedRead { chip, mat, at, voided: cover.has(chip, mat, at) }
+    })
+
     ReadsPage { reads: page.items, next: page.next }
   })
 }

@@ -117,7 +117,8 @@ test "a referee can page through all of a chip's reads, and no other's" {
     first = referee().get("/races/city/chips/A/reads")
     expect first.int_at("reads.size") == 1000
     expect referee().get("/races/city/chips/A/reads?from={first.text_at("next")}").body
-      == `{"reads":[{"chip":"A","mat":"start","at":"2027-03-01T07:00:00.000Z"}],"next":null}`
+      == `{"reads":[{"chip":"A","mat":"start","at":"2027-03-01T07:00:00.000Z","voided":false}],`
+        + `"next":null}`
   })
 }
 

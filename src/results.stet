@@ -3,8 +3,9 @@
 import json { Json }
 import server/http { Request, Response, SignedIn }
 import server/verbs { Verbs }
-import ./counting { reads_of, times_at }
+import ./counting { reads_of, unvoided_at }
 import ./course { Course }
+import ./cover { Cover, is_voided }
 import ./names { Bib, Code }
 import ./ranking { Leaderboard, Standing }
 import ./state { database, Entrant, Ruling, State, Window }
@@ -75,7 +76,7 @@ fn page_of(state: State, race: Str, wanted: Wanted) -> ResultsPage {
   // A page is its part of the board, so the pages together list every entrant once.
   claim if succeeds {
     state.races.row(race) is some(found)
-      and is_page(result, board_of(state, race, found.course.mats()), wanted)
+      and is_page(result, board_of(state, race, found.course.mats(), Cover(state, race)), wanted)
   }
 
   // Each line is that runner's own result, so the claims on `look_up` hold of it.
@@ -86,9 +87,11 @@ fn page_of(state: State, race: Str, wanted: Wanted) -> ResultsPage {
   }
 
   mats = state.race(race).course.mats()
-  board = board_of(state, race, mats)
+  cover = Cover(state, race)
+  board = board_of(state, race, mats, cover)
   page = board.order[min(wanted.offset, board.order.size)..].first_items(wanted.limit)
-  results = page.map(runner => result_of(state, race, mats, runner.bib, it => board.place_of(it)))
+  results =
+    page.map(runner => result_of(state, race, mats, cover, runner.bib, it => board.place_of(it)))
   ResultsPage { field_size: board.order.size, results }
 }
 
@@ -118,10 +121,11 @@ fn look_up(state: State, race: Str, bib: Bib) -> RunnerResult {
       and state.entrants.row((race, bib)) is some(entrant)
       and shows(
         result,
-        timing.judge(reads_of(state, race, entrant, found.course.mats())),
+        timing.judge(reads_of(state, race, entrant, found.course.mats(), Cover(state, race))),
         found.course.mats(),
         any at: Moment {
           state.reads.has((race, entrant.chip, found.course.start, at))
+            and not is_voided(state, race, entrant.chip, found.course.start, at)
         },
       )
   }
@@ -153,7 +157,7 @@ fn look_up(state: State, race: Str, bib: Bib) -> RunnerResult {
       and result.started_at is some(start)
       and result.finished_at is some(finish)
       and place
-        == 1 + board_of(state, race, found.course.mats()).order.count(
+        == 1 + board_of(state, race, found.course.mats(), Cover(state, race)).order.count(
           rival => not rival.is_disqualified
             and rival.chip_time is some(theirs)
             and theirs < finish - start
@@ -164,18 +168,28 @@ fn look_up(state: State, race: Str, bib: Bib) -> RunnerResult {
   claim if board_of called { succeeds and result.place is not none }
 
   mats = state.race(race).course.mats()
-  result_of(state, race, mats, bib, runner => board_of(state, race, mats).place_of(runner))
+  cover = Cover(state, race)
+  result_of(
+    state,
+    race,
+    mats,
+    cover,
+    bib,
+    runner => board_of(state, race, mats, cover).place_of(runner),
+  )
 }
 
 // Whether this bib is entered and has a chip time, which a disqualified runner may.
-pub fn has_time(state: State, race: Str, bib: Bib) -> Bool {
-  claim if look_up(state, race, bib) returns shown { result == (shown.chip_time_ms is not none) }
+pub fn has_time(state: State, race: Str, bib: Bib, cover: Cover) -> Bool {
+  claim if identical(cover, Cover(state, race)) and look_up(state, race, bib) returns shown {
+    result == (shown.chip_time_ms is not none)
+  }
 
   state.races.get(race) is some(found)
     and state.entrants.get((race, bib)) is some(entrant)
     // Most runners with no time haven't finished, which spares a look at every other mat.
-    and not times_at(state, race, entrant.chip, found.course.finish).is_empty()
-    and timing.judge(reads_of(state, race, entrant, found.course.mats())) is :timed(_)
+    and not unvoided_at(state, race, entrant.chip, found.course.finish, cover).is_empty()
+    and timing.judge(reads_of(state, race, entrant, found.course.mats(), cover)) is :timed(_)
 }
 
 // The harm to rule out: a time for someone whose own chip wasn't read all along the way.
@@ -196,7 +210,8 @@ pub proof fn time_is_earned(state: State, race: Str, bib: Bib, course: Course, e
       }
   }
 
-  if timing.judge(reads_of(state, race, entrant, course.mats())) is :timed(run) {
+  if timing.judge(reads_of(state, race, entrant, course.mats(), Cover(state, race)))
+      is :timed(run) {
     prove every i, mat in course.checkpoints {
       run[0] < run[i + 1] < run[run.size - 1] and state.reads.has((race, chip, mat, run[i + 1]))
     }
@@ -215,13 +230,13 @@ pub proof fn faster_is_shown_ahead(state: State, race: Str, one: Bib, other: Bib
 
   // The faster runner is on the board, so they're counted in the slower one's place.
   if state.races.row(race) is some(found) and state.entrants.has((race, one)) {
-    prove if board_of(state, race, found.course.mats()) returns board {
+    prove if board_of(state, race, found.course.mats(), Cover(state, race)) returns board {
       any runner in board.order { runner.bib == one }
     }
   }
 }
 
-spec fn shows(shown: RunnerResult, judged: Timing, mats: [Code], has_start_read: Bool) -> Bool {
+spec fn shows(shown: RunnerResult, judged: Timing, mats: [Code], has_start: Bool) -> Bool {
   match judged {
     :timed(run) => run.first() is some(start)
       and run.last() is some(finish)
@@ -234,13 +249,13 @@ spec fn shows(shown: RunnerResult, judged: Timing, mats: [Code], has_start_read:
       and shown.chip_time_ms is none
       and shown.chip_time is none
       and shown.problems.size == faults.size
-      and every i, fault in faults { describes(shown.problems[i], fault, mats, has_start_read) }
+      and every i, fault in faults { describes(shown.problems[i], fault, mats, has_start) }
   }
 }
 
-spec fn describes(problem: Problem, fault: Fault, mats: [Code], has_start_read: Bool) -> Bool {
+spec fn describes(problem: Problem, fault: Fault, mats: [Code], has_start: Bool) -> Bool {
   match fault {
-    :missing(mat) => (if mat == 0 and has_start_read {
+    :missing(mat) => (if mat == 0 and has_start {
       problem.kind is :outside_window
     } else {
       problem.kind is :missing
@@ -256,7 +271,7 @@ spec fn describes(problem: Problem, fault: Fault, mats: [Code], has_start_read: 
   }
 }
 
-fn board_of(state: State, race: Str, mats: [Code]) -> Leaderboard {
+fn board_of(state: State, race: Str, mats: [Code], cover: Cover) -> Leaderboard {
   // Each of the race's entrants is on it once, and nobody else is.
   claim every bib: Bib {
     result.order.count(runner => runner.bib == bib)
@@ -266,7 +281,7 @@ fn board_of(state: State, race: Str, mats: [Code]) -> Leaderboard {
   // Each is ranked by their own reads that count, and their own latest ruling.
   claim every runner in result.order {
     state.entrants.row((race, runner.bib)) is some(entrant)
-      and runner.chip_time == timing.judge(reads_of(state, race, entrant, mats)).chip_time()
+      and runner.chip_time == timing.judge(reads_of(state, race, entrant, mats, cover)).chip_time()
       and runner.is_disqualified == state.is_disqualified(race, runner.bib)
   }
 
@@ -283,12 +298,13 @@ fn board_of(state: State, race: Str, mats: [Code]) -> Leaderboard {
 
     invariant every runner in field {
       state.entrants.row((race, runner.bib)) is some(entrant)
-        and runner.chip_time == timing.judge(reads_of(state, race, entrant, mats)).chip_time()
+        and runner.chip_time
+          == timing.judge(reads_of(state, race, entrant, mats, cover)).chip_time()
         and runner.is_disqualified == state.is_disqualified(race, runner.bib)
     }
 
     prove row.key().0 == race
-    judged = timing.judge(reads_of(state, race, row.value(), mats))
+    judged = timing.judge(reads_of(state, race, row.value(), mats, cover))
     field.push(standing_of(state, race, row.key().1, judged))
   }
 
@@ -304,18 +320,19 @@ fn result_of(
   state: State,
   race: Str,
   mats: [Code],
+  cover: Cover,
   bib: Bib,
   place_of: fn(Standing) -> Int?,
 ) -> RunnerResult {
   entrant = state.entrant(race, bib)
-  judged = timing.judge(reads_of(state, race, entrant, mats))
+  judged = timing.judge(reads_of(state, race, entrant, mats, cover))
   standing = standing_of(state, race, bib, judged)
   status = status_of(standing)
   (started_at, finished_at, problems): (Moment?, Moment?, List<Problem>) = match judged {
     :timed(run) => (run.first(), run.last(), [])
     :untimed(faults) => {
-      has_start_read = not times_at(state, race, entrant.chip, mats[0]).is_empty()
-      (none, none, faults.map(fault => problem_of(fault, mats, has_start_read)))
+      has_start = not unvoided_at(state, race, entrant.chip, mats[0], cover).is_empty()
+      (none, none, faults.map(fault => problem_of(fault, mats, has_start)))
     }
   }
 
@@ -349,9 +366,10 @@ fn status_of(runner: Standing) -> Status {
   }
 }
 
-fn problem_of(fault: Fault, mats: [Code], has_start_read: Bool) -> Problem {
+// `has_start` is whether the runner has an unvoided start read, even one that doesn't count.
+fn problem_of(fault: Fault, mats: [Code], has_start: Bool) -> Problem {
   match fault {
-    :missing(0) if has_start_read => Problem { kind: :outside_window, mat: mats[0], after: none }
+    :missing(0) if has_start => Problem { kind: :outside_window, mat: mats[0], after: none }
     :missing(mat) => Problem { kind: :missing, mat: mats[mat], after: none }
     :out_of_sequence(mat, after) => Problem {
       kind: :out_of_sequence,

@@ -5,6 +5,7 @@ import server/saved_state { Tx }
 import server/store
 import ./access
 import ./course { Course }
+import ./cover { Cover }
 import ./names { Bib, Code, Name, Reason }
 import ./results
 
@@ -186,6 +187,28 @@ fn adds_correction(before: State, after: State, race: Str, bib: Bib) -> Bool {
   false
 }
 
+// Whether each new correction has a reason, if its bib had a time or a ruling.
+fn corrections_say_why(before: State, after: State) -> Bool {
+  // A list makes up to 10,000 corrections in one race, so they share that race's cover.
+  var last_race = ""
+  _ = after.corrections.all_changes(before.corrections, ((race, _), _, _) => {
+    last_race = race
+    true
+  })
+
+  last_cover = Cover(before, last_race)
+  after.corrections.all_changes(before.corrections, ((race, _), _, new_row) => {
+    added = new_row else return true
+    if added.reason is not none { return true }
+    if before.rulings.has((race, added.bib)) { return false }
+    if race == last_race {
+      return not results.has_time(before, race, added.bib, last_cover)
+    }
+
+    not results.has_time(before, race, added.bib, Cover(before, race))
+  })
+}
+
 pub State is saved_state.Stored {
   fn rules(before: State, after: State, edit tx: Tx) {
     // A new table won't compile until it's listed here.
@@ -237,7 +260,7 @@ pub State is saved_state.Stored {
     proved require kept_entry_is_held
 
     finishers_stay = entrants.all_changes(before.entrants, ((race, bib), _, new_entry) => {
-      new_entry is not none or not results.has_time(before, race, bib)
+      new_entry is not none or not results.has_time(before, race, bib, Cover(before, race))
     })
 
     kept_finishers_stay = tx.keeps_rule("nobody who has a time is withdrawn", finishers_stay)
@@ -258,12 +281,7 @@ pub State is saved_state.Stored {
       tx.keeps_rule("corrections are only added, and each is true", record_is_true)
     proved require kept_record_is_true
 
-    says_why = corrections.all_changes(before.corrections, ((race, _), _, new_row) => {
-      new_row is not some(added)
-        or added.reason is not none
-        or not (before.rulings.has((race, added.bib)) or results.has_time(before, race, added.bib))
-    })
-
+    says_why = corrections_say_why(before, after)
     kept_says_why =
       tx.keeps_rule("a correction says why if its bib had a time or a ruling", says_why)
     proved require kept_says_why

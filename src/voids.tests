@@ -1,7 +1,8 @@
 import tasks
 import server/scenarios { Reply }
 import ./scenes {
-  add_void, lift_void, organizer, refusal, set_up_city, signed_in, station, with_server,
+  add_void, enter, lift_void, organizer, refusal, result_for, set_up_city, set_wave, signed_in,
+  station, upload_run, with_server,
 }
 
 with scenarios
@@ -75,5 +76,30 @@ test "voids that are sent at once get their own ids, and one of two lifts is rec
 
     expect replies[..2].map(reply => reply.int_at("id")).sorted() == [2, 3]
     expect replies[2..].map(reply => reply.status()).sorted() == [200, 409]
+  })
+}
+
+test "a voided start is missing, even if it was outside the window" {
+  with_server(() => {
+    set_up_city()
+    _ = set_wave("red", "08:00:00", "08:05:00")
+    _ = enter([(1, "Ann", "A")], wave: "red")
+    upload_run("A", "07:00:00", "09:00:00")
+    _ = add_void("start", "07:00:00", "07:00:00")
+    expect result_for(1).json_at("problems") == `[{"kind":"missing","mat":"start"}]`
+  })
+}
+
+test "while a runner's time is voided, they can be withdrawn, or corrected with no reason" {
+  with_server(() => {
+    set_up_city()
+    for chip in ["A", "B"] { upload_run(chip, "08:00:00", "09:00:00") }
+    _ = add_void("5k", "08:20:00", "08:20:00")
+    expect enter([(1, "Anne", "A")]).status() == 200
+    expect organizer().delete("/races/city/entrants/2").status() == 204
+
+    _ = lift_void(1)
+    expect refusal(enter([(1, "Ann", "A")])) == "409 reason_needed"
+    expect refusal(organizer().delete("/races/city/entrants/1")) == "409 has_time"
   })
 }
