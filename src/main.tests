@@ -160,6 +160,31 @@ test "whatever fails, an entry changes just if its correction is kept, as an ack
   })
 }
 
+test "whatever fails, an acknowledged wave, void or lift is kept, and the results follow them" {
+  with_server(() => {
+    set_up_city()
+    _ = scenes.set_wave("red", "08:00:00", "08:05:00")
+    _ = scenes.enter([(1, "Ann", "A")], wave: "red")
+    for chip in chips { upload_run(chip, "08:00:00", "09:00:00") }
+    _ = scenes.add_void("5k", "08:00:00", "09:00:00", "C")
+    replies = simulate(() => tasks.map_index(3, i => match i {
+      0 => scenes.set_wave("red", "08:01:00", "08:05:00", "Late gun")
+      1 => scenes.add_void("5k", "08:00:00", "09:00:00", "B")
+      else => scenes.lift_void(1)
+    }))
+
+    voids = referee().get("/races/city/voids")
+    is_moved = referee().get("/races/city/waves").int_at("waves.0.history.size") == 2
+    is_voided = voids.int_at("voids.size") == 2
+    is_lifted = voids.json_at("voids.0.lifted") != "null"
+    expect is_moved or replies[0].end is not :status(200)
+    expect is_voided or replies[1].end is not :status(201)
+    expect is_lifted or replies[2].end is not :status(200)
+    expect [1, 2, 3].map(bib => result_for(bib).text_at("status") == "finished")
+      == [not is_moved, not is_voided, is_lifted]
+  })
+}
+
 // The next two tests find each route by themselves, starting from these requests.
 fn set_up_customer(name: Str) -> Customer {
   race = "/races/{name}"
