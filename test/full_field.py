@@ -1,5 +1,6 @@
 #!/usr/bin/env python3
 """Runs the largest field through the built server, in the largest batches, and kills it halfway.
+The race has as many waves and voids as one can.
 
 The arguments are the number of mats, and how many of them read each runner. With "backwards" after
 those, the first page's runners run the wrong way round and nobody else runs, which gives that page
@@ -8,6 +9,7 @@ as many problems as one can have.
 import http.client, json, os, random, subprocess, sys, time
 
 RUNNERS, BATCH, MAX_READS = 100_000, 10_000, 5_000_000
+WAVES, VOIDS = 100, 1000
 MAT_COUNT, READ_COUNT = map(int, sys.argv[1:3] or (3, 3))
 IS_BACKWARDS = sys.argv[3:] == ["backwards"]
 MATS = [f"mat{n}".ljust(64, "_") for n in range(MAT_COUNT)]
@@ -36,20 +38,31 @@ def chip(bib):
     return str(bib).zfill(64)
 
 
+def wave(bib):
+    return str(bib % WAVES).zfill(64)
+
+
 def entrant(bib):
-    return {"bib": bib, "name": "n" * 200, "chip": chip(bib)}
+    return {"bib": bib, "name": "n" * 200, "chip": chip(bib), "wave": wave(bib)}
+
+
+def moment(ms):
+    second = time.strftime("%Y-%m-%dT%H:%M:%S", time.gmtime(1_800_000_000 + ms // 1000))
+    return f"{second}.{ms % 1000:03}Z"
 
 
 def read(bib, mat):
     """Higher bibs start later but run faster, so the last to start wins."""
     ms = 20 * bib + (-mat if IS_BACKWARDS else mat) * (200_000 - bib)
-    at = time.strftime("%Y-%m-%dT%H:%M:%S", time.gmtime(1_800_000_000 + ms // 1000))
-    return {"chip": chip(bib), "mat": MATS[mat], "at": f"{at}.{ms % 1000:03}Z"}
+    return {"chip": chip(bib), "mat": MATS[mat], "at": moment(ms)}
 
 
 def set_up():
     course = {"start": MATS[0], "checkpoints": MATS[1:-1], "finish": MATS[-1]}
     call("organizer", "PUT", "", {"name": "Big", "course": course}, 201)
+    for n in range(WAVES):
+        times = {"gun": moment(-86_400_000 - n), "closes": moment(20 * RUNNERS)}
+        call("organizer", "PUT", f"/waves/{wave(n)}", times | {"reason": LONGEST_REASON}, 201)
     for first in range(0, RUNNERS, BATCH):
         call("organizer", "POST", "/entrants", {"entrants": [entrant(first + n) for n in range(BATCH)]})
     assert call("organizer", "POST", "/entrants", {"entrants": [entrant(RUNNERS)]}, 409)["error"] == "race_full"
@@ -69,6 +82,14 @@ def upload_shuffled():
     assert call("station", "POST", "/reads", {"reads": reads})["duplicates"] == BATCH
     if len(order) == MAX_READS:
         assert call("station", "POST", "/reads", {"reads": [read(RUNNERS, 0)]}, 409)["error"] == "race_full"
+
+
+def add_voids():
+    """These lie between one runner's start and the next, so they have to be searched but cover nothing."""
+    for n, bib in enumerate(random.Random(1).sample(range(RUNNERS), VOIDS)):
+        void = {"mat": MATS[0], "from": moment(20 * bib + 1), "to": moment(20 * bib + 19)}
+        void |= {"chip": None if n % 10 else chip(bib), "reason": LONGEST_REASON}
+        call("referee", "POST", "/voids", void, 201)
 
 
 def correct_a_batch():
@@ -129,12 +150,15 @@ try:
     ruling = {"decision": "disqualify", "reason": "r" * 2000}
     call("referee", "POST", f"/entrants/{RUNNERS - 1}/rulings", ruling, 201)
     upload_shuffled()
+    add_voids()
     correct_a_batch()
     server.kill()
     server.wait()
     server = start()
     check_results()
     check_corrections()
+    assert len(call("station", "GET", "/waves")["waves"]) == WAVES
+    assert len(call("station", "GET", "/voids")["voids"]) == VOIDS
     server.terminate()
     assert server.wait(30) == 0, "the server didn't stop cleanly"
 finally:

@@ -24,6 +24,16 @@ def rule(decision, reason):
     return call("referee", "POST", "/entrants/1/rulings", {"decision": decision, "reason": reason})
 
 
+def void(reason):
+    span = {"from": "2027-03-01T08:00:00Z", "to": "2027-03-01T08:05:00Z"}
+    return call("referee", "POST", "/voids", span | {"mat": "start", "chip": "c" * 64, "reason": reason})
+
+
+def set_wave(name, closes):
+    times = {"gun": "2027-03-01T08:00:00Z", "closes": f"2027-03-01T{closes}:00Z"}
+    return call("organizer", "PUT", f"/waves/{name}", times | {"reason": "Crowded"})
+
+
 def enter(bib, name):
     entrants = [{"bib": bib, "name": name, "chip": f"chip{bib}"}]
     return call("organizer", "POST", "/entrants", {"entrants": entrants, "reason": "As on the form"})
@@ -55,6 +65,8 @@ try:
     assert call("organizer", "PUT", "", {"name": "City", "course": course})[0] == 201
     assert call("organizer", "POST", "/entrants", {"entrants": [{"bib": 1, "name": "Ann", "chip": "A"}]})[0] == 200
     assert enter(2, "Bo")[0] == 200
+    assert set_wave("red", "08:05")[0] == 201
+    assert void("r" * 2000)[0] == 201
     for decision in "disqualify", "reinstate":
         assert rule(decision, "r" * 2000)[0] == 201
     for decision, outcome in ("disqualify", "disqualified"), ("reinstate", "no_time"):
@@ -67,5 +79,9 @@ try:
     assert call("organizer", "DELETE", "/entrants/2") == FULL
     assert call("organizer", "DELETE", "/entrants/1")[1]["error"] == "ruled_on"
     assert call("referee", "GET", "/corrections")[1]["total"] == 0
+    assert set_wave("red", "08:06") == FULL
+    assert set_wave("blue", "08:06") == FULL
+    assert void("r" * 900)[0] == 201
+    assert call("referee", "POST", "/voids/1/lift", {"reason": "r" * 900})[0] == 200
 finally:
     server.kill()
