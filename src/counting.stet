@@ -35,7 +35,15 @@ fn allows(window: Window?, is_start: Bool, at: Moment) -> Bool {
   gun <= at and (at <= closes or not is_start)
 }
 
-pub fn unvoided_at(state: State, race: Str, chip: Str, mat: Str, cover: Cover) -> List<Moment> {
+pub fn has_unvoided(state: State, race: Str, chip: Str, mat: Str, cover: Cover) -> Bool {
+  claim result == any at: Moment {
+    state.reads.has((race, chip, mat, at)) and not cover.has(chip, mat, at)
+  }
+
+  not unvoided_at(state, race, chip, mat, cover).is_empty()
+}
+
+fn unvoided_at(state: State, race: Str, chip: Str, mat: Str, cover: Cover) -> List<Moment> {
   claim every at: Moment {
     result.has(at) == (state.reads.has((race, chip, mat, at)) and not cover.has(chip, mat, at))
   }

@@ -26,7 +26,20 @@ pub fn Cover.new(state: State, race: Str) -> Cover {
   }
 
   var cover = Cover { by_mat: Map() }
-  for row in state.voids.all().under(race) { cover.add(row.value()) }
+  for row in state.voids.all().under(race) {
+    invariant every chip: Text, mat: Text, at: Moment {
+      if cover.has(chip, mat, at) { is_voided(state, race, chip, mat, at) }
+    }
+
+    invariant every id: Int, chip: Text, mat: Text, at: Moment {
+      if state.voids.row((race, id)) is some(void) and covers(void, chip, mat, at) {
+        cover.has(chip, mat, at) or _rest.rows_left().has((race, id))
+      }
+    }
+
+    cover.add(row.value())
+  }
+
   cover
 }
 

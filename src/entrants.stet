@@ -53,9 +53,17 @@ spec fn is_saved(state: State, race: Str, entry: Entry) -> Bool {
 // Whether an organizer is sending a list, for a race that exists, that names only that race's waves
 // and changes nobody who's disqualified.
 spec fn is_valid(state: State, tx: Tx, race: Str, list: EntryList) -> Bool {
-  access.is_by(tx, :organizer) and state.races.has(race) and every entry in list.entrants {
-    (entry.wave is not some(wave) or state.waves.has((race, wave)))
-      and (is_saved(state, race, entry) or not state.is_disqualified(race, entry.bib))
+  access.is_by(tx, :organizer)
+    and state.races.has(race)
+    and are_waves_known(state, race, list.entrants)
+    and every entry in list.entrants {
+      is_saved(state, race, entry) or not state.is_disqualified(race, entry.bib)
+    }
+}
+
+spec fn are_waves_known(state: State, race: Str, entries: [Entry]) -> Bool {
+  every entry in entries {
+    if entry.wave is some(wave) { state.waves.has((race, wave)) }
   }
 }
 
@@ -116,7 +124,7 @@ fn save_all(edit state: State, tx: Tx, race: Str, list: EntryList) -> FieldSize 
 
   access.permit(tx, :organizer)
   _ = state.race(race)
-  for entry in list.entrants { check_wave(state, race, entry) }
+  check_waves(state, race, list.entrants)
 
   // This goes by the entries as they are before the list, though it's the last refusal.
   unexplained = if list.reason is none {
@@ -218,8 +226,11 @@ fn record(
   state.corrections.insert((race, state.corrections.count_under(race)), correction)
 }
 
-fn check_wave(state: State, race: Str, entry: Entry) {
-  if entry.wave is some(wave) and not state.waves.has((race, wave)) {
+fn check_waves(state: State, race: Str, entries: [Entry]) {
+  claim succeeds == are_waves_known(state, race, entries)
+
+  stray = entries.first_where(it => it.wave is some(wave) and not state.waves.has((race, wave)))
+  if stray is some(entry) {
     fail error.new(422, "Bib {entry.bib}'s wave isn't in this race.", code: "unknown_wave")
   }
 }

@@ -3,9 +3,9 @@
 import json { Json }
 import server/http { Request, Response, SignedIn }
 import server/verbs { Verbs }
-import ./counting { reads_of, unvoided_at }
+import ./counting { has_unvoided, reads_of }
 import ./course { Course }
-import ./cover { Cover, is_voided }
+import ./cover { Cover }
 import ./names { Bib, Code }
 import ./ranking { Leaderboard, Standing }
 import ./state { database, Entrant, Ruling, State, Window }
@@ -123,10 +123,7 @@ fn look_up(state: State, race: Str, bib: Bib) -> RunnerResult {
         result,
         timing.judge(reads_of(state, race, entrant, found.course.mats(), Cover(state, race))),
         found.course.mats(),
-        any at: Moment {
-          state.reads.has((race, entrant.chip, found.course.start, at))
-            and not is_voided(state, race, entrant.chip, found.course.start, at)
-        },
+        has_unvoided(state, race, entrant.chip, found.course.start, Cover(state, race)),
       )
   }
 
@@ -188,7 +185,7 @@ pub fn has_time(state: State, race: Str, bib: Bib, cover: Cover) -> Bool {
   state.races.get(race) is some(found)
     and state.entrants.get((race, bib)) is some(entrant)
     // Most runners with no time haven't finished, which spares a look at every other mat.
-    and not unvoided_at(state, race, entrant.chip, found.course.finish, cover).is_empty()
+    and has_unvoided(state, race, entrant.chip, found.course.finish, cover)
     and timing.judge(reads_of(state, race, entrant, found.course.mats(), cover)) is :timed(_)
 }
 
@@ -331,7 +328,7 @@ fn result_of(
   (started_at, finished_at, problems): (Moment?, Moment?, List<Problem>) = match judged {
     :timed(run) => (run.first(), run.last(), [])
     :untimed(faults) => {
-      has_start = not unvoided_at(state, race, entrant.chip, mats[0], cover).is_empty()
+      has_start = has_unvoided(state, race, entrant.chip, mats[0], cover)
       (none, none, faults.map(fault => problem_of(fault, mats, has_start)))
     }
   }

@@ -187,26 +187,15 @@ fn adds_correction(before: State, after: State, race: Str, bib: Bib) -> Bool {
   false
 }
 
-// Whether each new correction has a reason, if its bib had a time or a ruling.
-fn corrections_say_why(before: State, after: State) -> Bool {
-  // A list makes up to 10,000 corrections in one race, so they share that race's cover.
-  var last_race = ""
+// The race whose corrections a change adds to. If there are several, it's any one of them.
+fn corrected_race(before: State, after: State) -> Text {
+  var found = ""
   _ = after.corrections.all_changes(before.corrections, ((race, _), _, _) => {
-    last_race = race
+    found = race
     true
   })
 
-  last_cover = Cover(before, last_race)
-  after.corrections.all_changes(before.corrections, ((race, _), _, new_row) => {
-    added = new_row else return true
-    if added.reason is not none { return true }
-    if before.rulings.has((race, added.bib)) { return false }
-    if race == last_race {
-      return not results.has_time(before, race, added.bib, last_cover)
-    }
-
-    not results.has_time(before, race, added.bib, Cover(before, race))
-  })
+  found
 }
 
 pub State is saved_state.Stored {
@@ -281,7 +270,17 @@ pub State is saved_state.Stored {
       tx.keeps_rule("corrections are only added, and each is true", record_is_true)
     proved require kept_record_is_true
 
-    says_why = corrections_say_why(before, after)
+    // A list makes up to 10,000 corrections in one race, so they share that race's cover.
+    known = corrected_race(before, after)
+    known_cover = Cover(before, known)
+    says_why = corrections.all_changes(before.corrections, ((race, _), _, new_row) => {
+      cover = if race == known { known_cover } else { Cover(before, race) }
+      new_row is not some(added)
+        or added.reason is not none
+        or not (before.rulings.has((race, added.bib))
+          or results.has_time(before, race, added.bib, cover))
+    })
+
     kept_says_why =
       tx.keeps_rule("a correction says why if its bib had a time or a ruling", says_why)
     proved require kept_says_why

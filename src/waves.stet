@@ -38,10 +38,6 @@ fn set_up(
   new: NewSetting,
 ) -> Response {
   database.write(request, caller, (state, tx) => {
-    // Nothing else changes, so nobody is disqualified or reinstated.
-    claim state.waves.differs_only_at((old state).waves, (race, wave))
-    claim identical(state, State { ..old state, waves: state.waves })
-
     is_new = not state.waves.has((race, wave))
     saved = save(edit state, tx, race, wave, new)
     http.json_of(if is_new { 201 } else { 200 }, SavedWave(wave, saved))
@@ -70,6 +66,10 @@ fn save(edit state: State, tx: Tx, race: Str, name: Str, new: NewSetting) -> Wav
         result.history.last()?.reason == new.reason
       }
   }
+
+  // Nothing else changes, so nobody is disqualified or reinstated.
+  claim state.waves.differs_only_at((old state).waves, (race, name))
+  claim identical(state, State { ..old state, waves: state.waves })
 
   access.permit(tx, :organizer)
   _ = state.race(race)
