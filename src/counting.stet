@@ -1,7 +1,61 @@
 // Decides which of a runner's reads count.
-import ./cover { Cover }
-import ./names { Code }
-import ./state { Entrant, State, Window }
+import ./cover { Cover, covers, is_voided }
+import ./names { Bib, Code }
+import ./state { Entrant, has_new_correction, State, Window }
+
+// The whole rule, in terms of the stored rows alone.
+pub spec fn counts(state: State, race: Str, bib: Bib, mat: Str, at: Moment) -> Bool {
+  state.races.row(race) is some(found)
+    and state.entrants.row((race, bib)) is some(entrant)
+    and state.reads.has((race, entrant.chip, mat, at))
+    and not is_voided(state, race, entrant.chip, mat, at)
+    and if entrant.wave is some(name) {
+      state.waves.row((race, name)) is some(wave)
+        and wave.history.last() is some(latest)
+        and latest.gun <= at
+        and (mat != found.course.start or at <= latest.closes)
+    } else {
+      true
+    }
+}
+
+// What a result is worked out from is exactly the reads that count.
+pub proof fn judged_reads_are_those_that_count(state: State, race: Str, bib: Bib, at: Moment) {
+  claim if state.races.row(race) is some(found)
+      and state.entrants.row((race, bib)) is some(entrant)
+      and Cover(state, race) returns cover
+      and reads_of(state, race, entrant, found.course.mats(), cover) returns reads {
+    every index, mat in found.course.mats() {
+      reads[index].has(at) == counts(state, race, bib, mat, at)
+    }
+  }
+}
+
+// Whether a change has added a record that accounts for a read's no longer counting. That's a
+// correction of the entry, a void that covers the read, or a setting of the wave that has a reason.
+pub spec fn leaves_trace(
+  before: State,
+  after: State,
+  race: Str,
+  bib: Bib,
+  mat: Str,
+  at: Moment,
+) -> Bool {
+  entrant = before.entrants.row((race, bib)) else return false
+  is_newly_voided = any id: Int {
+    not before.voids.has((race, id))
+      and after.voids.row((race, id)) is some(void)
+      and covers(void, entrant.chip, mat, at)
+  }
+
+  has_moved = entrant.wave is some(name)
+    and before.waves.row((race, name)) is some(was)
+    and after.waves.row((race, name)) is some(wave)
+    and wave.history.get(was.history.size) is some(added)
+    and added.reason is not none
+
+  has_new_correction(before, after, race, bib) or is_newly_voided or has_moved
+}
 
 // The times of a runner's reads that count, at each of the mats. The first mat is the start.
 pub fn reads_of(

@@ -3,7 +3,7 @@
 import json { Json }
 import server/http { Request, Response, SignedIn }
 import server/verbs { Verbs }
-import ./counting { has_unvoided, reads_of }
+import ./counting { counts, has_unvoided, reads_of }
 import ./course { Course }
 import ./cover { Cover }
 import ./names { Bib, Code }
@@ -189,28 +189,29 @@ pub fn has_time(state: State, race: Str, bib: Bib, cover: Cover) -> Bool {
     and timing.judge(reads_of(state, race, entrant, found.course.mats(), cover)) is :timed(_)
 }
 
-// The harm to rule out: a time for someone whose own chip wasn't read all along the way.
+// The harm to rule out: a time for someone who lacks a read that counts, anywhere along the way.
 pub proof fn time_is_earned(state: State, race: Str, bib: Bib, course: Course, entrant: Entrant) {
   require state.races.row(race) is some(found) and found.course == course
   require state.entrants.row((race, bib)) == some(entrant)
 
-  spec chip = entrant.chip
   claim if look_up(state, race, bib) returns shown and shown.chip_time_ms is not none {
     shown.started_at is some(start)
       and shown.finished_at is some(finish)
-      and state.reads.has((race, chip, course.start, start))
-      and state.reads.has((race, chip, course.finish, finish))
+      and counts(state, race, bib, course.start, start)
+      and counts(state, race, bib, course.finish, finish)
       and every mat in course.checkpoints {
-        any at: Moment {
-          start < at < finish and state.reads.has((race, chip, mat, at))
-        }
+        any at: Moment { start < at < finish and counts(state, race, bib, mat, at) }
       }
   }
 
   if timing.judge(reads_of(state, race, entrant, course.mats(), Cover(state, race)))
       is :timed(run) {
+    prove every i, mat in course.mats() { counts(state, race, bib, mat, run[i]) } by {
+      counting.judged_reads_are_those_that_count(state, race, bib, run[i])
+    }
+
     prove every i, mat in course.checkpoints {
-      run[0] < run[i + 1] < run[run.size - 1] and state.reads.has((race, chip, mat, run[i + 1]))
+      run[0] < run[i + 1] < run[run.size - 1] and counts(state, race, bib, mat, run[i + 1])
     }
   }
 }

@@ -4,6 +4,7 @@ import json { Json }
 import server/saved_state { Tx }
 import server/store
 import ./access
+import ./counting { counts, leaves_trace }
 import ./course { Course }
 import ./cover { Cover }
 import ./names { Bib, Code, Name, Reason }
@@ -321,5 +322,14 @@ pub State is saved_state.Stored {
     kept_voids_last =
       tx.keeps_rule("a void is only added or lifted, each in its referee's name", voids_last)
     proved require kept_voids_last
+
+    // The harm to rule out: one of my reads stops counting, and nothing on record accounts for it.
+    if not tx.skips_proof {
+      proved require every race: Text, bib: Bib, mat: Text, at: Moment {
+        if counts(before, race, bib, mat, at) and not counts(after, race, bib, mat, at) {
+          leaves_trace(before, after, race, bib, mat, at)
+        }
+      }
+    }
   }
 }
