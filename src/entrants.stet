@@ -116,6 +116,18 @@ fn save_all(edit state: State, tx: Tx, race: Str, list: EntryList) -> FieldSize 
     }
   }
 
+  // It edits no correction, and only adds one with no reason for a bib that had no time or ruling.
+  claim if succeeds {
+    every key: (Text, Int) {
+      if (old state).corrections.has(key) {
+        state.corrections.row(key) == (old state).corrections.row(key)
+      } else if state.corrections.row(key) is some(added) and added.reason is none {
+        not (old state).rulings.has((race, added.bib))
+          and not results.has_time(old state, race, added.bib, Cover(old state, race))
+      }
+    }
+  }
+
   claim identical(state, State {
     ..old state,
     entrants: state.entrants,
@@ -152,9 +164,13 @@ fn save_all(edit state: State, tx: Tx, race: Str, list: EntryList) -> FieldSize 
 
     invariant every key: (Text, Int) {
       if (old state).corrections.has(key) {
-        state.corrections.has(key)
+        state.corrections.row(key) == (old state).corrections.row(key)
       } else if state.corrections.row(key) is some(added) {
-        key.0 == race and added.reason == list.reason
+        key.0 == race and added.reason == list.reason and any i in 0..done {
+          list.entrants[i].bib == added.bib
+            and (old state).entrants.has((race, added.bib))
+            and not is_saved(old state, race, list.entrants[i])
+        }
       }
     }
 
