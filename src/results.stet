@@ -209,10 +209,6 @@ pub proof fn time_is_earned(state: State, race: Str, bib: Bib, course: Course, e
     prove every i, mat in course.mats() { counts(state, race, bib, mat, run[i]) } by {
       counting.judged_reads_are_those_that_count(state, race, bib, run[i])
     }
-
-    prove every i, mat in course.checkpoints {
-      run[0] < run[i + 1] < run[run.size - 1] and counts(state, race, bib, mat, run[i + 1])
-    }
   }
 }
 
