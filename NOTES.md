@@ -5,6 +5,8 @@ The spec is silent on these. Each has the answer that the program gives today.
 - **What if a station's token is stolen?** A referee can void its reads, but they stay stored, so
   they can still fill a race to its limit.
 - **Should a lifted void count toward a race's 1,000?** It does, as it stays on record.
+- **Does a full store mean its memory or its disk?** A withdrawal only looks at memory. The store
+  also keeps a little disk in reserve for removals, which a withdrawal may still use.
 
 ## What must always hold
 1. I get a time only if my reads that count show the start, every checkpoint and the finish in course

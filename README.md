@@ -1,8 +1,8 @@
 # Race chip result adjudicator
 
 An HTTP service that turns late, repeated and out-of-order timing mat reads into race results.
-An organizer sets up the course and the entrants, stations upload reads, and referees disqualify
-and reinstate.
+An organizer sets up the course, the waves and the entrants, stations upload reads, and referees
+disqualify, reinstate and void reads.
 
 ## Running it
 Each role has a list of `name:token` pairs, separated by commas. Use long, random tokens. To revoke
@@ -34,21 +34,39 @@ If callers reach it by a domain name, list that in `HOSTS`.
 | Route | Who | What it does |
 |-|-|-|
 | `PUT /races/:race` | organizer | Sets up or corrects a race |
-| `POST /races/:race/entrants` | organizer | Adds runners, or corrects them by bib, with an optional `reason` |
+| `PUT /races/:race/waves/:wave` | organizer | Sets a wave's `gun` and `closes`, with an optional `reason` |
+| `POST /races/:race/entrants` | organizer | Adds runners, or corrects them by bib, with an optional `reason`. Each may name a `wave` |
 | `DELETE /races/:race/entrants/:bib` | organizer | Withdraws a runner who has no time or ruling |
 | `POST /races/:race/reads` | station | Stores reads, and counts those `added` and the `duplicates` |
 | `POST /races/:race/entrants/:bib/rulings` | referee | Records a `disqualify` or a `reinstate` |
+| `POST /races/:race/voids` | referee | Voids a `mat`'s reads `from` one time `to` another, with a `reason` and an optional `chip` |
+| `POST /races/:race/voids/:id/lift` | referee | Lifts a void, with a `reason` |
 | `GET /races/:race/results?offset=0&limit=1000` | any role | The ranked field, and then those with no place |
 | `GET /races/:race/results/:bib` | any role | One runner's result |
 | `GET /races/:race/entrants/:bib/rulings` | any role | Who ruled what, when and why |
 | `GET /races/:race/corrections?offset=0&limit=1000` | any role | The `total` and the `corrections`, oldest first |
-| `GET /races/:race/chips/:chip/reads?from=` | any role | A chip's reads. Pass a page's `next` as `from` |
+| `GET /races/:race/waves` | any role | The `waves`, by gun and then name, each with its `history` |
+| `GET /races/:race/voids` | any role | The `voids`, oldest first, including those that are `lifted` |
+| `GET /races/:race/chips/:chip/reads?from=` | any role | A chip's reads, and whether each is `voided`. Pass a page's `next` as `from` |
 | `GET /races/:race`, `GET /races/:race/entrants/:bib` | any role | What was set up |
 | `GET /healthz` | no token | Whether the server is up |
 
 A result's `status` is `finished`, `no_time` or `disqualified`. With no time, its `problems` are like
 `{"kind": "missing", "mat": "5k"}` or `{"kind": "out_of_sequence", "mat": "10k", "after": "5k"}`,
 which means that 10k wasn't crossed after 5k. A refusal has an `error` code and a `message`.
+
+**Which reads count.** A voided read doesn't. For a runner in a wave, nor does any read before the
+`gun`, or a start read after `closes`. Every span includes both its ends, and the rules below are
+about the reads that count. If a runner has unvoided start reads and none counts, the start's problem
+is `outside_window`, in place of `missing`. A runner with a wave and a chip time also has a `gun_time`,
+from the gun to their finish. Places go by chip time, across all waves.
+
+**Waves.** A wave's `history` has its first setting and each change, with who made it, when and why.
+Once the race has a read, a change needs a `reason`, or it gets 409 `reason_needed`. An entry that
+names a wave that the race doesn't have gets 422 `unknown_wave`.
+
+**Voids.** A void covers its mat's reads in its span, of its chip or else of every chip, whenever
+they're uploaded. They stay stored. A lifted void covers nothing, and stays on record with its lift.
 
 **Repeated crossings.** A *run* is one read from each mat, each later than the one before. The run
 that counts is the first to finish, taken from its latest possible start. So as long as each mat
@@ -57,11 +75,12 @@ reads a runner in the race, warming up over the start or walking back over the f
 **Problems.** A read is *in sequence* if it's later than an in-sequence read of each earlier mat
 that has one. A mat with no read is missing, and one whose reads all fail that is out of sequence.
 
-**Corrections.** A *correction* is a change to an entered bib's name or chip, or a withdrawal. A time
-comes from the chip's reads, so an organizer's correction can change who has a time. Rulings stay
-with the bib, whatever its name becomes. Each correction is recorded for good, as in
+**Corrections.** A *correction* is a change to an entered bib's name, chip or wave, or a withdrawal.
+A time comes from the chip's reads, so an organizer's correction can change who has a time. Rulings
+stay with the bib, whatever its name becomes. Each correction is recorded for good, as in
 
-    {"bib": 1, "before": {"name": "Ann", "chip": "A"}, "after": {"name": "Ann", "chip": "B"},
+    {"bib": 1, "before": {"name": "Ann", "chip": "A", "wave": null},
+     "after": {"name": "Ann", "chip": "B", "wave": null},
      "organizer": "olga", "at": "2027-03-01T10:15:00.000Z", "reason": "Chips were mixed up"}
 
 `after` is null for a withdrawal, and `reason` is null if none was given. A list that corrects a bib
@@ -72,12 +91,16 @@ that has a chip time, or has had any ruling, needs a `reason` beside `entrants`,
 **Proved** for calls that return, taking the library's sign-in and store as given.
 
 Results:
-- Every entrant has a result, with their own name and latest ruling. It's worked out from all of
-  their own chip's reads in that race, and no others.
+- Every entrant has a result, with their own name, wave and latest ruling. It's worked out from
+  exactly those of their own chip's reads in that race that count, by the voids and the wave's times
+  as they stand. So the order in which those arrived doesn't matter.
 - They get a time exactly when those reads hold a run. It's from the start to the finish of the run
   described above, and their chip was read at every checkpoint in between.
 - Otherwise their problems name every mat that's missing or out of sequence and no other, once
-  each and in course order. `after` is the nearest earlier mat that isn't named.
+  each and in course order. `after` is the nearest earlier mat that isn't named. A missing start is
+  `outside_window` exactly when they have an unvoided start read.
+- They have a gun time exactly when they have a wave and a chip time. It runs from that wave's gun to
+  the finish that's shown.
 - They're shown as disqualified exactly when their latest ruling disqualified them. They have a
   place exactly when they have a time and aren't disqualified. It's one more than the number of
   faster runners who aren't disqualified, so a faster time always has a better place.
@@ -99,16 +122,28 @@ Rulings and set-up:
   the reason are saved as they were sent, on that runner's record alone. The route only
   acknowledges a ruling with the store's reply to that change.
 - No route withdraws a runner whose result shows a chip time.
-- Only an organizer changes a race or an entry, and only a station adds a read.
+- Only an organizer changes a race, a wave or an entry, and only a station adds a read.
 - An organizer can set any course until the race has a read, can always correct its name, and can
-  withdraw any runner who has no time or ruling. Their list of entrants is accepted unless the race
-  is unknown, it lacks a reason that it needs, or it would change a disqualified runner, share a chip
-  or overfill the field. A race or an entry is saved as it was sent, and saving or withdrawing one
-  changes nothing else, except to record a correction.
+  withdraw any runner who has no time or ruling, unless the store is full. Their list of entrants is
+  accepted unless the race or a wave is unknown, it lacks a reason that it needs, or it would change
+  a disqualified runner, share a chip or overfill the field. A race or an entry is saved as it was
+  sent, and saving or withdrawing one changes nothing else, except to record a correction.
+
+Waves and voids:
+- No route stops a runner's read from counting unless the same change adds a correction of their
+  entry, a void that covers the read, or a setting of their wave that has a reason.
+- No route adds or lifts a void unless a referee called it. Each is saved in that referee's name with
+  the server's time, and no route otherwise edits or removes a void.
+- A wave's history is only ever added to, in the organizer's name with the server's time. Once the
+  race has a read, each change has a reason.
+- An organizer can add a wave to a race that has under 100, and can move one with a reason or before
+  any read. A referee can void any mat on the course of a race that has under 1,000 voids, and lift
+  any void that isn't lifted. Each is saved as it was sent, to the millisecond, and changes nothing
+  else, so none disqualifies or reinstates anyone.
 
 Corrections:
-- No route changes a runner's name or chip, or withdraws them, without adding a correction in the
-  same change. It has their entry before and after, the organizer's name and the server's time.
+- No route changes a runner's name, chip or wave, or withdraws them, without adding a correction in
+  the same change. It has their entry before and after, the organizer's name and the server's time.
 - No route edits or removes a correction, or adds one for a bib that's new or unchanged.
 - If the runner's result showed a chip time just before, or they had had a ruling, the correction
   has a reason. A list's corrections have the reason that was sent with it.
@@ -122,28 +157,32 @@ that's repeated with the same `idempotency-key` gets the first reply, and makes 
 don't need that header, and ignore it.
 
 **Checked on every request:** that a name or a reason has a visible character, that no two runners
-share a chip, and the limits on names and sizes in NOTES.md.
+share a chip, that no span ends before it begins, and the limits on names and sizes in NOTES.md.
 
 **Only tested:**
 - Which role a token gets, and that the server won't start with a token in two lists or a list
   missing.
 - Which handler a path reaches, reading and writing JSON and dates, the `h:mm:ss` text of a time,
   and which error code a refusal has.
-- The routes that show a race, an entry, a runner's rulings, a chip's reads and the corrections.
-- That corrections are listed once each, in the order that they were made.
-- That acknowledged uploads, rulings and corrections survive crashes, power cuts and disk faults.
-- That a referee can still rule, and an organizer correct an entry, once uploads have filled the
-  server's memory.
+- The routes that show a race, an entry, a runner's rulings, a chip's reads with their `voided`, the
+  waves, the voids and the corrections.
+- That corrections and voids are listed once each, in the order that they were made.
+- That acknowledged uploads, rulings, corrections, waves, voids and lifts survive crashes, power cuts
+  and disk faults.
+- That a referee can still rule, void and lift once uploads have filled the server's memory, and
+  that corrections, withdrawals and waves then get 507.
 - That callers who act at once get the answers that they would if they took turns.
 
 The whole server is also compared with a plain model, src/model.tests, after shuffled and concurrent
-uploads, and after each step of random race days that mix in rulings, corrections and withdrawals.
+uploads, and after each step of random race days that mix in rulings, corrections, withdrawals, waves,
+voids and lifts.
 
 Each page, and each placed runner's result, ranks the field afresh. For 100,000 runners that took
 0.3 to 0.5 s with 3 mats, and 4 to 10 s with 50, when the server used 700 MB for the 5 million reads.
 slow/ has that run. On four cores, 4 such requests at once were all answered, but of 16, most got 504
 after 30 s. Uploads, rulings and the results of runners with no place stayed quick meanwhile. A page
-that would take over 512 MiB to write gets 507, and needs a smaller `limit`.
+that would take over 512 MiB to write gets 507, and needs a smaller `limit`. Ranking takes about as
+long with 100 waves and 1,000 voids as with none.
 
 A list of 10,000 corrections takes about 0.3 s. With no reason, the server has to find out who has a
 time, while other writes wait. That took 3 s for 10,000 runners who crossed 102 mats out of order, and
