@@ -164,7 +164,7 @@ fn may_set(race: Str, history: List<Setting>, role: Role = :organizer) -> Bool {
   is_allowed(role, state => state.waves.put((race, "red"), Wave { history }))
 }
 
-test "only an organizer adds to a wave's history, and nobody erases, backdates or misattributes it" {
+test "only an organizer adds to a wave's history, and nobody erases or falsifies it" {
   (role, next) = (each(Role.all), Setting { ..setting, closes: now + 1m })
   expect may_set("town", [setting, next], role) == (role == :organizer)
   expect not may_set("town", [next], role) and not may_set("town", [next, next], role)

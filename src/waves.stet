@@ -19,6 +19,8 @@ data NewSetting is Json { gun: SentTime, closes: SentTime, reason: NewReason? }
   where to_millisecond(gun) <= to_millisecond(closes), "can't close before its gun"
 
 fn NewSetting.window(self) -> Window {
+  claim result.gun == Moment.from_ms(@gun.ms()) and result.closes == Moment.from_ms(@closes.ms())
+
   Window { gun: to_millisecond(@gun), closes: to_millisecond(@closes) }
 }
 
