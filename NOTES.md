@@ -2,11 +2,13 @@
 
 ## Open questions
 The spec is silent on these. Each has the answer that the program gives today.
-- **What if a station's token is stolen?** A referee can void its reads, but they stay stored, so
-  they can still fill a race to its limit.
-- **Should a lifted void count toward a race's 1,000?** It does, as it stays on record.
-- **Does a full store mean its memory or its disk?** A withdrawal only looks at memory. The store
-  also keeps a little disk in reserve for removals, which a withdrawal may still use.
+- **Can a disqualified runner be given a new bib?** No. Their entry can't change, so that gets 409
+  `disqualified`, after `bib_taken`. A referee has to reinstate them first.
+- **Do a reinstated runner's rulings follow them to a new bib?** Yes, all of them, unchanged. Whoever
+  gets the old bib starts with none.
+- **Is it a change of bib if a list gives my name and chip to another bib, or I'm withdrawn and
+  entered again?** No, since a runner is only known by their entry. The old bib gets its usual
+  correction, with no `new_bib`.
 
 ## What must always hold
 1. I get a time only if my reads that count show the start, every checkpoint and the finish in course
@@ -27,7 +29,9 @@ The spec is silent on these. Each has the answer that the program gives today.
     start read after it closes. Every span includes both its ends.
 11. Only a referee voids or lifts. No read of mine stops counting without a lasting record of who
     did it and when, and why if I had a time.
-12. No wave, void or lift disqualifies or reinstates me.
+12. No wave, void, lift or new bib disqualifies or reinstates me.
+13. Under my new bib I have the same name, chip, wave and times, and I'm in the results exactly once.
+14. My bib never changes without a lasting record of both numbers, who changed it, when and why.
 
 ## Other rules
 - A role has only its own rights: an organizer can't rule or upload, and a referee can't set up.
@@ -57,8 +61,9 @@ The spec is silent on these. Each has the answer that the program gives today.
 - A name or a reason needs a visible character, so blank, zero-width or control ones alone get 400.
 - Disqualifying a runner who already is, or reinstating one who isn't, gets 409 and isn't recorded.
 - Once the data takes three quarters of the server's memory, new reads, entries, corrections and
-  waves get 507. A withdrawal is a correction, and gets it from 74%. Results are still shown, and a
-  ruling, a void or a lift is still saved, out of a reserve, if its reason has up to 900 bytes.
+  waves get 507. A withdrawal or a renumbering is a correction, and gets it from 74%. Results are
+  still shown, and a ruling, a void or a lift is still saved, out of a reserve, if its reason has up
+  to 900 bytes. On a full disk, a withdrawal may still use the store's reserve for removals.
 - An entry can't be changed while it's disqualified, or withdrawn once it has had any ruling. The
   latter gets `ruled_on`, even if the runner has a time.
 - A list only gets `reason_needed` if nothing else refuses it, and a reason lifts no other refusal.
@@ -66,4 +71,5 @@ The spec is silent on these. Each has the answer that the program gives today.
 - Races, mats, waves and chips are named by 1 to 64 letters, digits, hyphens or underscores, and case
   matters. A bib is a number from 0 to 999,999,999. A name has up to 200 bytes, and a reason 2,000.
 - A race has up to 100 checkpoints, 100 waves, 1,000 voids, 100,000 entrants and 5,000,000 reads.
+  Voided reads and lifted voids count toward those.
   One request sends up to 10,000 entrants or reads, in up to 4 MiB, or gets up to 10,000 results.
