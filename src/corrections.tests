@@ -22,10 +22,10 @@ test "a correction says who changed what, and when by the clock that dates rulin
     expect [earlier, changed, withdrawn, later].is_sorted()
     expect page.body.replace(changed, "T").replace(withdrawn, "T")
       == `{"total":2,"corrections":[`
-        + `{"bib":1,"before":{"name":"Ann","chip":"A","wave":null},`
+        + `{"bib":1,"new_bib":null,"before":{"name":"Ann","chip":"A","wave":null},`
         + `"after":{"name":"Anne","chip":"Z","wave":null},`
         + `"organizer":"olga","at":"T","reason":null},`
-        + `{"bib":1,"before":{"name":"Anne","chip":"Z","wave":null},"after":null,`
+        + `{"bib":1,"new_bib":null,"before":{"name":"Anne","chip":"Z","wave":null},"after":null,`
         + `"organizer":"olga","at":"T","reason":null}]}`
   })
 }

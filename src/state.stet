@@ -46,9 +46,11 @@ pub type Decision = disqualify | reinstate
 pub data Ruling { decision: Decision, reason: Reason, referee: Text, at: Moment }
 pub Ruling is Json
 
-// A change to an entry's name, chip or wave, or its withdrawal, which has no `after`.
+// A change to an entry's name, chip or wave, its withdrawal, which has no `after`, or its
+// renumbering, which alone has a `new_bib`.
 pub data Correction {
   bib: Bib,
+  new_bib: Bib? = none,
   before: Entrant,
   after: Entrant?,
   organizer: Text,
