@@ -1,4 +1,4 @@
-// The routes that say who is running, with which chip and in which wave.
+// The routes that say who is running, with which bib and chip, and in which wave.
 import error
 import json { Json }
 import runtime
@@ -23,6 +23,7 @@ pub fn add_routes(edit router: http.Router<Text>) {
     group.write("DELETE /races/:race/entrants/:bib", withdraw)
   })
 
+  router.write("POST /races/:race/entrants/:bib/renumber", renumber)
   router.read("GET /races/:race/entrants/:bib", show)
 }
 
@@ -216,12 +217,7 @@ fn save(edit state: State, tx: Tx, race: Str, entry: Entry, reason: Reason?) {
   entrant = entry.entrant()
   current = state.entrants.get((race, entry.bib))
   if current == some(entrant) { return }
-  if state.is_disqualified(race, entry.bib) {
-    fail error.conflict(
-      "Bib {entry.bib} can't change while it's disqualified.",
-      code: "disqualified",
-    )
-  }
+  check_not_disqualified(state, race, entry.bib)
 
   state.entrants.put((race, entry.bib), entrant)
   if current is some(before) {
@@ -237,9 +233,16 @@ fn record(
   before: Entrant,
   after: Entrant?,
   reason: Reason?,
+  new_bib: Bib? = none,
 ) {
-  correction = Correction { bib, before, after, organizer: tx.user_id, at: tx.now, reason }
+  correction = Correction { bib, new_bib, before, after, organizer: tx.user_id, at: tx.now, reason }
   state.corrections.insert((race, state.corrections.count_under(race)), correction)
+}
+
+fn check_not_disqualified(state: State, race: Str, bib: Bib) {
+  if state.is_disqualified(race, bib) {
+    fail error.conflict("Bib {bib} can't change while it's disqualified.", code: "disqualified")
+  }
 }
 
 fn check_waves(state: State, race: Str, entries: [Entry]) {
@@ -261,8 +264,48 @@ data SavedEntry { bib: Bib, name: Name, chip: Code, wave: Code? }
 SavedEntry is Json { writes_null = true }
 
 fn show(_: SignedIn<Text>, race: Code, bib: Bib) -> SavedEntry {
-  Entrant { name, chip, wave } = database.state().entrant(race, bib)
+  entry_of(database.state(), race, bib)
+}
+
+fn entry_of(state: State, race: Str, bib: Bib) -> SavedEntry {
+  Entrant { name, chip, wave } = state.entrant(race, bib)
   SavedEntry { bib, name, chip, wave }
+}
+
+data NewBib is Json { bib: Bib, reason: NewReason }
+
+fn renumber(
+  caller: SignedIn<Text>,
+  request: Request,
+  race: Code,
+  bib: Bib,
+  new: NewBib,
+) -> Response {
+  is_full = is_store_full()
+  database.write(request, caller, (state, tx) => {
+    move_runner(edit state, tx, race, bib, new, is_full)
+    http.json_of(200, entry_of(state, race, new.bib))
+  })
+}
+
+fn move_runner(edit state: State, tx: Tx, race: Str, bib: Bib, new: NewBib, is_full: Bool) {
+  access.permit(tx, :organizer)
+  entrant = state.entrant(race, bib)
+  if not state.is_free(race, new.bib) {
+    fail error.conflict("Bib {new.bib} is in use.", code: "bib_taken")
+  }
+
+  check_not_disqualified(state, race, bib)
+  check_room(is_full)
+
+  state.entrants.remove((race, bib))
+  state.entrants.insert((race, new.bib), entrant)
+  if state.rulings.get((race, bib)) is some(history) {
+    state.rulings.remove((race, bib))
+    state.rulings.insert((race, new.bib), history)
+  }
+
+  record(edit state, tx, race, bib, entrant, entrant, new.reason, new.bib)
 }
 
 fn withdraw(caller: SignedIn<Text>, request: Request, race: Code, bib: Bib) -> Response {
@@ -295,15 +338,19 @@ fn withdraw(caller: SignedIn<Text>, request: Request, race: Code, bib: Bib) -> R
       fail error.conflict("Bib {bib} has a chip time, so it can't be withdrawn.", code: "has_time")
     }
 
-    // The store lets any removal use the referees' reserve, but this one also adds a correction.
-    if is_full {
-      fail error.new_with_cause(507, "memory is full", :no_memory, code: "memory")
-    }
-
+    check_room(is_full)
     state.entrants.remove((race, bib))
     record(edit state, tx, race, bib, entrant, after: none, reason: none)
     http.empty(204)
   })
+}
+
+// The store lets any change that removes a row use the referees' reserve of memory, even one that
+// also adds a correction.
+fn check_room(is_full: Bool) {
+  if is_full {
+    fail error.new_with_cause(507, "memory is full", :no_memory, code: "memory")
+  }
 }
 
 // The store refuses new data at 75% of the memory limit. This says so at 74%, since the measure

@@ -117,3 +117,69 @@ test "an unknown wave is refused before any conflict, wherever it is in the list
     expect refusal(organizer().post("/races/city/entrants", list)) == "422 unknown_wave"
   })
 }
+
+test "a finisher has the same result under a new bib" {
+  with_server(() => {
+    set_up_city()
+    scenes.upload_run("A", "08:00:00", "09:00:00")
+    before = scenes.result_for(1).body
+    expect scenes.renumber(1, 10).body == `{"bib":10,"name":"Ann","chip":"A","wave":null}`
+    expect scenes.result_for(10).body == before.replace(`"bib":1,`, `"bib":10,`)
+    expect scenes.places() == "10:1 2:null 3:null"
+    expect refusal(scenes.enter([(1, "Di", "A")])) == "409 chip_taken"
+  })
+}
+
+test "a renumbering needs both fields, and then a race, a runner and a free bib" {
+  with_server(() => {
+    set_up_city()
+    for body in [`{"bib":10}`, `{"bib":10,"reason":null}`, `{"reason":"Lost"}`] {
+      expect organizer().post("/races/city/entrants/1/renumber", body).status() == 400
+    }
+
+    expect scenes.renumber(1, -1).status() == 400
+    expect scenes.renumber(1, 10, "\u{200b}").status() == 400
+    expect scenes.renumber(1, 10, "r".repeat(2001)).status() == 400
+    elsewhere = organizer().post("/races/park/entrants/1/renumber", `{"bib":2,"reason":"Lost"}`)
+    expect refusal(elsewhere) == "404 unknown_race"
+    expect refusal(scenes.renumber(9, 2)) == "404 unknown_bib"
+    expect refusal(scenes.renumber(1, 2)) == "409 bib_taken"
+    expect chip_of(1) == "A" and referee().get("/races/city/corrections").int_at("total") == 0
+  })
+}
+
+fn rulings_on(bib: Int) -> Text { referee().get("/races/city/entrants/{bib}/rulings").body }
+
+test "a disqualified runner keeps their bib, and a reinstated one takes their rulings along" {
+  with_server(() => {
+    set_up_city()
+    _ = scenes.rule_on(1, "disqualify", "Bus")
+    expect refusal(scenes.renumber(1, 10)) == "409 disqualified"
+    for taken in [1, 2] { expect refusal(scenes.renumber(1, taken)) == "409 bib_taken" }
+
+    _ = scenes.rule_on(1, "reinstate", "Twin")
+    history = rulings_on(1)
+    expect scenes.renumber(1, 10).status() == 200
+    expect rulings_on(10) == history and scenes.result_for(10).text_at("ruling.reason") == "Twin"
+    expect refusal(organizer().delete("/races/city/entrants/10")) == "409 ruled_on"
+
+    expect scenes.enter([(1, "Di", "D")]).status() == 200
+    expect rulings_on(1) == `{"rulings":[]}`
+  })
+}
+
+test "on a full disk, a renumbering is refused as other corrections are" {
+  with_server(() => {
+    set_up_city()
+    if each(false, true) {
+      for decision in ["disqualify", "reinstate"] { _ = scenes.rule_on(1, decision, "Report") }
+    }
+
+    scenarios.set_disk_fault(:full)
+    expect scenes.renumber(1, 10).status() == 507
+    expect scenes.enter([(1, "Anne", "A")], reason: "Misspelled").status() == 507
+    expect scenes.renumber(1, 10).status() == 507
+    scenarios.set_disk_fault(:ok)
+    expect chip_of(1) == "A" and referee().get("/races/city/corrections").int_at("total") == 0
+  })
+}

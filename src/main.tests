@@ -203,7 +203,8 @@ fn set_up_customer(name: Str) -> Customer {
   for _ in 0..2 { _ = referee().post("{race}/voids", void) }
   _ = referee().post("{race}/voids/1/lift", `{"reason":"Sent twice"}`)
   _ = referee().get("{race}/chips/A/reads")
-  _ = organizer().delete("{race}/entrants/2")
+  _ = organizer().post("{race}/entrants/2/renumber", `{"bib":3,"reason":"Lost"}`)
+  _ = organizer().delete("{race}/entrants/3")
   voids = "/races/:race/voids /races/:race/voids/:id/lift"
   Customer {
     people: [organizer(), referee(), station()],

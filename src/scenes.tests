@@ -46,6 +46,16 @@ pub fn enter(
   client.post("/races/city/entrants", `{"entrants":[` + items.join(",") + "]" + rest + "}")
 }
 
+pub fn renumber(
+  bib: Int,
+  new_bib: Int,
+  reason: Str = "Bib was lost",
+  client: TestClient = organizer(),
+) -> Reply {
+  body = json.object().put("bib", new_bib).put("reason", reason).finish()
+  client.post("/races/city/entrants/{bib}/renumber", body)
+}
+
 // Each read is a chip, a mat and a time of day on race day.
 pub fn upload(reads: [(Str, Str, Str)], client: TestClient = station()) -> Reply {
   items = reads.map(

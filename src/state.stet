@@ -112,6 +112,10 @@ pub fn State.entrant(self, race: Str, bib: Bib) -> Entrant {
   @entrants.get((race, bib)) else fail error.new(404, "Nobody has bib {bib}.", code: "unknown_bib")
 }
 
+pub fn State.is_free(self, race: Str, bib: Bib) -> Bool {
+  not @entrants.has((race, bib)) and not @rulings.has((race, bib))
+}
+
 pub fn State.window_of(self, race: Str, entrant: Entrant) -> Window? {
   name = try entrant.wave
   @waves.read((race, name), wave => wave.window()) else panic("the rules keep an entry's wave")
@@ -158,10 +162,32 @@ fn adds_or_lifts(before: Void?, after: Void, tx: Tx) -> Bool {
 // Whether a correction is a true account of what this change did to its bib.
 fn is_true(correction: Correction, race: Str, before: State, after: State, tx: Tx) -> Bool {
   before.entrants.get((race, correction.bib)) == some(correction.before)
-    and after.entrants.get((race, correction.bib)) == correction.after
-    and correction.after != some(correction.before)
     and correction.organizer == tx.user_id
     and correction.at == tx.now
+    and match correction.new_bib {
+      none => after.entrants.get((race, correction.bib)) == correction.after
+        and correction.after != some(correction.before)
+      some(new_bib) => moves_runner(before, after, race, correction.bib, new_bib)
+        and correction.after == some(correction.before)
+        and correction.reason is not none
+    }
+}
+
+// Whether a change takes a runner's entry and rulings, just as they were, to a bib that was free.
+fn moves_runner(before: State, after: State, race: Str, bib: Bib, new_bib: Bib) -> Bool {
+  before.is_free(race, new_bib)
+    and after.is_free(race, bib)
+    and after.entrants.get((race, new_bib)) == before.entrants.get((race, bib))
+    and after.rulings.get((race, new_bib)) == before.rulings.get((race, bib))
+}
+
+// Whether a change records a renumbering from this bib or to it.
+fn is_renumbered(before: State, after: State, race: Str, bib: Bib) -> Bool {
+  not after.corrections.all_changes(before.corrections, (key, _, new_row) => {
+    added = new_row else return true
+    new_bib = added.new_bib else return true
+    key.0 != race or (bib != added.bib and bib != new_bib)
+  })
 }
 
 // Whether the race's record has a correction of this bib that it didn't have before.
@@ -227,12 +253,18 @@ pub State is saved_state.Stored {
     kept_course_is_fixed = tx.keeps_rule("a course is fixed once it has reads", course_is_fixed)
     proved require kept_course_is_fixed
 
-    referees_rule = rulings.all_changes(before.rulings, (_, _, _) => access.is_by(tx, :referee))
+    // This rule and the next three let a renumbering through. `record_is_true` then sees to it that
+    // the runner's entry and rulings have only moved.
+    referees_rule = rulings.all_changes(before.rulings, ((race, bib), _, _) => {
+      access.is_by(tx, :referee) or is_renumbered(before, after, race, bib)
+    })
+
     kept_referees_rule = tx.keeps_rule("only a referee rules", referees_rule)
     proved require kept_referees_rule
 
-    record_grows = rulings.all_changes(before.rulings, (_, old_rulings, new_rulings) => {
+    record_grows = rulings.all_changes(before.rulings, ((race, bib), old_rulings, new_rulings) => {
       adds_own_ruling(old_rulings else [], new_rulings else [], tx)
+        or is_renumbered(before, after, race, bib)
     })
 
     kept_record_grows =
@@ -242,17 +274,21 @@ pub State is saved_state.Stored {
     // Otherwise an organizer could move a disqualified runner's chip to a clean bib.
     entry_is_held = entrants.all_changes(before.entrants, ((race, bib), _, new_entry) => {
       not before.is_disqualified(race, bib)
-        and (new_entry is not none or not before.rulings.has((race, bib)))
+        and (new_entry is not none
+          or not before.rulings.has((race, bib))
+          or is_renumbered(before, after, race, bib))
     })
 
     kept_entry_is_held = tx.keeps_rule(
-      "no entry changes while it's disqualified, or goes once it's ruled on",
+      "no entry changes while it's disqualified, or is withdrawn once it's ruled on",
       entry_is_held,
     )
     proved require kept_entry_is_held
 
     finishers_stay = entrants.all_changes(before.entrants, ((race, bib), _, new_entry) => {
-      new_entry is not none or not results.has_time(before, race, bib, Cover(before, race))
+      new_entry is not none
+        or is_renumbered(before, after, race, bib)
+        or not results.has_time(before, race, bib, Cover(before, race))
     })
 
     kept_finishers_stay = tx.keeps_rule("nobody who has a time is withdrawn", finishers_stay)

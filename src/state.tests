@@ -160,6 +160,65 @@ test "a correction needs a reason if its bib had a time or a ruling" {
   expect may_correct(bib, it => it.reason = none) == (bib == 3)
 }
 
+// Moves a runner and their rulings, and records that truly.
+fn renumber(edit state: State, bib: Bib, new_bib: Bib) {
+  entrant = state.entrants.get(("city", bib)) else panic("it's entered")
+  state.corrections.put(("city", 1), Correction { ..correction_of(state, bib, entrant), new_bib })
+  state.entrants.remove(("city", bib))
+  state.entrants.put(("city", new_bib), entrant)
+  if state.rulings.get(("city", bib)) is some(history) {
+    state.rulings.remove(("city", bib))
+    state.rulings.put(("city", new_bib), history)
+  }
+}
+
+test "only an organizer renumbers, to a free bib, and nobody who's disqualified" {
+  (role, bib, new_bib) = (each(Role.all), each(1, 2, 3, 4), each(3, 9))
+  expect is_allowed(role, state => renumber(edit state, bib, new_bib))
+    == (role == :organizer and bib != 1 and new_bib == 9)
+}
+
+// Whether the reinstated bib 2 may become bib 9, along with this edit.
+fn may_renumber(also: fn(edit State)) -> Bool {
+  is_allowed(:organizer, state => {
+    renumber(edit state, 2, 9)
+    also(edit state)
+  })
+}
+
+test "a renumbering moves a whole entry with all of its rulings, and excuses nothing else" {
+  history: List<Ruling> = [ruling(:disqualify), ruling(:reinstate)]
+  expect may_renumber(_ => {})
+  expect not may_renumber(state => state.entrants.put(("city", 9), di))
+  expect not may_renumber(state => state.entrants.put(("city", 2), di))
+  expect not may_renumber(state => state.entrants.remove(("city", 9)))
+  expect not may_renumber(state => state.rulings.remove(("city", 9)))
+  expect not may_renumber(state => state.rulings.put(("city", 9), history[..1]))
+  expect not may_renumber(state => state.rulings.put(("city", 2), history))
+  expect not may_renumber(state => state.rulings.put(("town", 9), history))
+  expect not may_renumber(state => state.rulings.remove(("city", 1)))
+}
+
+fn may_record_renumbering(reword: fn(edit Correction)) -> Bool {
+  may_renumber(state => { _ = state.corrections.update(("city", 1), reword) })
+}
+
+test "a renumbering's record has both bibs, the entry, and who did it, when and why" {
+  expect may_record_renumbering(_ => {})
+  expect not may_record_renumbering(it => it.new_bib = none)
+  expect not may_record_renumbering(it => it.new_bib = 8)
+  expect not may_record_renumbering(it => it.after = none)
+  expect not may_record_renumbering(it => it.organizer = "olga")
+  expect not may_record_renumbering(it => it.at = now - 1s)
+  expect not may_renumber(state => state.corrections.remove(("city", 1)))
+
+  // Bib 3 has no time or ruling, so no other correction of it would need a reason.
+  expect not is_allowed(:organizer, state => {
+    renumber(edit state, 3, 9)
+    _ = state.corrections.update(("city", 1), it => it.reason = none)
+  })
+}
+
 fn may_set(race: Str, history: List<Setting>, role: Role = :organizer) -> Bool {
   is_allowed(role, state => state.waves.put((race, "red"), Wave { history }))
 }

@@ -39,6 +39,10 @@ def enter(bib, name):
     return call("organizer", "POST", "/entrants", {"entrants": entrants, "reason": "As on the form"})
 
 
+def renumber(bib, new_bib):
+    return call("organizer", "POST", f"/entrants/{bib}/renumber", {"bib": new_bib, "reason": "Lost"})
+
+
 def upload_until_refused(count, times):
     in_a_row = 0
     for _ in range(50_000):
@@ -78,6 +82,9 @@ try:
     assert enter(2, "Bob") == FULL
     assert call("organizer", "DELETE", "/entrants/2") == FULL
     assert call("organizer", "DELETE", "/entrants/1")[1]["error"] == "ruled_on"
+    assert renumber(2, 20) == FULL
+    assert renumber(1, 10) == FULL
+    assert renumber(2, 1)[1]["error"] == "bib_taken"
     assert call("referee", "GET", "/corrections")[1]["total"] == 0
     assert set_wave("red", "08:06") == FULL
     assert set_wave("blue", "08:06") == FULL
