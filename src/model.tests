@@ -10,7 +10,14 @@ pub data Ruling is Json { decision: Text, reason: Text, referee: Text }
 pub data Problem is Json { kind: Text, mat: Text, after: Text? = none }
 
 pub data Holder is Json { name: Text, chip: Text, wave: Text? = none }
-pub data Correction is Json { bib: Int, before: Holder, after: Holder?, reason: Text? }
+
+pub data Correction is Json {
+  bib: Int,
+  new_bib: Int? = none,
+  before: Holder,
+  after: Holder?,
+  reason: Text?,
+}
 
 // A runner's line in the results.
 pub data Line is Json {
@@ -136,6 +143,7 @@ pub type Action =
   | set_wave(Wave, reason: Text?)
   | enter(List<Entry>, reason: Text?)
   | withdraw(bib: Int)
+  | renumber(bib: Int, new_bib: Int, reason: Text)
   | upload(List<Read>)
   | rule(bib: Int, Ruling)
   | void(Void)
@@ -149,6 +157,7 @@ pub fn Race.apply(edit self, action: Action) -> Text {
     :set_wave(wave, reason) => @set_wave(wave, reason)
     :enter(entries, reason) => @enter(entries, reason)
     :withdraw(bib) => @withdraw(bib)
+    :renumber(bib, new_bib, reason) => @renumber(bib, new_bib, reason)
     :upload(reads) => @upload(reads)
     :rule(bib, ruling) => @rule(bib, ruling)
     :void(void) => @void(void)
@@ -205,6 +214,16 @@ fn Race.withdraw(edit self, bib: Int) -> Text {
   if @has_time(bib) { return "has_time" }
   @entries.retain(entry => entry.bib != bib)
   @corrections.push(Correction { bib, before, after: none, reason: none })
+  "ok"
+}
+
+fn Race.renumber(edit self, bib: Int, new_bib: Int, reason: Text) -> Text {
+  holder = @holder_of(bib) else return "unknown_bib"
+  if @holder_of(new_bib) is not none { return "bib_taken" }
+  if @is_disqualified(bib) { return "disqualified" }
+  @entries = @entries.map(it => if it.bib == bib { Entry { ..it, bib: new_bib } } else { it })
+  @rulings = @rulings.map(it => if it.0 == bib { (new_bib, it.1) } else { it })
+  @corrections.push(Correction { bib, new_bib, before: holder, after: holder, reason })
   "ok"
 }
 

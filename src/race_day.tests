@@ -1,5 +1,5 @@
 // Plays random race days on both the server and the model: courses, waves, entries, corrections,
-// withdrawals, uploads, rulings, voids and lifts, all mixed together.
+// withdrawals, new bibs, uploads, rulings, voids and lifts, all mixed together.
 import json { Json }
 import random
 import tasks
@@ -17,6 +17,12 @@ const mat_names: [Str] = ["m", "m1", "m10", "m2", "arch"]
 const wave_names: [Str] = ["w", "w1"]
 
 fn one_of<T: Copy>(edit rng: random.Rng, items: [T]) -> T { items[rng.below(items.size)] }
+
+// Most actions are aimed at someone who's entered, or few runners would get a time.
+fn random_runner(edit rng: random.Rng, race: Race) -> Entry {
+  if rng.below(3) > 0 and not race.entries.is_empty() { return one_of(edit rng, race.entries) }
+  Entry { bib: one_of(edit rng, bibs), name: "Anyone", chip: one_of(edit rng, chips) }
+}
 
 fn random_course(edit rng: random.Rng) -> List<Text> {
   var mats = mat_names.map(name => "{name}")
@@ -47,7 +53,7 @@ fn random_wave(edit rng: random.Rng) -> Wave {
 // One chip's trip round the course. A mat may miss it or read it twice, and the times are close
 // enough that some are out of order and some runners tie.
 fn random_reads(edit rng: random.Rng, race: Race) -> List<Read> {
-  chip = one_of(edit rng, chips)
+  chip = random_runner(edit rng, race).chip
   mats = if rng.below(12) == 0 { random_course(edit rng) } else { race.mats }
   var reads = copy race.reads.last_items(rng.below(3))
   for position, mat in mats {
@@ -85,15 +91,17 @@ fn random_void(edit rng: random.Rng, race: Race) -> Void {
 }
 
 fn random_action(edit rng: random.Rng, race: Race) -> Action {
-  match rng.below(23) {
+  match rng.below(26) {
     0 => :set_course(if rng.below(3) == 0 { race.mats } else { random_course(edit rng) })
     1..=5 => :enter(random_entries(edit rng, race), random_reason(edit rng))
-    6..=7 => :withdraw(one_of(edit rng, bibs))
+    6..=7 => :withdraw(random_runner(edit rng, race).bib)
     8..=12 => :upload(random_reads(edit rng, race))
     13..=14 => :set_wave(random_wave(edit rng), random_reason(edit rng))
     15..=16 => :void(random_void(edit rng, race))
     17..=18 => :lift(rng.below(race.voids.size + 2))
-    else => :rule(one_of(edit rng, bibs), random_ruling(edit rng))
+    19..=21 =>
+      :renumber(random_runner(edit rng, race).bib, one_of(edit rng, bibs), "Form {rng.below(1000)}")
+    else => :rule(random_runner(edit rng, race).bib, random_ruling(edit rng))
   }
 }
 
@@ -105,7 +113,8 @@ fn send(name: Str, action: Action) -> Text {
     :enter(_, _) => "field of {reply.int_at("field_size")}"
     :upload(_) => "{reply.int_at("added")} added, {reply.int_at("duplicates")} duplicates"
     :void(_) => "void {reply.int_at("id")}"
-    :set_course(_) | :set_wave(_, _) | :withdraw(_) | :rule(_, _) | :lift(_) => "ok"
+    :set_course(_) | :set_wave(_, _) | :withdraw(_) | :renumber(_, _, _) | :rule(_, _) | :lift(_) =>
+      "ok"
   }
 }
 
@@ -128,6 +137,10 @@ fn request(name: Str, action: Action) -> Reply {
       json.object().put("entrants", entries).put("reason", reason).finish(),
     )
     :withdraw(bib) => organizer().delete("/races/{name}/entrants/{bib}")
+    :renumber(bib, new_bib, reason) => organizer().post(
+      "/races/{name}/entrants/{bib}/renumber",
+      json.object().put("bib", new_bib).put("reason", reason).finish(),
+    )
     :upload(reads) =>
       station().post("/races/{name}/reads", json.object().put("reads", reads).finish())
     :rule(bib, ruling) => signed_in(ruling.referee).post(
@@ -184,7 +197,7 @@ fn play(seed: u64) -> Set<Text> {
   var rng = random.new(seed), seen = Set<Text>()
   with_server(() => {
     var races = race_names.map(name => new_race(edit rng, name))
-    for _ in 0..140 {
+    for _ in 0..160 {
       which = rng.below(races.size)
       action = random_action(edit rng, races[which])
       answer = races[which].apply(action)
@@ -197,7 +210,11 @@ fn play(seed: u64) -> Set<Text> {
       for i, race in races { expect results(race_names[i]) == race.results() }
       expect corrections(race_names[which]) == races[which].corrections
       seen.add(answer)
-      seen.extend(features_of(races[which].results().results))
+      lines = races[which].results().results
+      seen.extend(features_of(lines))
+      if action is :renumber(_, new_bib, _) and answer == "ok" {
+        seen.extend(features_of(lines.filter(it => it.bib == new_bib)).map(it => "new bib: {it}"))
+      }
     }
 
     for i, race in races { review(race_names[i], race) }
@@ -227,12 +244,14 @@ test "after each step of a race day, the server agrees with the model" (seed: u6
 }
 
 test "those race days reach every refusal, and every kind of result" {
+  set_time_limit(120s)
   var seen = Set<Text>()
-  for seed in 0..4 { seen.add_all(play(u64(seed))) }
+  for seed in 0..8 { seen.add_all(play(u64(seed))) }
   wanted: [Str] = [
     "course_fixed",
     "disqualified",
     "chip_taken",
+    "bib_taken",
     "unknown_bib",
     "ruled_on",
     "has_time",
@@ -251,6 +270,9 @@ test "those race days reach every refusal, and every kind of result" {
     "tie",
     "ruled on, timed and disqualified",
     "ruled on, timed and finished",
+    "new bib: no_time",
+    "new bib: finished",
+    "new bib: ruled on, timed and finished",
   ]
 
   expect wanted.filter(it => not seen.has(it)) == []
@@ -293,6 +315,7 @@ test "when every role acts on one runner at once, it's as if they took turns" {
         none,
       ),
       :withdraw(1),
+      :renumber(1, 2, "Bib was lost"),
       :set_course(["start", "5k", "finish"]),
       :upload([
         Read { chip: "A", mat: "start", at: Moment.from_seconds(0) },
@@ -301,7 +324,7 @@ test "when every role acts on one runner at once, it's as if they took turns" {
     ]
 
     // A different caller sets off first each time.
-    first = each(0..6)
+    first = each(0..7)
     calls = actions[first..] + actions[..first]
     answered =
       simulate(only: [], () => tasks.map_index(calls.size, i => (calls[i], send("city", calls[i]))))
