@@ -1,7 +1,7 @@
 import server/scenarios { Reply, anonymous, kill, start, wait }
 import ./scenes {
-  city_race, enter, organizer, places, referee, refusal, result_for, rule_on, set_up_city, station,
-  upload, upload_run, with_server,
+  city_race, enter, organizer, places, referee, refusal, renumber, result_for, rule_on, set_up_city,
+  station, upload, upload_run, with_server,
 }
 
 with scenarios
@@ -141,5 +141,74 @@ test "no result is taken away without a trace" {
     expect record().body == saved and station().get("/races/city/corrections").body == saved
     expect anonymous().get("/races/city/corrections").status() == 401
     expect refusal(referee().get("/races/nope/corrections")) == "404 unknown_race"
+  })
+}
+
+fn bibs_on_record() -> List<Text> {
+  page = record()
+  List.filled_by(total(), i => {
+    page.json_at("corrections.{i}.bib") + " to " + page.json_at("corrections.{i}.new_bib")
+  })
+}
+
+test "a runner keeps their result under a new bib, and both numbers stay on record" {
+  with_server(() => {
+    _ = organizer().put("/races/city", city_race.replace(`"5k","10k"`, ""))
+    _ = scenes.set_wave("red", "09:00:00", "09:05:00")
+    _ = enter([(1, "Ann", "A"), (2, "Bob", "B")], wave: "red")
+    _ = enter([(3, "Cy", "C")])
+    _ = upload([("A", "start", "09:01:00"), ("A", "finish", "09:41:00")])
+    _ = upload([("B", "start", "09:02:00"), ("B", "finish", "09:42:00")])
+
+    // The old bib is gone, and the field is no larger.
+    moved = renumber(3, 30)
+    expect moved.status() == 200 and moved.body == `{"bib":30,"name":"Cy","chip":"C","wave":null}`
+    expect refusal(referee().get("/races/city/entrants/3")) == "404 unknown_bib"
+    expect refusal(result_for(3)) == "404 unknown_bib"
+    expect referee().get("/races/city/results").int_at("field_size") == 3
+    expect places() == "1:1 2:1 30:null"
+
+    // A finisher keeps their times, and a tie is listed by the new bib.
+    expect renumber(1, 10, "Wore a spare").status() == 200 and places() == "2:1 10:1 30:null"
+    for bib in [2, 10] { expect result_for(bib).text_at("chip_time") == "0:40:00.000" }
+    ann = result_for(10)
+    expect ann.text_at("name") == "Ann" and ann.text_at("wave") == "red"
+    expect ann.text_at("gun_time") == "0:41:00.000"
+
+    // These are refused, and aren't recorded.
+    for taken in [10, 2] { expect refusal(renumber(2, taken)) == "409 bib_taken" }
+    expect refusal(renumber(1, 2)) == "404 unknown_bib"
+    for client in [referee(), station()] { expect renumber(2, 20, client: client).status() == 403 }
+    expect organizer().post("/races/city/entrants/2/renumber", `{"bib":20}`).status() == 400
+    expect renumber(2, 20, " ").status() == 400 and renumber(2, 1_000_000_000).status() == 400
+
+    expect bibs_on_record() == ["3 to 30", "1 to 10"]
+    expect summary(1) == `1: Ann A to Ann A, "Wore a spare"`
+    for side in ["before", "after"] {
+      expect record().json_at("corrections.1.{side}") == `{"name":"Ann","chip":"A","wave":"red"}`
+    }
+
+    // Whoever gets the old bib starts afresh.
+    expect enter([(1, "Di", "D")]).int_at("field_size") == 4 and total() == 2
+    expect result_for(1).text_at("status") == "no_time"
+    expect result_for(1).json_at("problems")
+      == `[{"kind":"missing","mat":"start"},{"kind":"missing","mat":"finish"}]`
+    expect enter([(1, "Dee", "D")]).status() == 200
+    expect bibs_on_record() == ["3 to 30", "1 to 10", "1 to null"]
+
+    // Late reads, voids and lifts follow the chip.
+    _ = upload([("C", "start", "09:03:00"), ("C", "finish", "09:33:00")])
+    expect places() == "30:1 2:2 10:2 1:null"
+    expect result_for(30).text_at("chip_time") == "0:30:00.000"
+    _ = scenes.add_void("finish", "09:33:00", "09:33:00", "C")
+    expect renumber(30, 3).status() == 200
+    expect result_for(3).json_at("problems") == `[{"kind":"missing","mat":"finish"}]`
+    _ = scenes.lift_void(1)
+    expect result_for(3).int_at("place") == 1
+
+    kill()
+    start([])
+    expect places() == "3:1 2:2 10:2 1:null"
+    expect bibs_on_record() == ["3 to 30", "1 to 10", "1 to null", "30 to 3"]
   })
 }

@@ -148,6 +148,20 @@ test "a renumbering needs both fields, and then a race, a runner and a free bib"
   })
 }
 
+test "when two renumberings want one bib, or move one runner, only one succeeds" {
+  (rival, status) = each(((2, 10), 409), ((1, 20), 404))
+  with_server(() => {
+    set_up_city()
+    moves = [(1, 10), rival]
+    statuses = simulate(
+      only: [],
+      () => tasks.map_index(2, i => scenes.renumber(moves[i].0, moves[i].1).status()),
+    )
+    expect statuses.sorted() == [200, status]
+    expect referee().get("/races/city/results").int_at("field_size") == 3
+  })
+}
+
 fn rulings_on(bib: Int) -> Text { referee().get("/races/city/entrants/{bib}/rulings").body }
 
 test "a disqualified runner keeps their bib, and a reinstated one takes their rulings along" {

@@ -160,6 +160,21 @@ test "whatever fails, an entry changes just if its correction is kept, as an ack
   })
 }
 
+test "whatever fails, a runner has one bib, with their time, their rulings and any change on record" {
+  with_server(() => {
+    set_up_city()
+    upload_run("A", "08:00:00", "09:00:00")
+    for decision in ["disqualify", "reinstate"] { _ = rule_on(1, decision, "Report") }
+    reply = simulate(() => scenes.renumber(1, 10))
+
+    is_recorded = referee().get("/races/city/corrections").int_at("total") == 1
+    expect is_recorded or reply.end is not :status(200)
+    bib = if is_recorded { 10 } else { 1 }
+    expect places() == "{bib}:1 2:null 3:null"
+    expect referee().get("/races/city/entrants/{bib}/rulings").int_at("rulings.size") == 2
+  })
+}
+
 test "whatever fails, an acknowledged wave, void or lift is kept, and the results follow them" {
   with_server(() => {
     set_up_city()

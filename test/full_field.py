@@ -106,10 +106,20 @@ def correct_a_batch():
     call("organizer", "POST", "/entrants", {"entrants": restored, "reason": LONGEST_REASON})
 
 
+def renumber_and_back():
+    """The field is full, and stays so."""
+    for bib, new_bib in (RUNNERS - 2, 999_999_999), (999_999_999, RUNNERS - 2):
+        began = time.time()
+        moved = call("organizer", "POST", f"/entrants/{bib}/renumber", {"bib": new_bib, "reason": LONGEST_REASON})
+        print(f"renumbered a runner in {time.time() - began:.3f} s")
+        assert moved == entrant(RUNNERS - 2) | {"bib": new_bib}
+        call("referee", "GET", f"/entrants/{bib}", status=404)
+
+
 def check_corrections():
     assert len(call("referee", "GET", "/corrections")["corrections"]) == 1000
     page = call("referee", "GET", f"/corrections?offset={BATCH}&limit={BATCH}")
-    assert page["total"] == 2 * BATCH
+    assert page["total"] == 2 * BATCH + 2
     assert [it["bib"] for it in page["corrections"]] == list(range(BATCH))
     assert all(it["reason"] == LONGEST_REASON for it in page["corrections"])
 
@@ -152,6 +162,7 @@ try:
     upload_shuffled()
     add_voids()
     correct_a_batch()
+    renumber_and_back()
     server.kill()
     server.wait()
     server = start()
