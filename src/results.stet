@@ -26,7 +26,7 @@ type Status = finished | no_time | disqualified
 data Problem is Json { kind: ProblemKind, mat: Text, after: Text? }
 type ProblemKind = missing | out_of_sequence | outside_window
 
-data RunnerResult {
+pub data RunnerResult {
   place: Int?,
   bib: Int,
   name: Text,
@@ -101,7 +101,7 @@ spec fn is_page(page: ResultsPage, board: Leaderboard, wanted: Wanted) -> Bool {
     and every i, shown in page.results { shown.bib == board.order[wanted.offset + i].bib }
 }
 
-fn look_up(state: State, race: Str, bib: Bib) -> RunnerResult {
+pub fn look_up(state: State, race: Str, bib: Bib) -> RunnerResult {
   spec history = state.rulings.row((race, bib)) else []
   spec is_out = history.last() is some(latest) and latest.decision is :disqualify
 
@@ -228,6 +228,10 @@ pub proof fn faster_is_shown_ahead(state: State, race: Str, one: Bib, other: Bib
       any runner in board.order { runner.bib == one }
     }
   }
+}
+
+pub spec fn is_same_but_for_bib_and_place(one: RunnerResult, other: RunnerResult) -> Bool {
+  one == RunnerResult { ..other, bib: one.bib, place: one.place }
 }
 
 spec fn shows(shown: RunnerResult, judged: Timing, mats: [Code], has_start: Bool) -> Bool {

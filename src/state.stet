@@ -199,6 +199,27 @@ pub spec fn has_new_correction(before: State, after: State, race: Str, bib: Bib)
   }
 }
 
+// Whether a change has recorded both of these bibs, with who made it, when and why.
+spec fn records_new_bib(
+  before: State,
+  after: State,
+  tx: Tx,
+  race: Str,
+  bib: Bib,
+  new_bib: Bib,
+) -> Bool {
+  any key: (Text, Int) {
+    key.0 == race
+      and not before.corrections.has(key)
+      and after.corrections.row(key) is some(added)
+      and added.bib == bib
+      and added.new_bib == some(new_bib)
+      and added.organizer == tx.user_id
+      and added.at == tx.now
+      and added.reason is not none
+  }
+}
+
 fn adds_correction(before: State, after: State, race: Str, bib: Bib) -> Bool {
   claim result == has_new_correction(before, after, race, bib)
 
@@ -367,6 +388,22 @@ pub State is saved_state.Stored {
         if counts(before, race, bib, mat, at) and not counts(after, race, bib, mat, at) {
           leaves_trace(before, after, race, bib, mat, at)
         }
+      }
+
+      // Another: my bib is gone and my chip has a new one, with no record that links them.
+      proved require every race: Text, bib: Bib, new_bib: Bib {
+        if before.entrants.row((race, bib)) is some(was)
+            and not after.entrants.has((race, bib))
+            and not before.entrants.has((race, new_bib))
+            and after.entrants.row((race, new_bib))?.chip == some(was.chip) {
+          records_new_bib(before, after, tx, race, bib, new_bib)
+        }
+      }
+
+      // And another: someone who isn't a referee changes who's disqualified.
+      proved require every race: Text, bib: Bib {
+        access.is_by(tx, :referee)
+          or after.is_disqualified(race, bib) == before.is_disqualified(race, bib)
       }
     }
   }
