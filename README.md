@@ -37,6 +37,7 @@ If callers reach it by a domain name, list that in `HOSTS`.
 | `PUT /races/:race/waves/:wave` | organizer | Sets a wave's `gun` and `closes`, with an optional `reason` |
 | `POST /races/:race/entrants` | organizer | Adds runners, or corrects them by bib, with an optional `reason`. Each may name a `wave` |
 | `DELETE /races/:race/entrants/:bib` | organizer | Withdraws a runner who has no time or ruling |
+| `POST /races/:race/entrants/:bib/renumber` | organizer | Gives a runner a new `bib`, with a `reason` |
 | `POST /races/:race/reads` | station | Stores reads, and counts those `added` and the `duplicates` |
 | `POST /races/:race/entrants/:bib/rulings` | referee | Records a `disqualify` or a `reinstate` |
 | `POST /races/:race/voids` | referee | Voids a `mat`'s reads `from` one time `to` another, with a `reason` and an optional `chip` |
@@ -75,17 +76,23 @@ reads a runner in the race, warming up over the start or walking back over the f
 **Problems.** A read is *in sequence* if it's later than an in-sequence read of each earlier mat
 that has one. A mat with no read is missing, and one whose reads all fail that is out of sequence.
 
-**Corrections.** A *correction* is a change to an entered bib's name, chip or wave, or a withdrawal.
-A time comes from the chip's reads, so an organizer's correction can change who has a time. Rulings
-stay with the bib, whatever its name becomes. Each correction is recorded for good, as in
+**Corrections.** A *correction* is a change to an entered bib's name, chip or wave, a withdrawal or a
+renumbering. A time comes from the chip's reads, so an organizer's correction can change who has a
+time. Rulings stay with the entry, whatever its name or bib becomes. Each correction is recorded for
+good, as in
 
-    {"bib": 1, "before": {"name": "Ann", "chip": "A", "wave": null},
+    {"bib": 1, "new_bib": null, "before": {"name": "Ann", "chip": "A", "wave": null},
      "after": {"name": "Ann", "chip": "B", "wave": null},
      "organizer": "olga", "at": "2027-03-01T10:15:00.000Z", "reason": "Chips were mixed up"}
 
 `after` is null for a withdrawal, and `reason` is null if none was given. A list that corrects a bib
 that has a chip time, or has had any ruling, needs a `reason` beside `entrants`, or it gets 409
 `reason_needed`. Withdrawing such a bib gets 409 `has_time` or `ruled_on`.
+
+**A new bib.** A renumbered runner keeps their name, chip, wave and rulings, and the reply is their
+entry. The old bib is then free. A new bib that's in use, even by that runner, gets 409 `bib_taken`,
+and after that a disqualified runner gets 409 `disqualified`. The correction has the old `bib` and the
+`new_bib`, and the same `before` and `after`. Earlier ones keep the bib that they were made under.
 
 ## What's proved, and what's tested
 **Proved** for calls that return, taking the library's sign-in and store as given.
@@ -116,8 +123,9 @@ Uploads:
   read, or changes a course that has one.
 
 Rulings and set-up:
-- No route changes a ruling unless a referee called it, so no upload does. A ruling is only ever
-  added, in its referee's name, and a disqualified runner's entry can't change.
+- No route adds a ruling, or changes who's disqualified, unless a referee called it, so no upload
+  does. A ruling is added in its referee's name, and is never edited or lost. It only moves with its
+  runner's entry, in a renumbering. A disqualified runner's entry and bib can't change.
 - A referee can always disqualify an entrant who isn't, and reinstate one who is. The decision and
   the reason are saved as they were sent, on that runner's record alone. The route only
   acknowledges a ruling with the store's reply to that change.
@@ -148,6 +156,17 @@ Corrections:
 - If the runner's result showed a chip time just before, or they had had a ruling, the correction
   has a reason. A list's corrections have the reason that was sent with it.
 
+New bibs:
+- An organizer can give any runner who isn't disqualified any bib that has no entry or ruling, unless
+  the store is full. That moves their entry and rulings, adds one correction with the reason that was
+  sent, and changes nothing else. A refusal changes nothing.
+- Their result under the new bib has the same name, wave, times, status, problems and ruling. The old
+  bib has no entry, so they're listed once. That their place is the same is only tested.
+- No route removes a runner's bib and gives their chip to a new one in the same change, without a
+  correction that has both numbers, the organizer's name, the server's time and a reason. Giving a
+  runner's name and chip to another bib by a list, or withdrawing and entering them again, is an
+  ordinary correction, with no `new_bib`.
+
 **Where the proofs stop.** They begin with a request that's been parsed and given a role, and end
 with the record that's written as JSON. What's said of "no route" and of who may change what covers
 every route, including any that's added. The rest is about the function that does a route's work, so
@@ -170,12 +189,12 @@ share a chip, that no span ends before it begins, and the limits on names and si
 - That acknowledged uploads, rulings, corrections, waves, voids and lifts survive crashes, power cuts
   and disk faults.
 - That a referee can still rule, void and lift once uploads have filled the server's memory, and
-  that corrections, withdrawals and waves then get 507.
+  that corrections, withdrawals, renumberings and waves then get 507.
 - That callers who act at once get the answers that they would if they took turns.
 
 The whole server is also compared with a plain model, src/model.tests, after shuffled and concurrent
-uploads, and after each step of random race days that mix in rulings, corrections, withdrawals, waves,
-voids and lifts.
+uploads, and after each step of random race days that mix in rulings, corrections, withdrawals, new
+bibs, waves, voids and lifts.
 
 Each page, and each placed runner's result, ranks the field afresh. For 100,000 runners that took
 0.3 to 0.5 s with 3 mats, and 4 to 10 s with 50, when the server used 700 MB for the 5 million reads.
