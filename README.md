@@ -190,6 +190,7 @@ share a chip, that no span ends before it begins, and the limits on names and si
   and disk faults.
 - That a referee can still rule, void and lift once uploads have filled the server's memory, and
   that corrections, withdrawals, renumberings and waves then get 507.
+- That a renumbering gets 507 on a full disk, and leaves its reserve for referees.
 - That callers who act at once get the answers that they would if they took turns.
 
 The whole server is also compared with a plain model, src/model.tests, after shuffled and concurrent

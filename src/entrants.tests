@@ -197,3 +197,20 @@ test "on a full disk, a renumbering is refused as other corrections are" {
     expect chip_of(1) == "A" and referee().get("/races/city/corrections").int_at("total") == 0
   })
 }
+
+// Unlike the fault above, this lets the store free its reserve for removals. A renumbering removes
+// rows, but it mustn't be taken for one.
+test "a renumbering doesn't use the disk's reserve" {
+  with_server(() => {
+    set_up_city()
+    if each(false, true) {
+      reason = "r".repeat(each(1, 2000))
+      for decision in ["disqualify", "reinstate"] { _ = scenes.rule_on(1, decision, reason) }
+    }
+
+    scenarios.main_host().edit_disk(disk => { disk.free_bytes = 0 })
+    for _ in 0..2 { expect scenes.renumber(1, 10, "Lost").status() == 507 }
+    expect chip_of(1) == "A" and referee().get("/races/city/corrections").int_at("total") == 0
+    expect scenes.rule_on(2, "disqualify", "Bus").status() == 201
+  })
+}
