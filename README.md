@@ -207,3 +207,6 @@ long with 100 waves and 1,000 voids as with none.
 A list of 10,000 corrections takes about 0.3 s. With no reason, the server has to find out who has a
 time, while other writes wait. That took 3 s for 10,000 runners who crossed 102 mats out of order, and
 5 s to withdraw a runner whose chip had all 5 million reads.
+
+A renumbering takes about 10 ms or less in the largest race. It copies the runner's rulings, which
+took 50 ms for 3,400 of the longest.
