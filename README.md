@@ -95,7 +95,8 @@ and after that a disqualified runner gets 409 `disqualified`. The correction has
 `new_bib`, and the same `before` and `after`. Earlier ones keep the bib that they were made under.
 
 ## What's proved, and what's tested
-**Proved** for calls that return, taking the library's sign-in and store as given.
+**Proved,** assuming that the library's sign-in and store work. "Where the proofs stop", below, has
+the gaps that these rules share.
 
 Results:
 - Every entrant has a result, with their own name, wave and latest ruling. It's worked out from
@@ -119,23 +120,27 @@ Uploads:
   and it leaves the race with at most 5,000,000 reads.
 - It then leaves the union of the old reads and all that it sent, to the millisecond, and changes
   nothing else. So neither order nor repeats affect what's stored. `added` is how many were new.
-- The route only acknowledges an upload with the store's reply to that change. No route removes a
-  read, or changes a course that has one.
+- An upload is only acknowledged once the store has saved it.
+- No route removes a read, or changes a course that has one.
 
-Rulings and set-up:
+Rulings:
 - No route adds a ruling, or changes who's disqualified, unless a referee called it, so no upload
   does. A ruling is added in its referee's name, and is never edited or lost. It only moves with its
   runner's entry, in a renumbering. A disqualified runner's entry and bib can't change.
 - A referee can always disqualify an entrant who isn't, and reinstate one who is. The decision and
-  the reason are saved as they were sent, on that runner's record alone. The route only
-  acknowledges a ruling with the store's reply to that change.
-- No route withdraws a runner whose result shows a chip time.
+  the reason are saved as they were sent, on that runner's record alone. A ruling is only
+  acknowledged once the store has saved it.
+
+Set-up:
+- No route withdraws a runner while their result shows a chip time. An organizer can first take that
+  time away, by correcting the entry or moving its wave, with a reason that stays on record.
 - Only an organizer changes a race, a wave or an entry, and only a station adds a read.
 - An organizer can set any course until the race has a read, can always correct its name, and can
-  withdraw any runner who has no time or ruling, unless the store is full. Their list of entrants is
-  accepted unless the race or a wave is unknown, it lacks a reason that it needs, or it would change
-  a disqualified runner, share a chip or overfill the field. A race or an entry is saved as it was
-  sent, and saving or withdrawing one changes nothing else, except to record a correction.
+  withdraw any runner who has no time or ruling.
+- Their list of entrants is accepted unless the race or a wave is unknown, it lacks a reason that it
+  needs, or it would change a disqualified runner, share a chip or overfill the field.
+- A race or an entry is saved as it was sent. Saving it, or withdrawing a runner, changes nothing
+  else, except to record a correction.
 
 Waves and voids:
 - No route stops a runner's read from counting unless the same change adds a correction of their
@@ -145,9 +150,11 @@ Waves and voids:
 - A wave's history is only ever added to, in the organizer's name with the server's time. Once the
   race has a read, each change has a reason.
 - An organizer can add a wave to a race that has under 100, and can move one with a reason or before
-  any read. A referee can void any mat on the course of a race that has under 1,000 voids, and lift
-  any void that isn't lifted. Each is saved as it was sent, to the millisecond, and changes nothing
-  else, so none disqualifies or reinstates anyone.
+  any read.
+- A referee can void any mat on the course of a race that has under 1,000 voids, and lift any void
+  that isn't lifted.
+- A wave, a void or a lift is saved as it was sent, to the millisecond. It changes nothing else, so
+  it disqualifies or reinstates nobody.
 
 Corrections:
 - No route changes a runner's name, chip or wave, or withdraws them, without adding a correction in
@@ -157,23 +164,27 @@ Corrections:
   has a reason. A list's corrections have the reason that was sent with it.
 
 New bibs:
-- An organizer can give any runner who isn't disqualified any bib that has no entry or ruling, unless
-  the store is full. That moves their entry and rulings, adds one correction with the reason that was
-  sent, and changes nothing else. A refusal changes nothing.
+- An organizer can give any runner who isn't disqualified any bib that has no entry or ruling. That
+  moves their entry and rulings, adds one correction with the reason that was sent, and changes
+  nothing else. A refusal changes nothing.
 - Their result under the new bib has the same name, wave, times, status, problems and ruling. The old
   bib has no entry, so they're listed once. That their place is the same is only tested.
-- No route removes a runner's bib and gives their chip to a new one in the same change, without a
-  correction that has both numbers, the organizer's name, the server's time and a reason. Giving a
-  runner's name and chip to another bib by a list, or withdrawing and entering them again, is an
-  ordinary correction, with no `new_bib`.
+- A renumbering's correction has both numbers, the organizer's name, the server's time and a reason.
+  No route frees a runner's bib and moves their chip to a new one in a single step without that record.
+- That doesn't cover giving a runner's name and chip to another bib by a list, or withdrawing and
+  entering them again. Those are ordinary corrections: nothing links the two numbers, and any rulings
+  stay with the old bib.
 
-**Where the proofs stop.** They begin with a request that's been parsed and given a role, and end
-with the record that's written as JSON. What's said of "no route" and of who may change what covers
-every route, including any that's added. The rest is about the function that does a route's work, so
-that the few lines around it add no refusal or edit of their own is only tested. The store may still
-refuse a change, as when its disk is full, and a request may run out of time or memory. A write
-that's repeated with the same `idempotency-key` gets the first reply, and makes no change. Uploads
-don't need that header, and ignore it.
+**Where the proofs stop.**
+- They begin once a request has been parsed and given a role, and end before the reply is written
+  as JSON.
+- Rules that say "no route", or who may change what, cover every route, including any that's added.
+  The others cover the function that does a route's work. The few lines that call it are only tested.
+- A request that these rules allow can still fail, if memory or the disk is full or it runs out of
+  time. They don't rule out a panic either.
+- The check that memory is full, which can refuse a withdrawal or a renumbering, is only tested.
+- A write that's repeated within a day with the same `idempotency-key` gets the first reply, and
+  makes no change. That's left to the library. Uploads don't need the header, and ignore it.
 
 **Checked on every request:** that a name or a reason has a visible character, that no two runners
 share a chip, that no span ends before it begins, and the limits on names and sizes in NOTES.md.
@@ -189,7 +200,8 @@ share a chip, that no span ends before it begins, and the limits on names and si
 - That acknowledged uploads, rulings, corrections, waves, voids and lifts survive crashes, power cuts
   and disk faults.
 - That a referee can still rule, void and lift once uploads have filled the server's memory, and
-  that corrections, withdrawals, renumberings and waves then get 507.
+  that corrections, withdrawals, renumberings and waves then get 507. The referee's reason can have
+  up to 900 bytes, but only about 500 with an `idempotency-key`, which is a bug (see REVIEWS.md).
 - That a renumbering gets 507 on a full disk, and leaves its reserve for referees.
 - That callers who act at once get the answers that they would if they took turns.
 
@@ -201,8 +213,9 @@ Each page, and each placed runner's result, ranks the field afresh. For 100,000 
 0.3 to 0.5 s with 3 mats, and 4 to 10 s with 50, when the server used 700 MB for the 5 million reads.
 slow/ has that run. On four cores, 4 such requests at once were all answered, but of 16, most got 504
 after 30 s. Uploads, rulings and the results of runners with no place stayed quick meanwhile. A page
-that would take over 512 MiB to write gets 507, and needs a smaller `limit`. Ranking takes about as
-long with 100 waves and 1,000 voids as with none.
+that would take over 512 MiB to write gets 507, and a large one may get 503 once the server's memory
+is full. Both need a smaller `limit`. Ranking takes about as long with 100 waves and 1,000 voids as
+with none.
 
 A list of 10,000 corrections takes about 0.3 s. With no reason, the server has to find out who has a
 time, while other writes wait. That took 3 s for 10,000 runners who crossed 102 mats out of order, and
