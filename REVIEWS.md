@@ -52,3 +52,51 @@ I saw each of these. They follow README.md, NOTES.md or a ticket, but could hurt
    shown. At 128 MB, `limit=10000` got it with 20,000 runners, even after a restart, and so did the
    default page with 2,000 runners and 1,900 long rulings. Smaller pages worked. This is the server
    library holding off a caller, so I don't count it as a bug.
+
+## 2027-01-07, a second review, of what the first left out
+I found no new bug. The one above isn't fixed, and shows on a full disk too: a ruling with an
+`idempotency-key` got 201 with a reason of 500 bytes, and 507 with 700. Without it, 900 passed.
+
+### What I tried
+On the built server:
+- Random data from the builds before corrections, waves and new bibs, opened by today's, directly
+  and through each in turn. It read the same. Going back either worked or was refused, and lost nothing.
+- 12 kills and 12 SIGTERMs amid large uploads and lists of 5,000 chip swaps, with a journal that grew
+  to 200 MB. Nothing was half saved, and nothing acknowledged was lost.
+- Each data file removed or emptied, the journal damaged, and writes failing at a file size limit.
+- Rulings on full memory, after eight large uploads at once, after the largest lists, and while
+  stations kept retrying. All were saved. At 128 MB the reserve ran out after 2,700 rulings of 900 bytes.
+- 1,000 lifted voids, 100 waves of 30 settings and 10,000 corrections a page, all with the longest
+  reasons, and paging through 300,000 reads of one chip. None of those lists took over 0.5 s.
+- Odd token settings, misspelled fields, other forms of time, gzip, and a key used for two requests.
+
+In scenes, on a simulated disk and clock: each kind of write to a race on a full disk, a clock set
+back between two rulings, and an `idempotency-key` just within its day and past it.
+
+### For the owner to decide
+I saw each of these. They follow the rules or are the library's doing, but could hurt someone. Worst first:
+1. **Using a race's id again gives this year's runners last year's times.** A PUT of last year's id
+   with a new name and the same course gets 200. Bo is entered under a new bib with chip B, in no wave,
+   and runs 55 minutes. He's placed with the `0:31:00.000` that B ran a year before, with no warning.
+2. **An organizer can add a winner, with no reason and no correction.** The course car's chip is read
+   at 09:00 and 09:25. Entering a new bib with it after the race gets 200, and that bib is first.
+   No route shows who entered it, or when.
+3. **Reads that match no runner can't be found.** Ann is entered with `AB12`, and the station sends
+   `ab12`. The upload gets 200, all of her mats are `missing`, and she can be withdrawn. No route lists
+   the chips that nobody wears. A void for `a` in place of `A` likewise gets 201, and covers nothing.
+4. **A disqualification can keep someone else from their time.** Bob wore Ann's chip A, and Ann is
+   disqualified. Giving Bob A gets `chip_taken`, and swapping the two gets `disqualified`. He has no
+   time until a referee reinstates her, if only for a moment.
+5. **On a full disk, withdrawals can lock referees out.** NOTES.md lets them use the reserve. After
+   3,054 withdrawals of runners with 200-byte names, a disqualification with the reason "Bus" got 507.
+6. **A void that's sent twice has to be lifted twice.** With no `idempotency-key`, the repeat gets a
+   new id. Lifting one gets 200, and the runner still has no time.
+7. **On full memory, a large upload gets 500 and not the 507 in NOTES.md.** At 128 MB, 10,000 reads got
+   500 `unsure` ("it may have been done") every time, and at 256 MB often. Those that I looked up weren't
+   saved. Smaller uploads sometimes got 503. It's the library holding off a caller, so I don't count it.
+8. **`/healthz` stays 200 while nothing can be saved.** With the data files replaced or removed under
+   the running server, writes got 503 from then on. When I moved the folder and put a copy in its
+   place, one upload still got 200 first, and was missing after a restart on the copy.
+9. **After a kill, damage to the journal's last record drops it.** With one byte of a disqualification
+   changed, the server started with the runner `finished`, and said so only in its log. After a clean
+   stop, or with damage earlier in the journal, it wouldn't start.
