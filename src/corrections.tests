@@ -212,3 +212,42 @@ test "a runner keeps their result under a new bib, and both numbers stay on reco
     expect bibs_on_record() == ["3 to 30", "1 to 10", "1 to null", "30 to 3"]
   })
 }
+
+// Ann and Bob are in the wave "red", and Cy and Di in none. Ann has warmed up over both mats.
+fn set_up_red_wave() {
+  _ = organizer().put("/races/city", city_race.replace(`"5k","10k"`, ""))
+  _ = scenes.set_wave("red", "09:00:00", "09:05:00")
+  _ = enter([(1, "Ann", "A"), (2, "Bob", "B")], wave: "red")
+  _ = enter([(3, "Cy", "C"), (4, "Di", "D")])
+  _ = upload([("A", "start", "08:00:00"), ("A", "finish", "08:05:00")])
+}
+
+fn waves_on_record(offset: Int) -> List<Text> {
+  ["before", "after"].map(side => record().json_at("corrections.{offset}.{side}.wave"))
+}
+
+// Only a wave that's null takes a runner out of theirs.
+fn fix_name_and_leave_wave() {
+  for _ in 0..2 {
+    anne = `{"entrants":[{"bib":1,"name":"Anne","chip":"A"}]}`
+    expect organizer().post("/races/city/entrants", anne).status() == 200
+    expect total() == 1 and waves_on_record(0) == [`"red"`, `"red"`]
+  }
+
+  expect result_for(1).text_at("status") == "no_time"
+  expect result_for(1).json_at("problems")
+    == `[{"kind":"outside_window","mat":"start"},{"kind":"missing","mat":"finish"}]`
+  _ = upload([("A", "start", "09:01:00"), ("A", "finish", "09:41:00")])
+  expect result_for(1).int_at("place") == 1 and result_for(1).text_at("chip_time") == "0:40:00.000"
+
+  bob = `{"entrants":[{"bib":2,"name":"Bob","chip":"B","wave":null}]}`
+  expect organizer().post("/races/city/entrants", bob).status() == 200
+  expect result_for(2).json_at("wave") == "null" and total() == 2
+}
+
+test "fixing a runner's name leaves them in their wave" {
+  with_server(() => {
+    set_up_red_wave()
+    fix_name_and_leave_wave()
+  })
+}
