@@ -27,9 +27,10 @@ pub fn add_routes(edit router: http.Router<Text>) {
   router.read("GET /races/:race/entrants/:bib", show)
 }
 
-data Entry is Json { bib: Bib, name: NewName, chip: Code, wave: Code? }
+// `wave` is none if it's left out, and some(none) if it's null.
+data Entry is Json { bib: Bib, name: NewName, chip: Code, wave: Code?? }
 
-fn Entry.entrant(self) -> Entrant { Entrant { name: @name, chip: @chip, wave: @wave } }
+fn Entry.entrant(self) -> Entrant { Entrant { name: @name, chip: @chip, wave: @wave else none } }
 
 type Entries = List<Entry> where it.size <= 10_000, "can have at most 10,000 entrants"
 
@@ -48,7 +49,7 @@ spec fn is_saved(state: State, race: Str, entry: Entry) -> Bool {
   state.entrants.row((race, entry.bib)) is some(saved)
     and saved.name == entry.name
     and saved.chip == entry.chip
-    and saved.wave == entry.wave
+    and (entry.wave is not some(sent) or saved.wave == sent)
 }
 
 // Whether an organizer is sending a list, for a race that exists, that names only that race's waves
@@ -64,7 +65,7 @@ spec fn is_valid(state: State, tx: Tx, race: Str, list: EntryList) -> Bool {
 
 spec fn are_waves_known(state: State, race: Str, entries: [Entry]) -> Bool {
   every entry in entries {
-    if entry.wave is some(wave) { state.waves.has((race, wave)) }
+    if entry.wave is some(some(wave)) { state.waves.has((race, wave)) }
   }
 }
 
@@ -98,6 +99,12 @@ fn save_all(edit state: State, tx: Tx, race: Str, list: EntryList) -> FieldSize 
   claim every key: (Text, Bib) {
     state.entrants.row(key) == (old state).entrants.row(key)
       or (key.0 == race and any entry in list.entrants { entry.bib == key.1 })
+  }
+
+  // The harm to rule out: a list that doesn't mention my wave changes it, or gives my new bib one.
+  claim every bib: Bib {
+    state.entrants.row((race, bib))?.wave == (old state).entrants.row((race, bib))?.wave
+      or any entry in list.entrants { entry.bib == bib and entry.wave is not none }
   }
 
   // Each entry that it changes gets a correction.
@@ -248,7 +255,8 @@ fn check_not_disqualified(state: State, race: Str, bib: Bib) {
 fn check_waves(state: State, race: Str, entries: [Entry]) {
   claim succeeds == are_waves_known(state, race, entries)
 
-  stray = entries.first_where(it => it.wave is some(wave) and not state.waves.has((race, wave)))
+  stray =
+    entries.first_where(it => it.wave is some(some(wave)) and not state.waves.has((race, wave)))
   if stray is some(entry) {
     fail error.new(422, "Bib {entry.bib}'s wave isn't in this race.", code: "unknown_wave")
   }

@@ -2,7 +2,10 @@
 // code, so that a slip there can't be in both.
 import json { Json }
 
-pub data Entry is Json { bib: Int, name: Text, chip: Text, wave: Text? = none }
+pub data Entry { bib: Int, name: Text, chip: Text, wave: Text? = none }
+
+// An entry as a list has it. Its wave may be left out, null or named.
+pub data Listed is Json { bib: Int, name: Text, chip: Text, wave: Text?? = none }
 pub data Read is Json { chip: Text, mat: Text, at: Moment }
 pub data Wave is Json { wave: Text, gun: Moment, closes: Moment }
 pub data Void is Json { mat: Text, from: Moment, to: Moment, chip: Text?, reason: Text }
@@ -141,7 +144,7 @@ fn Race.problems(self, entry: Entry) -> List<Problem> {
 pub type Action =
   | set_course(List<Text>)
   | set_wave(Wave, reason: Text?)
-  | enter(List<Entry>, reason: Text?)
+  | enter(List<Listed>, reason: Text?)
   | withdraw(bib: Int)
   | renumber(bib: Int, new_bib: Int, reason: Text)
   | upload(List<Read>)
@@ -182,7 +185,17 @@ fn Race.wave_of(self, entry: Entry) -> Wave? {
   @waves.first_where(it => some(it.wave) == entry.wave)
 }
 
-fn Race.enter(edit self, sent: [Entry], reason: Text?) -> Text {
+fn Race.enter(edit self, list: [Listed], reason: Text?) -> Text {
+  sent = list.map(it => Entry {
+    bib: it.bib,
+    name: it.name,
+    chip: it.chip,
+    wave: match it.wave {
+      some(mentioned) => mentioned
+      none => @holder_of(it.bib)?.wave
+    },
+  })
+
   if sent.any(entry => entry.wave is not none and @wave_of(entry) is none) { return "unknown_wave" }
   if sent.any(entry => @is_disqualified(entry.bib) and not @entries.has(entry)) {
     return "disqualified"

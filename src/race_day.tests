@@ -4,7 +4,7 @@ import json { Json }
 import random
 import tasks
 import server/scenarios { Reply, power_loss, start }
-import ./model { Action, Correction, Entry, Line, Page, Race, Read, Ruling, Void, Wave }
+import ./model { Action, Correction, Entry, Line, Listed, Page, Race, Read, Ruling, Void, Wave }
 import ./scenes { organizer, referee, signed_in, station, with_server }
 
 with scenarios
@@ -30,19 +30,34 @@ fn random_course(edit rng: random.Rng) -> List<Text> {
   mats[..2 + rng.below(4)]
 }
 
-fn random_entries(edit rng: random.Rng, race: Race) -> List<Entry> {
+fn random_entries(edit rng: random.Rng, race: Race) -> List<Listed> {
   if rng.below(4) == 0 and race.entries is [first, second, ..] {
-    return [Entry { ..first, chip: second.chip }, Entry { ..second, chip: first.chip }]
+    return [relisted(edit rng, first, second.chip), relisted(edit rng, second, first.chip)]
+  }
+
+  if rng.below(6) == 0 {
+    runner = random_runner(edit rng, race)
+    return [relisted(edit rng, runner, runner.chip)]
   }
 
   var order = copy bibs
   rng.shuffle(edit order)
-  order[..1 + rng.below(2)].map(bib => Entry {
+  order[..1 + rng.below(2)].map(bib => Listed {
     bib,
     name: "Runner {rng.below(100)}",
     chip: one_of(edit rng, chips),
-    wave: if rng.below(2) == 0 { one_of(edit rng, wave_names) } else { none },
+    wave: match rng.below(4) {
+      0 => none
+      1 => some(none)
+      else => some(some(one_of(edit rng, wave_names)))
+    },
   })
+}
+
+// The same runner with this chip, and with their wave either repeated or left out.
+fn relisted(edit rng: random.Rng, runner: Entry, chip: Str) -> Listed {
+  wave: Text?? = if rng.below(2) == 0 { some(runner.wave) } else { none }
+  Listed { bib: runner.bib, name: runner.name, chip, wave }
 }
 
 fn random_wave(edit rng: random.Rng) -> Wave {
@@ -302,7 +317,7 @@ test "when every role acts on one runner at once, it's as if they took turns" {
     var race = Race { mats: ["start", "finish"] }
     for action in [
       Action.set_course(race.mats),
-      :enter([Entry { bib: 1, name: "Ann", chip: "A" }], none),
+      :enter([Listed { bib: 1, name: "Ann", chip: "A" }], none),
     ] {
       expect send("city", action) == race.apply(action)
     }
@@ -311,7 +326,7 @@ test "when every role acts on one runner at once, it's as if they took turns" {
       :rule(1, Ruling { decision: "disqualify", reason: "Bus", referee: "rita" }),
       :rule(1, Ruling { decision: "reinstate", reason: "Twin", referee: "raj" }),
       :enter(
-        [Entry { bib: 1, name: "Ann", chip: "B" }, Entry { bib: 2, name: "Ann", chip: "A" }],
+        [Listed { bib: 1, name: "Ann", chip: "B" }, Listed { bib: 2, name: "Ann", chip: "A" }],
         none,
       ),
       :withdraw(1),
