@@ -1,14 +1,7 @@
 # Notes
 
 ## Open questions
-The spec is silent on these. Each has the answer that the program gives today.
-- **Can a disqualified runner be given a new bib?** No. Their entry can't change, so that gets 409
-  `disqualified`, after `bib_taken`. A referee has to reinstate them first.
-- **Do a reinstated runner's rulings follow them to a new bib?** Yes, all of them, unchanged. Whoever
-  gets the old bib starts with none.
-- **Is it a change of bib if a list gives my name and chip to another bib, or I'm withdrawn and
-  entered again?** No, since a runner is only known by their entry. The old bib gets its usual
-  correction, with no `new_bib`.
+None.
 
 ## What must always hold
 1. I get a time only if my reads that count show the start, every checkpoint and the finish in course
@@ -32,6 +25,7 @@ The spec is silent on these. Each has the answer that the program gives today.
 12. No wave, void, lift or new bib disqualifies or reinstates me.
 13. Under my new bib I have the same name, chip, wave and times, and I'm in the results exactly once.
 14. My bib never changes without a lasting record of both numbers, who changed it, when and why.
+15. A list that doesn't mention my wave never changes it.
 
 ## Other rules
 - A role has only its own rights: an organizer can't rule or upload, and a referee can't set up.
@@ -45,7 +39,8 @@ The spec is silent on these. Each has the answer that the program gives today.
   restarts the clock, if that read counts.
 - A runner in no wave has no gun, so a run before the race counts unless it's voided.
 - Waves aren't deleted. Sending a wave's times again records nothing, even with a reason.
-- A list that leaves out a runner's wave takes them out of it, which is a correction.
+- A runner is only known by their entry. So giving their name and chip to another bib by a list, or
+  withdrawing and entering them again, isn't a change of bib, and no correction has a `new_bib`.
 - A wave can be moved while a runner in it is disqualified, which may change the time that they show.
 - A void may name a chip that nobody wears, or repeat another void. If its mat is taken off the
   course before the first read, it stays listed.

@@ -64,7 +64,8 @@ from the gun to their finish. Places go by chip time, across all waves.
 
 **Waves.** A wave's `history` has its first setting and each change, with who made it, when and why.
 Once the race has a read, a change needs a `reason`, or it gets 409 `reason_needed`. An entry that
-names a wave that the race doesn't have gets 422 `unknown_wave`.
+names a wave that the race doesn't have gets 422 `unknown_wave`. One that leaves out `wave` keeps the
+wave that its bib has, which is none for a new bib. Only `"wave": null` takes a runner out.
 
 **Voids.** A void covers its mat's reads in its span, of its chip or else of every chip, whenever
 they're uploaded. They stay stored. A lifted void covers nothing, and stays on record with its lift.
@@ -141,6 +142,7 @@ Set-up:
   needs, or it would change a disqualified runner, share a chip or overfill the field.
 - A race or an entry is saved as it was sent. Saving it, or withdrawing a runner, changes nothing
   else, except to record a correction.
+- A list only changes a bib's wave if its entry for that bib has a `wave`, even a null one.
 
 Waves and voids:
 - No route stops a runner's read from counting unless the same change adds a correction of their

@@ -30,7 +30,10 @@ pub fn add_routes(edit router: http.Router<Text>) {
 // `wave` is none if it's left out, and some(none) if it's null.
 data Entry is Json { bib: Bib, name: NewName, chip: Code, wave: Code?? }
 
-fn Entry.entrant(self) -> Entrant { Entrant { name: @name, chip: @chip, wave: @wave else none } }
+// What its bib's entrant becomes. A wave that's left out stays as it is.
+fn Entry.applied_to(self, current: Entrant?) -> Entrant {
+  Entrant { name: @name, chip: @chip, wave: @wave else current?.wave }
+}
 
 type Entries = List<Entry> where it.size <= 10_000, "can have at most 10,000 entrants"
 
@@ -216,15 +219,16 @@ fn save_all(edit state: State, tx: Tx, race: Str, list: EntryList) -> FieldSize 
 
 fn needs_reason(state: State, race: Str, entry: Entry, cover: Cover) -> Bool {
   state.entrants.get((race, entry.bib)) is some(current)
-    and current != entry.entrant()
+    and current != entry.applied_to(current)
     and (state.rulings.has((race, entry.bib)) or results.has_time(state, race, entry.bib, cover))
 }
 
 fn save(edit state: State, tx: Tx, race: Str, entry: Entry, reason: Reason?) {
-  entrant = entry.entrant()
   current = state.entrants.get((race, entry.bib))
+  entrant = entry.applied_to(current)
   if current == some(entrant) { return }
   check_not_disqualified(state, race, entry.bib)
+  _ = state.window_of(race, entrant)  // This panics unless their wave exists, as the rules require.
 
   state.entrants.put((race, entry.bib), entrant)
   if current is some(before) {
