@@ -245,9 +245,33 @@ fn fix_name_and_leave_wave() {
   expect result_for(2).json_at("wave") == "null" and total() == 2
 }
 
-test "fixing a runner's name leaves them in their wave" {
+// Giving out a chip that has been read needs a reason, as does taking one back.
+fn hand_out_read_chips() {
+  _ = upload([("CAR", "start", "09:00:00"), ("CAR", "finish", "09:25:00")])
+  late: List<(Int, Str, Str)> = [(6, "Flo", "F"), (5, "Ed", "CAR")]
+  unexplained = enter(late)
+  expect refusal(unexplained) == "409 reason_needed"
+  expect unexplained.text_at("message").starts_with("Bib 5 ")
+  for bib in [5, 6] { expect result_for(bib).status() == 404 }
+
+  expect enter(late, reason: "Entered on the day").int_at("field_size") == 6
+  expect result_for(5).int_at("place") == 1 and result_for(5).text_at("chip_time") == "0:25:00.000"
+  expect total() == 3
+  expect record().json_at("corrections.2").replace(record().text_at("corrections.2.at"), "T")
+    == `{"bib":5,"new_bib":null,"before":null,"after":{"name":"Ed","chip":"CAR","wave":null},`
+      + `"organizer":"olga","at":"T","reason":"Entered on the day"}`
+
+  _ = upload([("X", "start", "09:02:00"), ("C", "start", "09:02:00")])
+  expect refusal(enter([(4, "Di", "X")])) == "409 reason_needed"
+  expect refusal(enter([(3, "Cy", "Z")])) == "409 reason_needed"
+  expect refusal(enter([(7, "Gus", "X")])) == "409 reason_needed"
+  expect enter([(3, "Cyd", "C")]).status() == 200
+}
+
+test "a name fix keeps its wave, and a chip that has been read only changes hands on record" {
   with_server(() => {
     set_up_red_wave()
     fix_name_and_leave_wave()
+    hand_out_read_chips()
   })
 }
