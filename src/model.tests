@@ -17,7 +17,7 @@ pub data Holder is Json { name: Text, chip: Text, wave: Text? = none }
 pub data Correction is Json {
   bib: Int,
   new_bib: Int? = none,
-  before: Holder,
+  before: Holder?,
   after: Holder?,
   reason: Text?,
 }
@@ -60,6 +60,8 @@ pub fn Race.is_disqualified(self, bib: Int) -> Bool {
 fn Race.has_time(self, bib: Int) -> Bool {
   @results().results.any(line => line.bib == bib and line.chip_time_ms is not none)
 }
+
+fn Race.is_read(self, chip: Str) -> Bool { @reads.any(it => it.chip == chip) }
 
 pub fn Race.results(self) -> Page {
   var lines = @entries.map(entry => @line_for(entry))
@@ -204,17 +206,25 @@ fn Race.enter(edit self, list: [Listed], reason: Text?) -> Text {
   entries = @entries.filter(entry => sent.all(it => it.bib != entry.bib)) + sent
   if entries.any(entry => entries.count(it => it.chip == entry.chip) > 1) { return "chip_taken" }
 
-  var made = List<Correction>()
-  for entry in sent {
-    if @holder_of(entry.bib) is some(before) and not @entries.has(entry) {
-      after = Holder { name: entry.name, chip: entry.chip, wave: entry.wave }
-      made.push(Correction { bib: entry.bib, before, after, reason })
+  var made = List<Correction>(), needs_reason = false
+  for entry in sent.filter(it => not @entries.has(it)) {
+    before = @holder_of(entry.bib)
+    if before is some(was) {
+      if @has_time(entry.bib) or not @rulings_on(entry.bib).is_empty() { needs_reason = true }
+      if was.chip != entry.chip and (@is_read(was.chip) or @is_read(entry.chip)) {
+        needs_reason = true
+      }
+    } else if @is_read(entry.chip) {
+      needs_reason = true
+    } else {
+      continue
     }
+
+    after = Holder { name: entry.name, chip: entry.chip, wave: entry.wave }
+    made.push(Correction { bib: entry.bib, before, after, reason })
   }
 
-  if reason is none and made.any(it => @has_time(it.bib) or not @rulings_on(it.bib).is_empty()) {
-    return "reason_needed"
-  }
+  if needs_reason and reason is none { return "reason_needed" }
 
   @corrections += made
   @entries = entries

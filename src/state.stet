@@ -220,6 +220,23 @@ spec fn records_new_bib(
   }
 }
 
+// Whether a change has recorded what it did to this bib, with who made it, when and why.
+spec fn explains_change(before: State, after: State, tx: Tx, race: Str, bib: Bib) -> Bool {
+  any key: (Text, Int) {
+    key.0 == race
+      and not before.corrections.has(key)
+      and after.corrections.row(key) is some(added)
+      and (added.bib == bib or added.new_bib == some(bib))
+      and added.organizer == tx.user_id
+      and added.at == tx.now
+      and added.reason is not none
+  }
+}
+
+spec fn State.wears(self, race: Str, bib: Bib, chip: Str) -> Bool {
+  @entrants.row((race, bib)) is some(entrant) and entrant.chip == chip
+}
+
 fn adds_correction(before: State, after: State, race: Str, bib: Bib) -> Bool {
   claim result == has_new_correction(before, after, race, bib)
 
@@ -397,6 +414,15 @@ pub State is saved_state.Stored {
             and not before.entrants.has((race, new_bib))
             and after.entrants.row((race, new_bib))?.chip == some(was.chip) {
           records_new_bib(before, after, tx, race, bib, new_bib)
+        }
+      }
+
+      // Another: a chip that has been read changes hands, and nothing says who did that or why.
+      proved require every race: Text, bib: Bib, chip: Text, mat: Text, at: Moment {
+        if before.reads.has((race, chip, mat, at))
+            and after.entrants.has((race, bib))
+            and after.wears(race, bib, chip) != before.wears(race, bib, chip) {
+          explains_change(before, after, tx, race, bib)
         }
       }
 
