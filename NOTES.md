@@ -1,7 +1,9 @@
 # Notes
 
 ## Open questions
-None.
+- **Does a new name change who wears a chip?** No, since a runner is only known by their entry. So
+  while a runner has no time or ruling, their name can change with no reason, even if their chip has
+  been read. That's still recorded, with who did it and when.
 
 ## What must always hold
 1. I get a time only if my reads that count show the start, every checkpoint and the finish in course
@@ -26,6 +28,8 @@ None.
 13. Under my new bib I have the same name, chip, wave and times, and I'm in the results exactly once.
 14. My bib never changes without a lasting record of both numbers, who changed it, when and why.
 15. A list that doesn't mention my wave never changes it.
+16. Once a chip has been read, who wears it never changes without a lasting record of who changed
+    that, when and why.
 
 ## Other rules
 - A role has only its own rights: an organizer can't rule or upload, and a referee can't set up.
@@ -45,7 +49,7 @@ None.
 - A void may name a chip that nobody wears, or repeat another void. If its mat is taken off the
   course before the first read, it stays listed.
 - Runners who tie share a place (1, 2, 2, 4). They, and those with no place, are listed by bib.
-- A read of a chip that nobody wears is kept, and counts once a runner is entered with it.
+- A read of a chip that nobody wears is kept, and counts once a runner is given that chip.
 - An upload or a list of entrants is saved whole or not at all. A mat that isn't on the course
   gets 422.
 - A race's name can always be corrected, but its course only until it has a read. So stations are

@@ -77,8 +77,9 @@ reads a runner in the race, warming up over the start or walking back over the f
 **Problems.** A read is *in sequence* if it's later than an in-sequence read of each earlier mat
 that has one. A mat with no read is missing, and one whose reads all fail that is out of sequence.
 
-**Corrections.** A *correction* is a change to an entered bib's name, chip or wave, a withdrawal or a
-renumbering. A time comes from the chip's reads, so an organizer's correction can change who has a
+**Corrections.** A *correction* is a change to an entered bib's name, chip or wave, a withdrawal, a
+renumbering, or adding a bib whose chip *has been read*. That means that this race has any read of
+the chip, whether or not it counts. A time comes from the chip's reads, so an organizer's correction can change who has a
 time. Rulings stay with the entry, whatever its name or bib becomes. Each correction is recorded for
 good, as in
 
@@ -86,9 +87,12 @@ good, as in
      "after": {"name": "Ann", "chip": "B", "wave": null},
      "organizer": "olga", "at": "2027-03-01T10:15:00.000Z", "reason": "Chips were mixed up"}
 
-`after` is null for a withdrawal, and `reason` is null if none was given. A list that corrects a bib
-that has a chip time, or has had any ruling, needs a `reason` beside `entrants`, or it gets 409
-`reason_needed`. Withdrawing such a bib gets 409 `has_time` or `ruled_on`.
+`before` is null for a new bib, `after` is null for a withdrawal, and `reason` is null if none was
+given. A list needs a `reason` beside `entrants`, or else gets 409 `reason_needed`, if it:
+- corrects a bib that has a chip time, or has had any ruling
+- adds a bib whose chip has been read, or changes a bib's chip from or to one that has.
+
+Withdrawing a bib that has a chip time gets 409 `has_time`, or `ruled_on` if it has had any ruling.
 
 **A new bib.** A renumbered runner keeps their name, chip, wave and rulings, and the reply is their
 entry. The old bib is then free. A new bib that's in use, even by that runner, gets 409 `bib_taken`,
@@ -161,7 +165,10 @@ Waves and voids:
 Corrections:
 - No route changes a runner's name, chip or wave, or withdraws them, without adding a correction in
   the same change. It has their entry before and after, the organizer's name and the server's time.
-- No route edits or removes a correction, or adds one for a bib that's new or unchanged.
+- No route edits or removes a correction, or adds one for a bib that's unchanged, or is new with an
+  unread chip.
+- No route gives a bib a chip that has been read, or another in place of one, without adding a
+  correction of that bib that has the organizer's name, the server's time and a reason.
 - If the runner's result showed a chip time just before, or they had had a ruling, the correction
   has a reason. A list's corrections have the reason that was sent with it.
 

@@ -45,12 +45,16 @@ test "corrections are paged as results are, in the order that they were sent" {
 test "a reason goes by the time that a bib has before the list, and not the one that it gains" {
   with_server(() => {
     set_up_city()
-    upload_run("Z", "08:00:00", "09:00:00")
-    expect enter([(1, "Ann", "Z")]).status() == 200 and places() == "1:1 2:null 3:null"
-    expect enter([(1, "Ann", "A")]).text_at("error") == "reason_needed"
-    expect enter([(1, "Anne", "Z")]).text_at("error") == "reason_needed"
+    _ = scenes.set_wave("late", "10:00:00", "10:05:00")
+    _ = enter([(1, "Ann", "A")], wave: "late")
+    upload_run("A", "08:00:00", "09:00:00")
+    expect places() == "1:null 2:null 3:null"
+    expect enter([(1, "Ann", "A")], wave: none).status() == 200 and places() == "1:1 2:null 3:null"
+    expect enter([(1, "Ann", "A")], wave: "late").text_at("error") == "reason_needed"
+    expect enter([(1, "Ann", "Z")]).text_at("error") == "reason_needed"
+    expect enter([(1, "Anne", "A")]).text_at("error") == "reason_needed"
 
-    null_reason = `{"entrants":[{"bib":1,"name":"Anne","chip":"Z"}],"reason":null}`
+    null_reason = `{"entrants":[{"bib":1,"name":"Anne","chip":"A"}],"reason":null}`
     expect organizer().post("/races/city/entrants", null_reason).text_at("error") == "reason_needed"
   })
 }
@@ -61,6 +65,21 @@ test "the refusal names the first bib in the list that needs a reason" {
     for chip in ["A", "B"] { upload_run(chip, "08:00:00", "09:00:00") }
     reply = enter([(3, "Cyd", "C"), (2, "Bob", "B"), (1, "Anne", "A")])
     expect reply.text_at("message").starts_with("Bib 2 ")
+  })
+}
+
+test "a chip has been read even if no read of it counts, but not if they're in another race" {
+  with_server(() => {
+    set_up_city()
+    _ = scenes.add_void("5k", "08:00:00", "09:00:00")
+    _ = upload([("DD", "5k", "08:20:00")])
+    expect refusal(enter([(4, "Di", "DD")])) == "409 reason_needed"
+    expect refusal(enter([(4, "Di", "DD"), (5, "Ed", "A")])) == "409 chip_taken"
+    expect enter([(4, "Di", "D")]).status() == 200 and total() == 0
+
+    _ = organizer().put("/races/cit", city_race)
+    di = `{"entrants":[{"bib":4,"name":"Di","chip":"DD"}]}`
+    expect organizer().post("/races/cit/entrants", di).status() == 200
   })
 }
 
@@ -97,28 +116,29 @@ test "no result is taken away without a trace" {
     expect withdraw(3).status() == 204
     expect total() == 1 and summary(0) == "3: Cy C to nobody, null"
     _ = upload([("C", "finish", "09:19:00")])
-    expect enter([(3, "Cy", "C")]).status() == 200
-    expect result_for(3).int_at("place") == 1 and total() == 1
+    expect enter([(3, "Cy", "C")], reason: "He finished").status() == 200
+    expect result_for(3).int_at("place") == 1
+    expect total() == 2 and summary(1) == `3: nobody to Cy C, "He finished"`
 
     // A list that corrects a finisher with no reason is refused whole.
     unexplained = enter([(4, "Dinah", "D"), (1, "Ann", "Z")])
     expect refusal(unexplained) == "409 reason_needed"
     expect unexplained.text_at("message").starts_with("Bib 1 ")
     expect enter([(4, "Dinah", "D"), (1, "Ann", "Z")], reason: " ").status() == 400
-    expect result_for(4).text_at("name") == "Di" and total() == 1
+    expect result_for(4).text_at("name") == "Di" and total() == 2
 
-    // An entry that's unchanged or new isn't a correction.
+    // An entry isn't a correction if it's unchanged, or new with an unread chip.
     expect enter([(1, "Ann", "A"), (4, "Dinah", "D"), (5, "Ed", "E")]).int_at("field_size") == 5
-    expect total() == 2 and summary(1) == "4: Di D to Dinah D, null"
+    expect total() == 3 and summary(2) == "4: Di D to Dinah D, null"
 
     // A list's reason is recorded with each of its corrections.
     expect enter([(2, "Bob", "A"), (1, "Ann", "B")], reason: "Chips were mixed up").status() == 200
     expect places() == "3:1 2:2 1:3 4:null 5:null"
     expect result_for(2).text_at("chip_time") == "0:20:00.000"
     expect result_for(1).text_at("chip_time") == "0:22:00.000"
-    expect record("?offset=2&limit=1").int_at("total") == 4
-    expect summary(2) == `2: Bob B to Bob A, "Chips were mixed up"`
-    expect summary(3) == `1: Ann A to Ann B, "Chips were mixed up"`
+    expect record("?offset=2&limit=1").int_at("total") == 5
+    expect summary(3) == `2: Bob B to Bob A, "Chips were mixed up"`
+    expect summary(4) == `1: Ann A to Ann B, "Chips were mixed up"`
 
     // A bib that has had a ruling is only handed on with a reason, and keeps its rulings.
     _ = rule_on(5, "disqualify", "Bandit")
@@ -128,11 +148,11 @@ test "no result is taken away without a trace" {
     expect refusal(withdraw(5)) == "409 ruled_on"
     expect refusal(enter([(5, "Flo", "F")])) == "409 reason_needed"
     expect enter([(5, "Flo", "F")], reason: "Bib was handed on").status() == 200
-    expect total() == 5 and summary(4) == `5: Ed E to Flo F, "Bib was handed on"`
+    expect total() == 6 and summary(5) == `5: Ed E to Flo F, "Bib was handed on"`
     expect referee().get("/races/city/entrants/5/rulings").int_at("rulings.size") == 2
 
     // The other refusals come first.
-    expect refusal(enter([(1, "Ann", "A")])) == "409 chip_taken" and total() == 5
+    expect refusal(enter([(1, "Ann", "A")])) == "409 chip_taken" and total() == 6
 
     // The record outlasts a crash, and any role can read it.
     saved = record().body

@@ -72,12 +72,25 @@ spec fn are_waves_known(state: State, race: Str, entries: [Entry]) -> Bool {
   }
 }
 
-// Whether the list gives a reason, or corrects nobody who has a time or has had a ruling.
+// Whether saving an entry changes its bib's, or adds a bib whose chip has been read.
+spec fn is_correction(state: State, race: Str, entry: Entry) -> Bool {
+  if state.entrants.has((race, entry.bib)) {
+    not is_saved(state, race, entry)
+  } else {
+    state.is_read(race, entry.chip)
+  }
+}
+
+// Whether the list gives a reason, or else each of its corrections is of a runner who has no time
+// and has had no ruling, and who either keeps their chip or swaps one that's unread for another.
 spec fn is_explained(state: State, race: Str, list: EntryList) -> Bool {
   list.reason is not none or every entry in list.entrants {
-    if state.entrants.has((race, entry.bib)) and not is_saved(state, race, entry) {
-      not state.rulings.has((race, entry.bib))
+    if is_correction(state, race, entry) {
+      state.entrants.row((race, entry.bib)) is some(was)
+        and not state.rulings.has((race, entry.bib))
         and not results.has_time(state, race, entry.bib, Cover(state, race))
+        and (was.chip == entry.chip
+          or not (state.is_read(race, was.chip) or state.is_read(race, entry.chip)))
     }
   }
 }
@@ -110,12 +123,20 @@ fn save_all(edit state: State, tx: Tx, race: Str, list: EntryList) -> FieldSize 
       or any entry in list.entrants { entry.bib == bib and entry.wave is not none }
   }
 
-  // Each entry that it changes gets a correction.
+  // Each entry that it changes gets a correction, as does each new one whose chip has been read.
   claim if succeeds {
     every bib: Bib {
       if (old state).entrants.row((race, bib)) is some(was)
           and state.entrants.row((race, bib)) != some(was) {
         has_new_correction(old state, state, race, bib)
+      }
+    }
+  }
+
+  claim if succeeds {
+    every entry in list.entrants {
+      if is_correction(old state, race, entry) {
+        has_new_correction(old state, state, race, entry.bib)
       }
     }
   }
@@ -127,13 +148,15 @@ fn save_all(edit state: State, tx: Tx, race: Str, list: EntryList) -> FieldSize 
     }
   }
 
-  // It edits no correction, and only adds one with no reason for a bib that had no time or ruling.
+  // It edits no correction. It only adds one with no reason if that moves no read chip, and its bib
+  // had no time or ruling.
   claim if succeeds {
     every key: (Text, Int) {
       if (old state).corrections.has(key) {
         state.corrections.row(key) == (old state).corrections.row(key)
       } else if state.corrections.row(key) is some(added) and added.reason is none {
-        not (old state).rulings.has((race, added.bib))
+        not (old state).moves_read_chip(race, added.before, added.after)
+          and not (old state).rulings.has((race, added.bib))
           and not results.has_time(old state, race, added.bib, Cover(old state, race))
       }
     }
@@ -179,17 +202,17 @@ fn save_all(edit state: State, tx: Tx, race: Str, list: EntryList) -> FieldSize 
       } else if state.corrections.row(key) is some(added) {
         key.0 == race and added.reason == list.reason and any i in 0..done {
           list.entrants[i].bib == added.bib
-            and (old state).entrants.has((race, added.bib))
-            and not is_saved(old state, race, list.entrants[i])
+            and is_correction(old state, race, list.entrants[i])
+            and added.before == (old state).entrants.row((race, added.bib))
+            and added.after?.chip == some(list.entrants[i].chip)
         }
       }
     }
 
-    // Each entry so far that changed a runner has a new correction at its position.
+    // Each correction so far is on record, at its entry's position.
     invariant positions.size == done
     invariant every i in 0..done {
-      if (old state).entrants.has((race, list.entrants[i].bib))
-          and not is_saved(old state, race, list.entrants[i]) {
+      if is_correction(old state, race, list.entrants[i]) {
         not (old state).corrections.has((race, positions[i]))
           and state.corrections.row((race, positions[i]))?.bib == some(list.entrants[i].bib)
       }
@@ -209,7 +232,7 @@ fn save_all(edit state: State, tx: Tx, race: Str, list: EntryList) -> FieldSize 
 
   if unexplained is some(entry) {
     fail error.conflict(
-      "Bib {entry.bib} has a time or a ruling, so correcting it needs a reason.",
+      "Bib {entry.bib} needs a reason: it has a time or a ruling, or gains or loses a read chip.",
       code: "reason_needed",
     )
   }
@@ -218,8 +241,11 @@ fn save_all(edit state: State, tx: Tx, race: Str, list: EntryList) -> FieldSize 
 }
 
 fn needs_reason(state: State, race: Str, entry: Entry, cover: Cover) -> Bool {
-  state.entrants.get((race, entry.bib)) is some(current)
-    and current != entry.applied_to(current)
+  current = state.entrants.get((race, entry.bib))
+  entrant = entry.applied_to(current)
+  if state.moves_read_chip(race, current, entrant) { return true }
+  current is some(before)
+    and before != entrant
     and (state.rulings.has((race, entry.bib)) or results.has_time(state, race, entry.bib, cover))
 }
 
@@ -231,8 +257,8 @@ fn save(edit state: State, tx: Tx, race: Str, entry: Entry, reason: Reason?) {
   _ = state.window_of(race, entrant)  // This panics unless their wave exists, as the rules require.
 
   state.entrants.put((race, entry.bib), entrant)
-  if current is some(before) {
-    record(edit state, tx, race, entry.bib, before, entrant, reason)
+  if current is not none or state.is_read(race, entry.chip) {
+    record(edit state, tx, race, entry.bib, current, entrant, reason)
   }
 }
 
@@ -241,7 +267,7 @@ fn record(
   tx: Tx,
   race: Str,
   bib: Bib,
-  before: Entrant,
+  before: Entrant?,
   after: Entrant?,
   reason: Reason?,
   new_bib: Bib? = none,

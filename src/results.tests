@@ -49,7 +49,7 @@ test "reads count for a runner who is entered after they arrive" with scenarios 
     set_up_city()
     upload_run("D", "08:00:00", "09:00:00")
     expect places() == "1:null 2:null 3:null" and result_for(4).status() == 404
-    _ = enter([(4, "Di", "D")])
+    _ = enter([(4, "Di", "D")], reason: "Entered on the day")
     expect places() == "4:1 1:null 2:null 3:null"
   })
 }

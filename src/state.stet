@@ -46,12 +46,12 @@ pub type Decision = disqualify | reinstate
 pub data Ruling { decision: Decision, reason: Reason, referee: Text, at: Moment }
 pub Ruling is Json
 
-// A change to an entry's name, chip or wave, its withdrawal, which has no `after`, or its
-// renumbering, which alone has a `new_bib`.
+// A change to an entry's name, chip or wave, its withdrawal, which has no `after`, its renumbering,
+// which alone has a `new_bib`, or a new entry whose chip has been read, which has no `before`.
 pub data Correction {
   bib: Bib,
   new_bib: Bib? = none,
-  before: Entrant,
+  before: Entrant?,
   after: Entrant?,
   organizer: Text,
   at: Moment,
@@ -116,6 +116,20 @@ pub fn State.is_free(self, race: Str, bib: Bib) -> Bool {
   not @entrants.has((race, bib)) and not @rulings.has((race, bib))
 }
 
+// Whether the race has any read of this chip, even one that doesn't count.
+pub fn State.is_read(self, race: Str, chip: Str) -> Bool {
+  claim result == any mat: Text, at: Moment { @reads.has((race, chip, mat, at)) }
+
+  @reads.count_under((race, chip)) > 0
+}
+
+// Whether this change to an entry gives its bib a chip that has been read, or takes one from it.
+pub fn State.moves_read_chip(self, race: Str, before: Entrant?, after: Entrant?) -> Bool {
+  before?.chip != after?.chip
+    and ((before is some(was) and @is_read(race, was.chip))
+      or (after is some(now) and @is_read(race, now.chip)))
+}
+
 pub fn State.window_of(self, race: Str, entrant: Entrant) -> Window? {
   name = try entrant.wave
   @waves.read((race, name), wave => wave.window()) else panic("the rules keep an entry's wave")
@@ -161,14 +175,15 @@ fn adds_or_lifts(before: Void?, after: Void, tx: Tx) -> Bool {
 
 // Whether a correction is a true account of what this change did to its bib.
 fn is_true(correction: Correction, race: Str, before: State, after: State, tx: Tx) -> Bool {
-  before.entrants.get((race, correction.bib)) == some(correction.before)
+  before.entrants.get((race, correction.bib)) == correction.before
+    and (correction.before is not none or before.moves_read_chip(race, none, correction.after))
     and correction.organizer == tx.user_id
     and correction.at == tx.now
     and match correction.new_bib {
       none => after.entrants.get((race, correction.bib)) == correction.after
-        and correction.after != some(correction.before)
+        and correction.after != correction.before
       some(new_bib) => moves_runner(before, after, race, correction.bib, new_bib)
-        and correction.after == some(correction.before)
+        and correction.after == correction.before
         and correction.reason is not none
     }
 }
@@ -332,11 +347,16 @@ pub State is saved_state.Stored {
     kept_finishers_stay = tx.keeps_rule("nobody who has a time is withdrawn", finishers_stay)
     proved require kept_finishers_stay
 
-    is_recorded = entrants.all_changes(before.entrants, ((race, bib), old_entry, _) => {
-      old_entry is none or adds_correction(before, after, race, bib)
+    is_recorded = entrants.all_changes(before.entrants, ((race, bib), old_entry, new_entry) => {
+      (old_entry is none and not before.moves_read_chip(race, none, new_entry))
+        or adds_correction(before, after, race, bib)
+        or is_renumbered(before, after, race, bib)
     })
 
-    kept_is_recorded = tx.keeps_rule("no entry changes or goes without a correction", is_recorded)
+    kept_is_recorded = tx.keeps_rule(
+      "no entry changes, goes or is added with a read chip, without a correction",
+      is_recorded,
+    )
     proved require kept_is_recorded
 
     record_is_true = corrections.all_changes(before.corrections, ((race, _), old_row, new_row) => {
@@ -355,11 +375,14 @@ pub State is saved_state.Stored {
       new_row is not some(added)
         or added.reason is not none
         or not (before.rulings.has((race, added.bib))
+          or (added.after is not none and before.moves_read_chip(race, added.before, added.after))
           or results.has_time(before, race, added.bib, cover))
     })
 
-    kept_says_why =
-      tx.keeps_rule("a correction says why if its bib had a time or a ruling", says_why)
+    kept_says_why = tx.keeps_rule(
+      "a correction says why if it moves a read chip, or its bib had a time or a ruling",
+      says_why,
+    )
     proved require kept_says_why
 
     wave_exists = entrants.all_changes(before.entrants, ((race, _), _, new_entry) => {

@@ -16,11 +16,11 @@ fn ruling(decision: Decision) -> Ruling {
 }
 
 fn correction_of(state: State, bib: Bib, after: Entrant?) -> Correction {
-  before = state.entrants.get(("city", bib)) else panic("it's entered")
+  before = state.entrants.get(("city", bib))
   Correction { bib, before, after, organizer: "kim", at: now, reason: "Mix-up" }
 }
 
-// Changes or withdraws an entry, and records that truly.
+// Adds, changes or withdraws an entry, and records that truly.
 fn correct(edit state: State, bib: Bib, after: Entrant?) {
   state.corrections.put(("city", 1), correction_of(state, bib, after))
   match after {
@@ -45,8 +45,8 @@ const void = Void {
 }
 
 // Whether the rules let Kim make this edit in this role. Bib 1 is disqualified, bib 2 has been
-// reinstated, bib 3 has had one correction, and bib 4 has a time. Only "city" has reads. It has two
-// voids, and the second is lifted.
+// reinstated, bib 3 has had one correction, bib 4 has a time, and bib 6 has only started. Only
+// "city" has reads, and nobody wears chip X. It has two voids, and the second is lifted.
 fn is_allowed(role: Role, make_edit: fn(edit State)) -> Bool {
   var before = State {}
   before.races.put("city", race_through("5k"))
@@ -54,7 +54,8 @@ fn is_allowed(role: Role, make_edit: fn(edit State)) -> Bool {
   before.entrants.put(("city", 2), Entrant { name: "Bo", chip: "B" })
   before.entrants.put(("city", 3), Entrant { name: "Cy", chip: "C" })
   before.entrants.put(("city", 4), Entrant { name: "Flo", chip: "F" })
-  before.reads.put(("city", "A", "start", now), ())
+  before.entrants.put(("city", 6), Entrant { name: "Gus", chip: "G" })
+  for chip in ["A", "G", "X"] { before.reads.put(("city", chip, "start", now), ()) }
   for i, mat in ["start", "5k", "finish"] { before.reads.put(("city", "F", mat, now + 1m * i), ()) }
   before.rulings.put(("city", 1), [ruling(:disqualify)])
   before.rulings.put(("city", 2), [ruling(:disqualify), ruling(:reinstate)])
@@ -125,9 +126,9 @@ test "an entry is added with no record, but doesn't change or go without its own
   })
 }
 
-fn may_correct(bib: Bib, reword: fn(edit Correction)) -> Bool {
+fn may_correct(bib: Bib, reword: fn(edit Correction), after: Entrant? = di) -> Bool {
   is_allowed(:organizer, state => {
-    correct(edit state, bib, di)
+    correct(edit state, bib, after)
     _ = state.corrections.update(("city", 1), reword)
   })
 }
@@ -136,7 +137,8 @@ test "a correction can't be backdated, misattributed or untrue" {
   expect may_correct(3, _ => {})
   expect not may_correct(3, it => it.at = now - 1s)
   expect not may_correct(3, it => it.organizer = "olga")
-  expect not may_correct(3, it => it.before.chip = "Z")
+  expect not may_correct(3, it => it.before = Entrant { name: "Cy", chip: "Z" })
+  expect not may_correct(3, it => it.before = none)
   expect not may_correct(3, it => it.after = none)
 }
 
@@ -158,6 +160,22 @@ test "a correction needs a reason if its bib had a time or a ruling" {
   bib = each(2, 3, 4)
   expect may_correct(bib, _ => {})
   expect may_correct(bib, it => it.reason = none) == (bib == 3)
+}
+
+test "a read chip is only given to a bib, new or old, by a correction that says why" {
+  (bib, ed) = (each(3, 5), Entrant { name: "Ed", chip: "X" })
+  expect may_correct(bib, _ => {}, ed)
+  expect not may_correct(bib, it => it.reason = none, ed)
+  expect not is_allowed(:organizer, state => state.entrants.put(("city", bib), ed))
+}
+
+test "a runner with no time needs a reason to lose a read chip, but not to be renamed" {
+  expect may_correct(6, _ => {}) and not may_correct(6, it => it.reason = none)
+  expect may_correct(6, it => it.reason = none, Entrant { name: "Guy", chip: "G" })
+}
+
+test "a new entry whose chip is unread has no correction" {
+  expect not may_correct(5, _ => {})
 }
 
 // Moves a runner and their rulings, and records that truly.
