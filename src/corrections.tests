@@ -1,7 +1,7 @@
 import server/scenarios { Reply, anonymous, kill, start, wait }
 import ./scenes {
   city_race, enter, organizer, places, referee, refusal, renumber, result_for, rule_on, set_up_city,
-  station, upload, upload_run, with_server,
+  station, upload, upload_run, with_server, withdraw,
 }
 
 with scenarios
@@ -84,7 +84,6 @@ test "a chip has been read even if no read of it counts, but not if they're in a
 }
 
 fn total() -> Int { record().int_at("total") }
-fn withdraw(bib: Int) -> Reply { organizer().delete("/races/city/entrants/{bib}") }
 
 // The correction at this offset, in a few words.
 fn summary(offset: Int) -> Text {
@@ -288,10 +287,34 @@ fn hand_out_read_chips() {
   expect enter([(3, "Cyd", "C")]).status() == 200
 }
 
+// A withdrawal keeps its reason, and needs one if the runner's chip has been read.
+fn withdraw_three() {
+  expect refusal(withdraw(3)) == "409 reason_needed"
+  expect withdraw(3, " ").status() == 400
+  expect withdraw(3, "Fell ill").status() == 204
+  expect withdraw(4).status() == 204
+  expect withdraw(6, "Deferred").status() == 204
+  for reply in [withdraw(1), withdraw(1, "Fell ill")] { expect refusal(reply) == "409 has_time" }
+}
+
 test "a name fix keeps its wave, and a chip that has been read only changes hands on record" {
   with_server(() => {
     set_up_red_wave()
     fix_name_and_leave_wave()
     hand_out_read_chips()
+    withdraw_three()
+
+    kill()
+    start([])
+    expect places() == "5:1 1:2 2:null"
+    expect List.filled_by(total(), i => summary(i)) == [
+      "1: Ann A to Anne A, null",
+      "2: Bob B to Bob B, null",
+      `5: nobody to Ed CAR, "Entered on the day"`,
+      "3: Cy C to Cyd C, null",
+      `3: Cyd C to nobody, "Fell ill"`,
+      "4: Di D to nobody, null",
+      `6: Flo F to nobody, "Deferred"`,
+    ]
   })
 }

@@ -46,6 +46,12 @@ pub fn enter(
   client.post("/races/city/entrants", `{"entrants":[` + items.join(",") + "]" + rest + "}")
 }
 
+// With no reason, the request has no body.
+pub fn withdraw(bib: Int, reason: Str? = none) -> Reply {
+  body = if reason is some(text) { json.object().put("reason", text).finish() } else { "" }
+  organizer().call("DELETE", "/races/city/entrants/{bib}", body)
+}
+
 pub fn renumber(
   bib: Int,
   new_bib: Int,
