@@ -147,7 +147,7 @@ pub type Action =
   | set_course(List<Text>)
   | set_wave(Wave, reason: Text?)
   | enter(List<Listed>, reason: Text?)
-  | withdraw(bib: Int)
+  | withdraw(bib: Int, reason: Text?)
   | renumber(bib: Int, new_bib: Int, reason: Text)
   | upload(List<Read>)
   | rule(bib: Int, Ruling)
@@ -161,7 +161,7 @@ pub fn Race.apply(edit self, action: Action) -> Text {
     :set_course(mats) => @set_course(mats)
     :set_wave(wave, reason) => @set_wave(wave, reason)
     :enter(entries, reason) => @enter(entries, reason)
-    :withdraw(bib) => @withdraw(bib)
+    :withdraw(bib, reason) => @withdraw(bib, reason)
     :renumber(bib, new_bib, reason) => @renumber(bib, new_bib, reason)
     :upload(reads) => @upload(reads)
     :rule(bib, ruling) => @rule(bib, ruling)
@@ -231,12 +231,13 @@ fn Race.enter(edit self, list: [Listed], reason: Text?) -> Text {
   "field of {@entries.size}"
 }
 
-fn Race.withdraw(edit self, bib: Int) -> Text {
+fn Race.withdraw(edit self, bib: Int, reason: Text?) -> Text {
   before = @holder_of(bib) else return "unknown_bib"
   if not @rulings_on(bib).is_empty() { return "ruled_on" }
   if @has_time(bib) { return "has_time" }
+  if reason is none and @is_read(before.chip) { return "reason_needed" }
   @entries.retain(entry => entry.bib != bib)
-  @corrections.push(Correction { bib, before, after: none, reason: none })
+  @corrections.push(Correction { bib, before, after: none, reason })
   "ok"
 }
 

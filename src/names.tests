@@ -62,7 +62,7 @@ const unseen: [(u32, u32)] = [
 ]
 
 // Each place where a caller writes something for people to read.
-type Wording = race_name | runner_name | reason | list_reason
+type Wording = race_name | runner_name | reason | list_reason | withdrawal_reason | new_bib_reason
 
 // Sends the text, and returns it as the server then shows it, or none if it got 400.
 fn round_trip(wording: Wording, text: Str) -> Text? {
@@ -76,6 +76,10 @@ fn round_trip(wording: Wording, text: Str) -> Text? {
     :reason => (rule_on(1, "disqualify", text), "/races/city/results/1", "ruling.reason")
     :list_reason =>
       (enter([(1, "Anne", "A")], reason: text), "/races/city/corrections", "corrections.0.reason")
+    :withdrawal_reason =>
+      (scenes.withdraw(1, text), "/races/city/corrections", "corrections.0.reason")
+    :new_bib_reason =>
+      (scenes.renumber(1, 10, text), "/races/city/corrections", "corrections.0.reason")
   }
 
   if reply.status() == 400 { none } else { referee().get(path).text_at(field) }

@@ -109,7 +109,7 @@ fn random_action(edit rng: random.Rng, race: Race) -> Action {
   match rng.below(26) {
     0 => :set_course(if rng.below(3) == 0 { race.mats } else { random_course(edit rng) })
     1..=5 => :enter(random_entries(edit rng, race), random_reason(edit rng))
-    6..=7 => :withdraw(random_runner(edit rng, race).bib)
+    6..=7 => :withdraw(random_runner(edit rng, race).bib, random_reason(edit rng))
     8..=12 => :upload(random_reads(edit rng, race))
     13..=14 => :set_wave(random_wave(edit rng), random_reason(edit rng))
     15..=16 => :void(random_void(edit rng, race))
@@ -128,8 +128,12 @@ fn send(name: Str, action: Action) -> Text {
     :enter(_, _) => "field of {reply.int_at("field_size")}"
     :upload(_) => "{reply.int_at("added")} added, {reply.int_at("duplicates")} duplicates"
     :void(_) => "void {reply.int_at("id")}"
-    :set_course(_) | :set_wave(_, _) | :withdraw(_) | :renumber(_, _, _) | :rule(_, _) | :lift(_) =>
-      "ok"
+    :set_course(_)
+      | :set_wave(_, _)
+      | :withdraw(_, _)
+      | :renumber(_, _, _)
+      | :rule(_, _)
+      | :lift(_) => "ok"
   }
 }
 
@@ -151,7 +155,9 @@ fn request(name: Str, action: Action) -> Reply {
       "/races/{name}/entrants",
       json.object().put("entrants", entries).put("reason", reason).finish(),
     )
-    :withdraw(bib) => organizer().delete("/races/{name}/entrants/{bib}")
+    :withdraw(bib, none) => organizer().delete("/races/{name}/entrants/{bib}")
+    :withdraw(bib, some(reason)) => organizer()
+      .call("DELETE", "/races/{name}/entrants/{bib}", json.object().put("reason", reason).finish())
     :renumber(bib, new_bib, reason) => organizer().post(
       "/races/{name}/entrants/{bib}/renumber",
       json.object().put("bib", new_bib).put("reason", reason).finish(),
@@ -329,7 +335,7 @@ test "when every role acts on one runner at once, it's as if they took turns" {
         [Listed { bib: 1, name: "Ann", chip: "B" }, Listed { bib: 2, name: "Ann", chip: "A" }],
         none,
       ),
-      :withdraw(1),
+      :withdraw(1, none),
       :renumber(1, 2, "Bib was lost"),
       :set_course(["start", "5k", "finish"]),
       :upload([

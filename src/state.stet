@@ -443,7 +443,6 @@ pub State is saved_state.Stored {
       // Another: a chip that has been read changes hands, and nothing says who did that or why.
       proved require every race: Text, bib: Bib, chip: Text, mat: Text, at: Moment {
         if before.reads.has((race, chip, mat, at))
-            and after.entrants.has((race, bib))
             and after.wears(race, bib, chip) != before.wears(race, bib, chip) {
           explains_change(before, after, tx, race, bib)
         }
