@@ -30,6 +30,7 @@
 15. A list that doesn't mention my wave never changes it.
 16. Once a chip has been read, who wears it never changes without a lasting record of who changed
     that, when and why.
+17. A reason that's accepted with a correction is the one on its record.
 
 ## Other rules
 - A role has only its own rights: an organizer can't rule or upload, and a referee can't set up.
@@ -67,6 +68,7 @@
   latter gets `ruled_on`, even if the runner has a time.
 - A list only gets `reason_needed` if nothing else refuses it, and a reason lifts no other refusal.
   The message names the first bib in the list that needs one.
+- A withdrawal's body is read as other bodies are, so one that isn't JSON or has another field gets 400.
 - Races, mats, waves and chips are named by 1 to 64 letters, digits, hyphens or underscores, and case
   matters. A bib is a number from 0 to 999,999,999. A name has up to 200 bytes, and a reason 2,000.
 - A race has up to 100 checkpoints, 100 waves, 1,000 voids, 100,000 entrants and 5,000,000 reads.

@@ -36,7 +36,7 @@ If callers reach it by a domain name, list that in `HOSTS`.
 | `PUT /races/:race` | organizer | Sets up or corrects a race |
 | `PUT /races/:race/waves/:wave` | organizer | Sets a wave's `gun` and `closes`, with an optional `reason` |
 | `POST /races/:race/entrants` | organizer | Adds runners, or corrects them by bib, with an optional `reason`. Each may name a `wave` |
-| `DELETE /races/:race/entrants/:bib` | organizer | Withdraws a runner who has no time or ruling |
+| `DELETE /races/:race/entrants/:bib` | organizer | Withdraws a runner who has no time or ruling, with an optional `reason` |
 | `POST /races/:race/entrants/:bib/renumber` | organizer | Gives a runner a new `bib`, with a `reason` |
 | `POST /races/:race/reads` | station | Stores reads, and counts those `added` and the `duplicates` |
 | `POST /races/:race/entrants/:bib/rulings` | referee | Records a `disqualify` or a `reinstate` |
@@ -93,6 +93,8 @@ given. A list needs a `reason` beside `entrants`, or else gets 409 `reason_neede
 - adds a bib whose chip has been read, or changes a bib's chip from or to one that has.
 
 Withdrawing a bib that has a chip time gets 409 `has_time`, or `ruled_on` if it has had any ruling.
+Otherwise, if its chip has been read, it needs a body such as `{"reason": "Fell ill"}`, or it gets 409
+`reason_needed`. No body, `{}` and a null reason all mean none.
 
 **A new bib.** A renumbered runner keeps their name, chip, wave and rulings, and the reply is their
 entry. The old bib is then free. A new bib that's in use, even by that runner, gets 409 `bib_taken`,
@@ -141,7 +143,7 @@ Set-up:
   time away, by correcting the entry or moving its wave, with a reason that stays on record.
 - Only an organizer changes a race, a wave or an entry, and only a station adds a read.
 - An organizer can set any course until the race has a read, can always correct its name, and can
-  withdraw any runner who has no time or ruling.
+  withdraw any runner who has no time or ruling, with a reason if their chip has been read.
 - Their list of entrants is accepted unless the race or a wave is unknown, it lacks a reason that it
   needs, or it would change a disqualified runner, share a chip or overfill the field.
 - A race or an entry is saved as it was sent. Saving it, or withdrawing a runner, changes nothing
@@ -167,10 +169,10 @@ Corrections:
   the same change. It has their entry before and after, the organizer's name and the server's time.
 - No route edits or removes a correction, or adds one for a bib that's unchanged, or is new with an
   unread chip.
-- No route gives a bib a chip that has been read, or another in place of one, without adding a
-  correction of that bib that has the organizer's name, the server's time and a reason.
+- No route gives a bib a chip that has been read, or takes one from it, without adding a correction
+  that has that bib, the organizer's name, the server's time and a reason.
 - If the runner's result showed a chip time just before, or they had had a ruling, the correction
-  has a reason. A list's corrections have the reason that was sent with it.
+  has a reason. A list's or a withdrawal's corrections have the reason that was sent with it.
 
 New bibs:
 - An organizer can give any runner who isn't disqualified any bib that has no entry or ruling. That

@@ -112,8 +112,8 @@ test "no result is taken away without a trace" {
     expect record().body == `{"total":0,"corrections":[]}`
 
     // A runner whose finish is uploaded late can be, and can then be entered again.
-    expect withdraw(3).status() == 204
-    expect total() == 1 and summary(0) == "3: Cy C to nobody, null"
+    expect withdraw(3, "Dropped out").status() == 204
+    expect total() == 1 and summary(0) == `3: Cy C to nobody, "Dropped out"`
     _ = upload([("C", "finish", "09:19:00")])
     expect enter([(3, "Cy", "C")], reason: "He finished").status() == 200
     expect result_for(3).int_at("place") == 1

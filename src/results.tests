@@ -92,7 +92,7 @@ test "a start counts from the gun until the wave closes, including both" with sc
   with_ann_in_wave(() => {
     upload_run("A", started, "09:00:00")
     shown = ["gun_time", "gun_time_ms", "problems"].map(field => result_for(1).json_at(field))
-    withdrawal = scenes.organizer().delete("/races/city/entrants/1")
+    withdrawal = scenes.withdraw(1, "Missed her wave")
     if counts {
       expect shown.join(" ") == `"1:00:00.000" 3600000 []` and withdrawal.status() == 409
     } else {

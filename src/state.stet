@@ -375,7 +375,7 @@ pub State is saved_state.Stored {
       new_row is not some(added)
         or added.reason is not none
         or not (before.rulings.has((race, added.bib))
-          or (added.after is not none and before.moves_read_chip(race, added.before, added.after))
+          or before.moves_read_chip(race, added.before, added.after)
           or results.has_time(before, race, added.bib, cover))
     })
 

@@ -170,7 +170,8 @@ test "a read chip is only given to a bib, new or old, by a correction that says 
 }
 
 test "a runner with no time needs a reason to lose a read chip, but not to be renamed" {
-  expect may_correct(6, _ => {}) and not may_correct(6, it => it.reason = none)
+  after: Entrant? = each(some(di), none)
+  expect may_correct(6, _ => {}, after) and not may_correct(6, it => it.reason = none, after)
   expect may_correct(6, it => it.reason = none, Entrant { name: "Guy", chip: "G" })
 }
 

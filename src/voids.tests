@@ -90,13 +90,14 @@ test "a voided start is missing, even if it was outside the window" {
   })
 }
 
-test "while a runner's time is voided, they can be withdrawn, or corrected with no reason" {
+test "while a runner's time is voided, they can be renamed with no reason, or withdrawn with one" {
   with_server(() => {
     set_up_city()
     for chip in ["A", "B"] { upload_run(chip, "08:00:00", "09:00:00") }
     _ = add_void("5k", "08:20:00", "08:20:00")
     expect enter([(1, "Anne", "A")]).status() == 200
-    expect organizer().delete("/races/city/entrants/2").status() == 204
+    expect refusal(scenes.withdraw(2)) == "409 reason_needed"
+    expect scenes.withdraw(2, "Fell ill").status() == 204
 
     _ = lift_void(1)
     expect refusal(enter([(1, "Ann", "A")])) == "409 reason_needed"
