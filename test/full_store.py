@@ -1,15 +1,17 @@
 #!/usr/bin/env python3
 """Has a station fill the built server's memory with reads, after which only referees can write."""
-import http.client, json, os, random, subprocess
+import http.client, json, os, random, subprocess, uuid
 
 ROLES = ("organizer", "referee", "station")
 FULL = (507, {"error": "memory", "message": "there's no room to save it"})
 rng = random.Random(1)
 
 
-def call(role, method, path, body=None):
+def call(role, method, path, body=None, key=None):
     connection = http.client.HTTPConnection("127.0.0.1", int(os.environ["PORT"]))
     headers = {"authorization": f"Bearer {role}-0123456789abcdef", "content-type": "application/json"}
+    if key:
+        headers["idempotency-key"] = key
     connection.request(method, "/races/city" + path, body and json.dumps(body), headers)
     reply = connection.getresponse()
     return reply.status, json.loads(reply.read() or "null")
@@ -60,6 +62,19 @@ def fill_memory():
     upload_until_refused(count=5, times=500)
 
 
+def write_twice_with_keys():
+    """Bib 1 has had 4 rulings, and the race 2 voids."""
+    reason = {"reason": "r" * 900}
+    span = {"mat": "start", "from": "2027-03-01T08:00:00Z", "to": "2027-03-01T08:05:00Z"}
+    writes = [("/entrants/1/rulings", {"decision": "disqualify"}), ("/voids", span), ("/voids/3/lift", {})]
+    requests = [("referee", "POST", path, body | reason, str(uuid.uuid4())) for path, body in writes]
+    replies = [call(*request) for request in requests]
+    assert [status for status, _ in replies] == [201, 201, 200], replies
+    assert [call(*request) for request in requests] == replies
+    assert call("referee", "GET", "/entrants/1/rulings")[1]["rulings"][4:] == [replies[0][1]]
+    assert call("referee", "GET", "/voids")[1]["voids"][2:] == [replies[2][1]]
+
+
 tokens = {f"{role.upper()}_TOKENS": f"{role}:{role}-0123456789abcdef" for role in ROLES}
 settings = os.environ | tokens | {"STET_MEMORY": "128M"}
 server = subprocess.Popen([os.environ["PROGRAM"]], env=settings, stdout=subprocess.PIPE)
@@ -90,5 +105,7 @@ try:
     assert set_wave("blue", "08:06") == FULL
     assert void("r" * 900)[0] == 201
     assert call("referee", "POST", "/voids/1/lift", {"reason": "r" * 900})[0] == 200
+    fill_memory()
+    write_twice_with_keys()
 finally:
     server.kill()
