@@ -63,7 +63,8 @@
 - Once the data takes three quarters of the server's memory, new reads, entries, corrections and
   waves get 507. A withdrawal or a renumbering is a correction, and gets it from 74%. Results are
   still shown, and a ruling, a void or a lift is still saved, out of a reserve, if its reason has up
-  to 900 bytes. On a full disk, a withdrawal may still use the store's reserve for removals.
+  to 900 bytes, with or without an `idempotency-key`. The same goes for a full disk, where a
+  withdrawal may still use the store's reserve for removals.
 - An entry can't be changed while it's disqualified, or withdrawn once it has had any ruling. The
   latter gets `ruled_on`, even if the runner has a time.
 - A list only gets `reason_needed` if nothing else refuses it, and a reason lifts no other refusal.

@@ -195,7 +195,9 @@ New bibs:
   time. They don't rule out a panic either.
 - The check that memory is full, which can refuse a withdrawal or a renumbering, is only tested.
 - A write that's repeated within a day with the same `idempotency-key` gets the first reply, and
-  makes no change. That's left to the library. Uploads don't need the header, and ignore it.
+  makes no change. That's left to the library, except that a ruling's, a void's or a lift's reply
+  is made afresh from the little that it keeps, which is only tested. Uploads don't need the header,
+  and ignore it.
 
 **Checked on every request:** that a name or a reason has a visible character, that no two runners
 share a chip, that no span ends before it begins, and the limits on names and sizes in NOTES.md.
@@ -212,7 +214,7 @@ share a chip, that no span ends before it begins, and the limits on names and si
   and disk faults.
 - That a referee can still rule, void and lift once uploads have filled the server's memory, and
   that corrections, withdrawals, renumberings and waves then get 507. The referee's reason can have
-  up to 900 bytes, but only about 500 with an `idempotency-key`, which is a bug (see REVIEWS.md).
+  up to 900 bytes, with or without an `idempotency-key`, and that works on a full disk too.
 - That a renumbering gets 507 on a full disk, and leaves its reserve for referees.
 - That callers who act at once get the answers that they would if they took turns.
 

@@ -1,6 +1,7 @@
 // What referees can still save once the disk is full. test/full_store.py fills the memory instead.
 import json
-import server/scenarios { Reply, TestClient }
+import tasks
+import server/scenarios { Reply, TestClient, kill, start, wait }
 import ./scenes { city_race, organizer, referee, with_server }
 
 with scenarios
@@ -44,7 +45,9 @@ fn with_full_disk(earlier_reason: Str, scene: fn()) {
   })
 }
 
-fn with_key() -> TestClient { referee().with_header("idempotency-key", "k".repeat(255)) }
+fn with_key(key: Str = "k") -> TestClient {
+  referee().with_header("idempotency-key", key.repeat(36))
+}
 
 test "on a full disk, any reason of up to 900 bytes is saved, and its repeat gets the first reply" {
   // JSON takes two bytes for a quote, and six for a control character.
@@ -61,6 +64,45 @@ test "on a full disk, any reason of up to 900 bytes is saved, and its repeat get
       again = send(write, reason, with_key())
       expect again.status() == first.status() and again.body == first.body
       expect on_record() == saved
+    }
+  })
+}
+
+test "a repeat gets the first reply, even after a lift, a new bib and a crash" {
+  with_server(() => {
+    _ = organizer().put(race, city_race.replace("5k", longest))
+    _ = organizer().post("{race}/entrants", `{"entrants":[{"bib":1,"name":"Ann","chip":"A"}]}`)
+    firsts = Write.all.map(write => send(write, "Report", with_key(write.name)))
+    expect firsts.map(reply => reply.status()) == [201, 201, 200]
+
+    wait(1h)
+    _ = send(:ruling, "Twin", referee(), "reinstate")
+    _ = organizer().post("{race}/entrants/1/renumber", `{"bib":2,"reason":"Lost"}`)
+    _ = organizer().post("{race}/entrants", `{"entrants":[{"bib":1,"name":"Bo","chip":"B"}]}`)
+    saved = on_record()
+    kill()
+    start([])
+    for i, write in Write.all {
+      again = send(write, "Report", with_key(write.name))
+      expect again.status() == firsts[i].status() and again.body == firsts[i].body
+      expect again.contains("x-already-done") and not firsts[i].contains("x-already-done")
+      expect scenes.refusal(send(write, "Another", with_key(write.name))) == "409 key_reused"
+    }
+
+    expect on_record() == saved
+  })
+}
+
+test "whatever fails, a write that's sent twice at once with one key is saved once, as it's shown" {
+  write = each(Write.all)
+  with_server(() => {
+    set_up("Earlier")
+    replies = simulate(() => tasks.map_index(2, _ => send(write, "Report", with_key())))
+
+    last = send(write, "Report", with_key())
+    expect on_record().count("Report") == 1 and on_record().contains(last.body)
+    for reply in replies {
+      if reply.end is :status(200 | 201) { expect reply.body == last.body }
     }
   })
 }

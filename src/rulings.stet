@@ -7,6 +7,7 @@ import server/verbs { Verbs }
 import ./access
 import ./names { Bib, Code, NewReason }
 import ./state { database, Decision, Ruling, State }
+import ./stubs
 
 pub fn add_routes(edit router: http.Router<Text>) {
   router.write("POST /races/:race/entrants/:bib/rulings", add)
@@ -14,15 +15,17 @@ pub fn add_routes(edit router: http.Router<Text>) {
 }
 
 data NewRuling is Json { decision: Decision, reason: NewReason }
+data Stub is Json { at: Moment }
 data RulingList is Json { rulings: List<Ruling> }
 
 fn add(caller: SignedIn<Text>, request: Request, race: Code, bib: Bib, new: NewRuling) -> Response {
-  // The only acknowledgment is the one that the store gives once it has saved the change.
+  // It only acknowledges a ruling if the store has, which that does once it has saved the change.
   claim if succeeds {
-    last saved_state.Database<State>.write(_, _, _, _) returned reply and identical(reply, result)
+    last saved_state.Database<State>.write(_, _, _, _) returned reply
+      and reply.status == result.status
   }
 
-  database.write(request, caller, (state, tx) => {
+  saved = database.write(request, caller, (state, tx) => {
     // The ruling that was sent is saved, on this runner's record and no other.
     claim if succeeds {
       state.rulings.row((race, bib))?.last() is some(latest)
@@ -34,7 +37,12 @@ fn add(caller: SignedIn<Text>, request: Request, race: Code, bib: Bib, new: NewR
     claim if fails { record(race: race, bib: bib, new: new) failed _ }
 
     tx.allow_when_full()  // so that stations can't lock referees out by filling the store
-    http.json_of(201, record(edit state, tx, race, bib, new))
+    http.json_of(201, Stub { at: record(edit state, tx, race, bib, new).at })
+  })
+
+  // A repeat has the same caller and body, though the ruling may since have moved to another bib.
+  stubs.fill_in<Stub, Ruling>(saved, stub => {
+    Ruling { decision: new.decision, reason: new.reason, referee: caller.id, at: stub.at }
   })
 }
 

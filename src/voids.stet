@@ -8,6 +8,7 @@ import server/verbs { Verbs }
 import ./access
 import ./names { Code, NewReason, SentTime, to_millisecond }
 import ./state { database, Lift, State, Void }
+import ./stubs
 
 const max_voids_in_race = 1000
 
@@ -21,21 +22,32 @@ data NewVoid is Json { mat: Code, from: SentTime, to: SentTime, reason: NewReaso
   where to_millisecond(from) <= to_millisecond(to), "can't end before it begins"
 
 data NewLift is Json { reason: NewReason }
+data Stub is Json { id: Int }
 data SavedVoid { id: Int, void: Flat<Void> }
 SavedVoid is Json { writes_null = true }
 data VoidList is Json { voids: List<SavedVoid> }
 
 fn add(caller: SignedIn<Text>, request: Request, race: Code, new: NewVoid) -> Response {
-  database.write(request, caller, (state, tx) => {
+  saved = database.write(request, caller, (state, tx) => {
     // Nothing but the voids changes, so no read is lost and nobody is disqualified or reinstated.
     claim identical(state, State { ..old state, voids: state.voids })
 
     tx.allow_when_full()
-    http.json_of(201, record(edit state, tx, race, new))
+    http.json_of(201, Stub { id: record(edit state, tx, race, new) })
+  })
+
+  // A repeat shows the void as it was added, even if it has since been lifted.
+  stubs.fill_in<Stub, SavedVoid>(saved, stub => {
+    SavedVoid { id: stub.id, void: Flat(Void { ..saved_void(race, stub.id), lifted: none }) }
   })
 }
 
-fn record(edit state: State, tx: Tx, race: Str, new: NewVoid) -> SavedVoid {
+fn saved_void(race: Str, id: Int) -> Void {
+  database.state().voids.get((race, id)) else panic("the rules keep every void")
+}
+
+// Returns the new void's id.
+fn record(edit state: State, tx: Tx, race: Str, new: NewVoid) -> Int {
   // A referee can void any mat on the course, while there's room.
   claim succeeds
     == (access.is_by(tx, :referee)
@@ -45,9 +57,9 @@ fn record(edit state: State, tx: Tx, race: Str, new: NewVoid) -> SavedVoid {
 
   // It's saved as it was sent, and no other void changes.
   claim if succeeds {
-    not (old state).voids.has((race, result.id))
-      and state.voids.differs_only_at((old state).voids, (race, result.id))
-      and state.voids.row((race, result.id)) is some(saved)
+    not (old state).voids.has((race, result))
+      and state.voids.differs_only_at((old state).voids, (race, result))
+      and state.voids.row((race, result)) is some(saved)
       and (saved.mat, saved.chip, saved.reason) == (new.mat, new.chip, new.reason)
       and (saved.from, saved.to) == (to_millisecond(new.from), to_millisecond(new.to))
       and saved.lifted is none
@@ -75,11 +87,11 @@ fn record(edit state: State, tx: Tx, race: Str, new: NewVoid) -> SavedVoid {
   }
 
   state.voids.insert((race, id), void)
-  SavedVoid { id, void: Flat(void) }
+  id
 }
 
 fn lift(caller: SignedIn<Text>, request: Request, race: Code, id: Int, new: NewLift) -> Response {
-  database.write(request, caller, (state, tx) => {
+  saved = database.write(request, caller, (state, tx) => {
     // A referee can always lift a void that isn't lifted. Its reason is saved, and nothing else
     // changes.
     claim succeeds
@@ -88,7 +100,7 @@ fn lift(caller: SignedIn<Text>, request: Request, race: Code, id: Int, new: NewL
         and (old state).voids.row((race, id)) is some(was)
         and was.lifted is none)
     claim if succeeds {
-      state.voids.row((race, id))?.lifted is some(saved) and saved.reason == new.reason
+      state.voids.row((race, id))?.lifted is some(added) and added.reason == new.reason
     }
 
     claim state.voids.differs_only_at((old state).voids, (race, id))
@@ -105,8 +117,11 @@ fn lift(caller: SignedIn<Text>, request: Request, race: Code, id: Int, new: NewL
     tx.allow_when_full()
     void.lifted = Lift { referee: tx.user_id, at: tx.now, reason: new.reason }
     state.voids.put((race, id), void)
-    http.json_of(200, SavedVoid { id, void: Flat(void) })
+    http.json_of(200, Stub { id })
   })
+
+  // A lifted void never changes again.
+  stubs.fill_in<Stub, SavedVoid>(saved, _ => SavedVoid { id, void: Flat(saved_void(race, id)) })
 }
 
 fn list(_: SignedIn<Text>, request: Request, race: Code) -> Response {
