@@ -102,3 +102,20 @@ test "a name or a reason is kept as it's sent if any of it can be seen, and refu
     expect round_trip(wording, mixture + visible) == some(mixture + visible)
   })
 }
+
+const nine_to_ten = `{"gun":"2027-03-01T09:00:00Z","closes":"2027-03-01T10:00:00Z"}`
+
+fn expect_bad_name(reply: scenarios.Reply, field: Str) {
+  expect scenes.refusal(reply) == "400 bad_request" and reply.text_at("field") == field
+  expect reply.text_at("message")
+    == "{field}: must be 1 to 64 letters, digits, hyphens or underscores"
+}
+
+test "setting up a race or a wave with a bad name says what a name may hold" {
+  with_server(() => {
+    set_up_city()
+    expect_bad_name(organizer().put("/races/21.1k", city_race), "race")
+    expect_bad_name(organizer().put("/races/city/waves/a%20b", nine_to_ten), "wave")
+    expect organizer().get("/races/21.1k").status() == 404
+  })
+}
