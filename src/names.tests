@@ -119,3 +119,53 @@ test "setting up a race or a wave with a bad name says what a name may hold" {
     expect organizer().get("/races/21.1k").status() == 404
   })
 }
+
+// Whether a name is used for a race, a wave or a mat, it's accepted or refused alike. Only setting
+// up says why, since there's nothing to find under a bad one.
+fn expect_judged_as_a_mat(name: Str) {
+  in_path = name.percent_encode()
+  with_server(() => {
+    set_up_city()
+    course = json.object().put("start", name).put("checkpoints", List<Text>()).put("finish", "_end")
+    with_mat = json.object().put("name", "City").object("course", course).finish()
+    mat = organizer().put("/races/city", with_mat)
+    race = organizer().put("/races/{in_path}", city_race)
+    wave = organizer().put("/races/city/waves/{in_path}", nine_to_ten)
+    if mat.status() == 200 {
+      expect race.status() == 201 and wave.status() == 201
+      return
+    }
+
+    expect_bad_name(mat, "course.start")
+    expect_bad_name(race, "race")
+    expect_bad_name(wave, "wave")
+
+    // The other routes can't read a path that has an escaped slash.
+    elsewhere = if name.contains("/") { "400 odd_path" } else { "404 not_found" }
+    for wave_name in ["red", in_path] {
+      reply = organizer().put("/races/{in_path}/waves/{wave_name}", nine_to_ten)
+      expect scenes.refusal(reply) == elsewhere
+    }
+
+    for route in ["", "/waves", "/results"] {
+      expect scenes.refusal(organizer().get("/races/{in_path}{route}")) == elsewhere
+    }
+  })
+}
+
+test "a race's or a wave's name is judged as a mat's is, whatever character it has" {
+  expect_judged_as_a_mat("5{Char(u8(each(0x20..0x7f)))}k")
+}
+
+test "a path with a control character is refused before any route sees it" {
+  with_server(() => {
+    for code in List.filled_by(0x20, i => i) + [0x7f] {
+      reply = organizer().put("/races/5%{code.hex(2)}k", city_race)
+      expect scenes.refusal(reply) == "400 odd_path"
+    }
+  })
+}
+
+test "a race's or a wave's name is judged as a mat's is, however long it is" {
+  expect_judged_as_a_mat(each("n", "李").repeat(each(1, 64, 65, 200)))
+}
