@@ -72,6 +72,8 @@
 - A withdrawal's body is read as other bodies are, so one that isn't JSON or has another field gets 400.
 - Races, mats, waves and chips are named by 1 to 64 letters, digits, hyphens or underscores, and case
   matters. A bib is a number from 0 to 999,999,999. A name has up to 200 bytes, and a reason 2,000.
+- A path with a control character, or `.` or `..` as a name, gets 400 `odd_path` on any route. So does
+  one with an escaped slash, unless that's in the name of the race or the wave that's being set up.
 - A race has up to 100 checkpoints, 100 waves, 1,000 voids, 100,000 entrants and 5,000,000 reads.
   Voided reads and lifted voids count toward those.
   One request sends up to 10,000 entrants or reads, in up to 4 MiB, or gets up to 10,000 results.

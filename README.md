@@ -56,6 +56,10 @@ A result's `status` is `finished`, `no_time` or `disqualified`. With no time, it
 `{"kind": "missing", "mat": "5k"}` or `{"kind": "out_of_sequence", "mat": "10k", "after": "5k"}`,
 which means that 10k wasn't crossed after 5k. A refusal has an `error` code and a `message`.
 
+A race, a wave, a mat or a chip is named by 1 to 64 letters, digits, hyphens or underscores. The PUT
+that sets up a race or a wave gets 400 `bad_request` for any other name, with `race` or `wave` as its
+`field`. Anywhere else in a path, such a name gets 404.
+
 **Which reads count.** A voided read doesn't. For a runner in a wave, nor does any read before the
 `gun`, or a start read after `closes`. Every span includes both its ends, and the rules below are
 about the reads that count. If a runner has unvoided start reads and none counts, the start's problem

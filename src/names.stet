@@ -1,4 +1,5 @@
 // The names, numbers and times that callers send.
+import error
 import time
 import unicode
 
@@ -8,6 +9,12 @@ const code_characters = ascii_set_where(c => c is 'a'..='z' | 'A'..='Z' | '0'..=
 pub type Code = Text
   where 1 <= it.size <= 64 and it.bytes.all(c => code_characters.has(c)),
     "must be 1 to 64 letters, digits, hyphens or underscores"
+
+// For a name in a path that's being set up. A parameter that's a Code gets 404 if it doesn't fit,
+// which is only right for looking something up.
+pub fn new_code(field: Str, text: Str) -> Code {
+  error.check_field(field, Code.of(text), "must be 1 to 64 letters, digits, hyphens or underscores")
+}
 
 // The number that identifies a runner within a race.
 pub type Bib = Int where 0 <= it <= 999_999_999

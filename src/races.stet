@@ -9,13 +9,23 @@ import ./names { Code, Name, NewName }
 import ./state { database, Race, State }
 
 pub fn add_routes(edit router: http.Router<Text>) {
-  router.write("PUT /races/:race", set_up)
+  // The * lets in an escaped slash, so that it's refused as other bad names are.
+  router.write("PUT /races/:race*", set_up)
   router.read("GET /races/:race", show)
 }
 
 data RaceBody is Json { name: NewName, course: Course }
 
-fn set_up(caller: SignedIn<Text>, request: Request, race: Code, body: RaceBody) -> Response {
+fn set_up(
+  caller: SignedIn<Text>,
+  request: Request,
+  race: http.WithSlashes,
+  body: http.Later<RaceBody>,
+) -> Response {
+  save(caller, request, names.new_code("race", race.text), body.read())
+}
+
+fn save(caller: SignedIn<Text>, request: Request, race: Code, body: RaceBody) -> Response {
   database.write(request, caller, (state, tx) => {
     // An organizer can set any course until the race has a read, and can always correct its name.
     claim succeeds

@@ -11,7 +11,8 @@ import ./state { database, Setting, State, Wave, Window }
 const max_waves_in_race = 100
 
 pub fn add_routes(edit router: http.Router<Text>) {
-  router.write("PUT /races/:race/waves/:wave", set_up)
+  // The * lets in an escaped slash, so that it's refused as other bad names are.
+  router.write("PUT /races/:race/waves/:wave*", set_up)
   router.read("GET /races/:race/waves", list)
 }
 
@@ -36,13 +37,15 @@ fn set_up(
   caller: SignedIn<Text>,
   request: Request,
   race: Code,
-  wave: Code,
-  new: NewSetting,
+  wave: http.WithSlashes,
+  body: http.Later<NewSetting>,
 ) -> Response {
+  name = names.new_code("wave", wave.text)
+  new = body.read()
   database.write(request, caller, (state, tx) => {
-    is_new = not state.waves.has((race, wave))
-    saved = save(edit state, tx, race, wave, new)
-    http.json_of(if is_new { 201 } else { 200 }, SavedWave(wave, saved))
+    is_new = not state.waves.has((race, name))
+    saved = save(edit state, tx, race, name, new)
+    http.json_of(if is_new { 201 } else { 200 }, SavedWave(name, saved))
   })
 }
 

@@ -49,7 +49,7 @@ test "a wave needs an organizer, a race, a name, and times that are in order" {
       expect set_wave("red", "08:00:00", "08:05:00", client: client).status() == 403
     }
 
-    expect set_wave("w".repeat(65), "08:00:00", "08:05:00").status() == 404
+    expect set_wave("w".repeat(65), "08:00:00", "08:05:00").status() == 400
     expect set_wave("red", "08:00:00", "07:59:59.9999").status() == 400
     expect set_wave("red", "08:00:00", "08:05:00", "\u{200b}").status() == 400
     too_late = `{"gun":"2027-03-01T08:00:00Z","closes":"9999-12-31T23:59:59-01:00"}`
