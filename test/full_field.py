@@ -63,8 +63,17 @@ def set_up():
     for n in range(WAVES):
         times = {"gun": moment(-86_400_000 - n), "closes": moment(20 * RUNNERS)}
         call("organizer", "PUT", f"/waves/{wave(n)}", times | {"reason": LONGEST_REASON}, 201)
-    for first in range(0, RUNNERS, BATCH):
+    for first in range(BATCH, RUNNERS, BATCH):
         call("organizer", "POST", "/entrants", {"entrants": [entrant(first + n) for n in range(BATCH)]})
+
+
+def enter_late():
+    """The first batch's chips have been read by now, so each of its entries is a correction."""
+    late = {"entrants": [entrant(bib) for bib in range(BATCH)]}
+    assert call("organizer", "POST", "/entrants", late, 409)["error"] == "reason_needed"
+    began = time.time()
+    assert call("organizer", "POST", "/entrants", late | {"reason": LONGEST_REASON})["field_size"] == RUNNERS
+    print(f"entered a batch late in {time.time() - began:.1f} s")
     assert call("organizer", "POST", "/entrants", {"entrants": [entrant(RUNNERS)]}, 409)["error"] == "race_full"
 
 
@@ -118,10 +127,12 @@ def renumber_and_back():
 
 def check_corrections():
     assert len(call("referee", "GET", "/corrections")["corrections"]) == 1000
-    page = call("referee", "GET", f"/corrections?offset={BATCH}&limit={BATCH}")
-    assert page["total"] == 2 * BATCH + 2
-    assert [it["bib"] for it in page["corrections"]] == list(range(BATCH))
-    assert all(it["reason"] == LONGEST_REASON for it in page["corrections"])
+    for offset, are_new in (0, True), (2 * BATCH, False):
+        page = call("referee", "GET", f"/corrections?offset={offset}&limit={BATCH}")
+        assert page["total"] == 3 * BATCH + 2
+        assert [it["bib"] for it in page["corrections"]] == list(range(BATCH))
+        assert all(it["reason"] == LONGEST_REASON for it in page["corrections"])
+        assert all((it["before"] is None) == are_new for it in page["corrections"])
 
 
 def review_without_ranking(bib, status, ranking_time):
@@ -161,6 +172,7 @@ try:
     call("referee", "POST", f"/entrants/{RUNNERS - 1}/rulings", ruling, 201)
     upload_shuffled()
     add_voids()
+    enter_late()
     correct_a_batch()
     renumber_and_back()
     server.kill()
