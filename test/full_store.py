@@ -3,6 +3,7 @@
 import http.client, json, os, random, subprocess, uuid
 
 ROLES = ("organizer", "referee", "station")
+DECISIONS = ("disqualify", "reinstate")
 FULL = (507, {"error": "memory", "message": "there's no room to save it"})
 rng = random.Random(1)
 
@@ -22,8 +23,8 @@ def upload_strays(count):
     return call("station", "POST", "/reads", {"reads": reads})
 
 
-def rule(decision, reason):
-    return call("referee", "POST", "/entrants/1/rulings", {"decision": decision, "reason": reason})
+def rule(decision, reason, bib=1, key=None):
+    return call("referee", "POST", f"/entrants/{bib}/rulings", {"decision": decision, "reason": reason}, key)
 
 
 def void(reason):
@@ -75,6 +76,16 @@ def write_twice_with_keys():
     assert call("referee", "GET", "/voids")[1]["voids"][2:] == [replies[2][1]]
 
 
+def give_histories():
+    """Returns each bib with how many rulings it has had. So many rows make the store pack them."""
+    histories = [(100 + n, n % 21) for n in range(630)]
+    for bib, count in histories:
+        assert enter(bib, "Cy")[0] == 200
+        for n in range(count):
+            assert rule(DECISIONS[n % 2], "Report", bib)[0] == 201
+    return histories
+
+
 tokens = {f"{role.upper()}_TOKENS": f"{role}:{role}-0123456789abcdef" for role in ROLES}
 settings = os.environ | tokens | {"STET_MEMORY": "128M"}
 server = subprocess.Popen([os.environ["PROGRAM"]], env=settings, stdout=subprocess.PIPE)
@@ -84,6 +95,7 @@ try:
     assert call("organizer", "PUT", "", {"name": "City", "course": course})[0] == 201
     assert call("organizer", "POST", "/entrants", {"entrants": [{"bib": 1, "name": "Ann", "chip": "A"}]})[0] == 200
     assert enter(2, "Bo")[0] == 200
+    histories = give_histories()
     assert set_wave("red", "08:05")[0] == 201
     assert void("r" * 2000)[0] == 201
     for decision in "disqualify", "reinstate":
@@ -107,5 +119,9 @@ try:
     assert call("referee", "POST", "/voids/1/lift", {"reason": "r" * 900})[0] == 200
     fill_memory()
     write_twice_with_keys()
+    fill_memory()
+    for bib, count in histories[:42]:
+        status, reply = rule(DECISIONS[count % 2], "r" * 900, bib, str(uuid.uuid4()) if bib < 121 else None)
+        assert status == 201, (bib, count, status, reply)
 finally:
     server.kill()
