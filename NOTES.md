@@ -4,6 +4,9 @@
 - **Does a new name change who wears a chip?** No, since a runner is only known by their entry. So
   while a runner has no time or ruling, their name can change with no reason, even if their chip has
   been read. That's still recorded, with who did it and when.
+- **Does the reserve for referees have to cover any history and any name?** It doesn't quite. On full
+  memory, a reason of 900 bytes may still get 507 if the runner has had over 20 rulings, or if the
+  referee's name has over 32 bytes. The library fixes how much one change may take.
 
 ## What must always hold
 1. I get a time only if my reads that count show the start, every checkpoint and the finish in course

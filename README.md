@@ -218,7 +218,8 @@ share a chip, that no span ends before it begins, and the limits on names and si
   and disk faults.
 - That a referee can still rule, void and lift once uploads have filled the server's memory, and
   that corrections, withdrawals, renumberings and waves then get 507. The referee's reason can have
-  up to 900 bytes, with or without an `idempotency-key`, and that works on a full disk too.
+  up to 900 bytes, with or without an `idempotency-key`, and that works on a full disk too. It's tested
+  for runners with up to 20 earlier rulings (see NOTES.md).
 - That a renumbering gets 507 on a full disk, and leaves its reserve for referees.
 - That callers who act at once get the answers that they would if they took turns.
 

@@ -72,8 +72,9 @@ fn record(edit state: State, tx: Tx, race: Str, bib: Bib, new: NewRuling) -> Rul
 
   ruling = Ruling { decision: new.decision, reason: new.reason, referee: tx.user_id, at: tx.now }
   var history = state.rulings_on(race, bib)
+  history.reserve_exact(1)  // Spare capacity would count against the store's reserve.
   history.push(ruling)
-  state.rulings.put((race, bib), history)
+  state.rulings.put((race, bib), Frozen.of(history))
   ruling
 }
 

@@ -88,8 +88,9 @@ pub type State {
   // By race and bib.
   pub entrants: store.Table<(Text, Bib), Entrant, store.InMemory, EntrantIndexes> = store.Table(),
   pub reads: store.Table<ReadKey, ()> = store.Table(),
-  // By race and bib, oldest first.
-  pub rulings: store.Table<(Text, Bib), List<Ruling>> = store.Table(),
+  // By race and bib, oldest first. The store doesn't pack a Frozen row. If it did, adding a ruling
+  // would unpack the earlier ones, and that would count against its reserve.
+  pub rulings: store.Table<(Text, Bib), Frozen<List<Ruling>>> = store.Table(),
   // By race and position in its record, which counts from 0.
   pub corrections: store.Table<(Text, Int), Correction, store.InMemory, CorrectionIndexes> =
     store.Table(),

@@ -57,8 +57,8 @@ fn is_allowed(role: Role, make_edit: fn(edit State)) -> Bool {
   before.entrants.put(("city", 6), Entrant { name: "Gus", chip: "G" })
   for chip in ["A", "G", "X"] { before.reads.put(("city", chip, "start", now), ()) }
   for i, mat in ["start", "5k", "finish"] { before.reads.put(("city", "F", mat, now + 1m * i), ()) }
-  before.rulings.put(("city", 1), [ruling(:disqualify)])
-  before.rulings.put(("city", 2), [ruling(:disqualify), ruling(:reinstate)])
+  before.rulings.put(("city", 1), Frozen.of([ruling(:disqualify)]))
+  before.rulings.put(("city", 2), Frozen.of([ruling(:disqualify), ruling(:reinstate)]))
   before.corrections.put(("city", 0), Correction {
     ..correction_of(before, 3, before.entrants.get(("city", 3))),
     before: di,
@@ -81,7 +81,7 @@ test "each table is changed by one role" {
   expect is_allowed(role, state => correct(edit state, 3, none)) == (role == :organizer)
   expect is_allowed(role, state => state.reads.put(("city", "A", "5k", now), ()))
     == (role == :station)
-  expect is_allowed(role, state => state.rulings.put(("city", 3), [ruling(:disqualify)]))
+  expect is_allowed(role, state => state.rulings.put(("city", 3), Frozen.of([ruling(:disqualify)])))
     == (role == :referee)
 }
 
@@ -93,7 +93,7 @@ test "nobody removes a read, or changes a course that has one" {
 }
 
 fn may_record(rulings: List<Ruling>) -> Bool {
-  is_allowed(:referee, state => state.rulings.put(("city", 1), rulings))
+  is_allowed(:referee, state => state.rulings.put(("city", 1), Frozen.of(rulings)))
 }
 
 test "not even a referee erases, rewords, backdates or misattributes a ruling" {
@@ -212,9 +212,9 @@ test "a renumbering moves a whole entry with all of its rulings, and excuses not
   expect not may_renumber(state => state.entrants.put(("city", 2), di))
   expect not may_renumber(state => state.entrants.remove(("city", 9)))
   expect not may_renumber(state => state.rulings.remove(("city", 9)))
-  expect not may_renumber(state => state.rulings.put(("city", 9), history[..1]))
-  expect not may_renumber(state => state.rulings.put(("city", 2), history))
-  expect not may_renumber(state => state.rulings.put(("town", 9), history))
+  expect not may_renumber(state => state.rulings.put(("city", 9), Frozen.of(history[..1])))
+  expect not may_renumber(state => state.rulings.put(("city", 2), Frozen.of(history)))
+  expect not may_renumber(state => state.rulings.put(("town", 9), Frozen.of(history)))
   expect not may_renumber(state => state.rulings.remove(("city", 1)))
 }
 
