@@ -30,6 +30,13 @@ If callers reach it by a domain name, list that in `HOSTS`.
     as rita $race/results      # place 1, in 0:42:05.500
     as rita $race/entrants/1/rulings --json '{"decision": "disqualify", "reason": "Took a bus"}'
 
+**Before a real race:**
+- **Give each running of a race its own id,** such as `city-2027`. An id that's used again keeps its
+  old reads, so a runner could be given the time that their chip ran last year.
+- **A stray crossing can win until a referee voids it.** A chip that's read at the finish just after
+  its start, or at the start again just before its finish, gets that short time with no warning. Look
+  over the leaders' reads before you publish the results.
+
 ## Routes
 | Route | Who | What it does |
 |-|-|-|
