@@ -72,7 +72,7 @@
   latter gets `ruled_on`, even if the runner has a time.
 - A list only gets `reason_needed` if nothing else refuses it, and a reason lifts no other refusal.
   The message names the first bib in the list that needs one.
-- A withdrawal's body is read as other bodies are, so one that isn't JSON or has another field gets 400.
+- A withdrawal's body gets 400 if it isn't JSON, or has a field other than `reason`.
 - Races, mats, waves and chips are named by 1 to 64 letters, digits, hyphens or underscores, and case
   matters. A bib is a number from 0 to 999,999,999. A name has up to 200 bytes, and a reason 2,000.
 - A path with a control character, or `.` or `..` as a name, gets 400 `odd_path` on any route. So does

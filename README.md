@@ -90,9 +90,9 @@ that has one. A mat with no read is missing, and one whose reads all fail that i
 
 **Corrections.** A *correction* is a change to an entered bib's name, chip or wave, a withdrawal, a
 renumbering, or adding a bib whose chip *has been read*. That means that this race has any read of
-the chip, whether or not it counts. A time comes from the chip's reads, so an organizer's correction can change who has a
-time. Rulings stay with the entry, whatever its name or bib becomes. Each correction is recorded for
-good, as in
+the chip, whether or not it counts. A time comes from the chip's reads, so an organizer's correction
+can change who has a time. Rulings stay with the entry, whatever its name or bib becomes. Each
+correction is recorded for good, as in
 
     {"bib": 1, "new_bib": null, "before": {"name": "Ann", "chip": "A", "wave": null},
      "after": {"name": "Ann", "chip": "B", "wave": null},
@@ -183,7 +183,8 @@ Corrections:
 - No route gives a bib a chip that has been read, or takes one from it, without adding a correction
   that has that bib, the organizer's name, the server's time and a reason.
 - If the runner's result showed a chip time just before, or they had had a ruling, the correction
-  has a reason. A list's or a withdrawal's corrections have the reason that was sent with it.
+  has a reason.
+- The corrections that a list or a withdrawal makes have the reason that was sent with it.
 
 New bibs:
 - An organizer can give any runner who isn't disqualified any bib that has no entry or ruling. That
@@ -225,8 +226,9 @@ share a chip, that no span ends before it begins, and the limits on names and si
   and disk faults.
 - That a referee can still rule, void and lift once uploads have filled the server's memory, and
   that corrections, withdrawals, renumberings and waves then get 507. The referee's reason can have
-  up to 900 bytes, with or without an `idempotency-key`, and that works on a full disk too. It's tested
-  for runners with up to 20 earlier rulings (see NOTES.md).
+  up to 900 bytes, with or without an `idempotency-key`, and the runner up to 20 earlier rulings (see
+  NOTES.md).
+- That a referee can also rule, void and lift with such a reason on a full disk.
 - That a renumbering gets 507 on a full disk, and leaves its reserve for referees.
 - That callers who act at once get the answers that they would if they took turns.
 
