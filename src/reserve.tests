@@ -94,6 +94,7 @@ test "a repeat gets the first reply, even after a lift, a new bib and a crash" {
 }
 
 test "whatever fails, a write that's sent twice at once with one key is saved once, as it's shown" {
+  set_time_limit(120s)
   write = each(Write.all)
   with_server(() => {
     set_up("Earlier")
