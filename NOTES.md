@@ -1,39 +1,29 @@
 # Notes
 
-## Open questions
-- **Does a new name change who wears a chip?** No, since a runner is only known by their entry. So
-  while a runner has no time or ruling, their name can change with no reason, even if their chip has
-  been read. That's still recorded, with who did it and when.
-- **Does the reserve for referees have to cover any history and any name?** It doesn't quite. On full
-  memory, a reason of 900 bytes may still get 507 if the runner has had over 20 rulings, or if the
-  referee's name has over 32 bytes. The library fixes how much one change may take.
+There are no open questions.
 
 ## What must always hold
-1. I get a time only if my reads that count show the start, every checkpoint and the finish in course
-   order. If they do, I get one, and if they don't, my result says what's missing, out of sequence
-   or outside my wave's window.
-2. My time runs from my own start crossing to my finish.
-3. Nobody slower is placed ahead of me, and nobody disqualified or without a time has a place.
-4. The same reads give the same results, in whatever order and however often they're uploaded.
-   A read that was acknowledged is never lost.
-5. Only a referee can disqualify or reinstate me, and the reason is always on record.
-6. No upload undoes a ruling.
-7. While I have a chip time, nobody can withdraw me.
-8. My name, chip and wave never change, and my entry never goes, without a lasting record of who did
-   it, when, and what it was before.
-9. If I had a time or a ruling then, the record also says why.
-10. My result comes from exactly the reads that count, in whatever order the reads, waves and voids
-    arrived. A voided read doesn't count. If I'm in a wave, nor does a read before its gun, or a
-    start read after it closes. Every span includes both its ends.
-11. Only a referee voids or lifts. No read of mine stops counting without a lasting record of who
-    did it and when, and why if I had a time.
-12. No wave, void, lift or new bib disqualifies or reinstates me.
-13. Under my new bib I have the same name, chip, wave and times, and I'm in the results exactly once.
-14. My bib never changes without a lasting record of both numbers, who changed it, when and why.
-15. A list that doesn't mention my wave never changes it.
-16. Once a chip has been read, who wears it never changes without a lasting record of who changed
-    that, when and why.
-17. A reason that's accepted with a correction is the one on its record.
+1. **Times.** I get a time exactly when my reads that count show the start, every checkpoint and the
+   finish in course order. It runs from my own start crossing to my finish. If I have none, my result
+   says what's missing, out of sequence or outside my wave's window.
+2. **Places.** Nobody slower is placed ahead of me, and nobody disqualified or without a time has a
+   place.
+3. **Reads.** A read that was acknowledged is never lost. My result comes from exactly the reads that
+   count, in whatever order the reads, waves and voids arrived, and however often a read was uploaded.
+   A voided read doesn't count. If I'm in a wave, nor does a read before its gun, or a start read after
+   it closes. Every span includes both its ends.
+4. **Voids.** Only a referee voids or lifts. No read of mine stops counting without a lasting record of
+   who did it and when, and why if I had a time.
+5. **Rulings.** Only a referee's ruling disqualifies or reinstates me, and its reason is always on
+   record. No upload, wave, void, lift or new bib does either.
+6. **Corrections.** My bib, name, chip and wave never change, my entry never goes, and a chip that has
+   been read never changes hands, without a lasting record of who did it, when, and what it was before.
+   A new bib's record has both numbers. The record has the reason that was accepted with the change,
+   and there has to be one if I had a time or a ruling, my bib changed, or a read chip changed hands.
+7. **Withdrawals.** While I have a chip time, nobody can withdraw me.
+8. **New bibs.** Under my new bib I have the same name, chip, wave and times, and I'm in the results
+   exactly once.
+9. **Waves.** A list that doesn't mention my wave never changes it.
 
 ## Other rules
 - A role has only its own rights: an organizer can't rule or upload, and a referee can't set up.
@@ -49,6 +39,8 @@
 - Waves aren't deleted. Sending a wave's times again records nothing, even with a reason.
 - A runner is only known by their entry. So giving their name and chip to another bib by a list, or
   withdrawing and entering them again, isn't a change of bib, and no correction has a `new_bib`.
+- A new name doesn't change who wears a chip. So while a runner has no time or ruling, their name can
+  change with no reason, even if their chip has been read.
 - A wave can be moved while a runner in it is disqualified, which may change the time that they show.
 - A void may name a chip that nobody wears, or repeat another void. If its mat is taken off the
   course before the first read, it stays listed.
@@ -67,7 +59,8 @@
   waves get 507. A withdrawal or a renumbering is a correction, and gets it from 74%. Results are
   still shown, and a ruling, a void or a lift is still saved, out of a reserve, if its reason has up
   to 900 bytes, with or without an `idempotency-key`. The same goes for a full disk, where a
-  withdrawal may still use the store's reserve for removals.
+  withdrawal may still use the store's reserve for removals. The reserve covers a runner with up to 20
+  earlier rulings, and a referee whose name has up to 32 bytes.
 - An entry can't be changed while it's disqualified, or withdrawn once it has had any ruling. The
   latter gets `ruled_on`, even if the runner has a time.
 - A list only gets `reason_needed` if nothing else refuses it, and a reason lifts no other refusal.
