@@ -1,12 +1,10 @@
 import server/scenarios { Reply, anonymous, kill, start, wait }
 import ./scenes {
-  city_race, enter, organizer, places, referee, refusal, renumber, result_for, rule_on, set_up_city,
-  station, upload, upload_run, with_server, withdraw,
+  city_race, correction_count, corrections, enter, null_wave, organizer, places, referee, refusal,
+  renumber, result_for, rule_on, set_up_city, station, upload, upload_run, with_server, withdraw,
 }
 
 with scenarios
-
-fn record(query: Str = "") -> Reply { referee().get("/races/city/corrections{query}") }
 
 test "a correction says who changed what, and when by the clock that dates rulings" {
   with_server(() => {
@@ -14,10 +12,10 @@ test "a correction says who changed what, and when by the clock that dates rulin
     wait(1h)
     earlier = rule_on(3, "disqualify", "Bus").text_at("at")
     _ = enter([(1, "Anne", "Z")])
-    _ = organizer().delete("/races/city/entrants/1")
+    _ = withdraw(1)
     later = rule_on(3, "reinstate", "Twin").text_at("at")
 
-    page = record()
+    page = corrections()
     (changed, withdrawn) = (page.text_at("corrections.0.at"), page.text_at("corrections.1.at"))
     expect [earlier, changed, withdrawn, later].is_sorted()
     expect page.body.replace(changed, "T").replace(withdrawn, "T")
@@ -34,11 +32,13 @@ test "corrections are paged as results are, in the order that they were sent" {
   with_server(() => {
     set_up_city()
     _ = enter([(3, "Cyd", "C"), (1, "Anne", "A"), (2, "Bob", "B")])
-    page = record("?offset=1&limit=1")
+    page = corrections("?offset=1&limit=1")
     expect page.int_at("total") == 3 and page.int_at("corrections.size") == 1
     expect page.int_at("corrections.0.bib") == 1
-    expect record("?offset=9&limit=10000").body == `{"total":3,"corrections":[]}`
-    for query in ["?offset=-1", "?limit=0", "?limit=10001"] { expect record(query).status() == 400 }
+    expect corrections("?offset=9&limit=10000").body == `{"total":3,"corrections":[]}`
+    for query in ["?offset=-1", "?limit=0", "?limit=10001"] {
+      expect corrections(query).status() == 400
+    }
   })
 }
 
@@ -49,7 +49,8 @@ test "a reason goes by the time that a bib has before the list, and not the one 
     _ = enter([(1, "Ann", "A")], wave: "late")
     upload_run("A", "08:00:00", "09:00:00")
     expect places() == "1:null 2:null 3:null"
-    expect enter([(1, "Ann", "A")], wave: none).status() == 200 and places() == "1:1 2:null 3:null"
+    expect enter([(1, "Ann", "A")], wave: null_wave).status() == 200
+      and places() == "1:1 2:null 3:null"
     expect enter([(1, "Ann", "A")], wave: "late").text_at("error") == "reason_needed"
     expect enter([(1, "Ann", "Z")]).text_at("error") == "reason_needed"
     expect enter([(1, "Anne", "A")]).text_at("error") == "reason_needed"
@@ -75,19 +76,16 @@ test "a chip has been read even if no read of it counts, but not if they're in a
     _ = upload([("DD", "5k", "08:20:00")])
     expect refusal(enter([(4, "Di", "DD")])) == "409 reason_needed"
     expect refusal(enter([(4, "Di", "DD"), (5, "Ed", "A")])) == "409 chip_taken"
-    expect enter([(4, "Di", "D")]).status() == 200 and total() == 0
+    expect enter([(4, "Di", "D")]).status() == 200 and correction_count() == 0
 
     _ = organizer().put("/races/cit", city_race)
-    di = `{"entrants":[{"bib":4,"name":"Di","chip":"DD"}]}`
-    expect organizer().post("/races/cit/entrants", di).status() == 200
+    expect enter([(4, "Di", "DD")], race: "cit").status() == 200
   })
 }
 
-fn total() -> Int { record().int_at("total") }
-
 // The correction at this offset, in a few words.
 fn summary(offset: Int) -> Text {
-  page = record("?offset={offset}&limit=1")
+  page = corrections("?offset={offset}&limit=1")
   expect page.int_at("corrections.size") == 1 and page.text_at("corrections.0.organizer") == "olga"
   holders = ["corrections.0.before", "corrections.0.after"].map(path => {
     if page.json_at(path) == "null" { return "nobody" }
@@ -109,33 +107,33 @@ test "no result is taken away without a trace" {
     expect refusal(withdraw(1)) == "409 has_time"
     expect result_for(1).int_at("place") == 1
       and result_for(1).text_at("chip_time") == "0:20:00.000"
-    expect record().body == `{"total":0,"corrections":[]}`
+    expect corrections().body == `{"total":0,"corrections":[]}`
 
     // A runner whose finish is uploaded late can be, and can then be entered again.
     expect withdraw(3, "Dropped out").status() == 204
-    expect total() == 1 and summary(0) == `3: Cy C to nobody, "Dropped out"`
+    expect correction_count() == 1 and summary(0) == `3: Cy C to nobody, "Dropped out"`
     _ = upload([("C", "finish", "09:19:00")])
     expect enter([(3, "Cy", "C")], reason: "He finished").status() == 200
     expect result_for(3).int_at("place") == 1
-    expect total() == 2 and summary(1) == `3: nobody to Cy C, "He finished"`
+    expect correction_count() == 2 and summary(1) == `3: nobody to Cy C, "He finished"`
 
     // A list that corrects a finisher with no reason is refused whole.
     unexplained = enter([(4, "Dinah", "D"), (1, "Ann", "Z")])
     expect refusal(unexplained) == "409 reason_needed"
     expect unexplained.text_at("message").starts_with("Bib 1 ")
     expect enter([(4, "Dinah", "D"), (1, "Ann", "Z")], reason: " ").status() == 400
-    expect result_for(4).text_at("name") == "Di" and total() == 2
+    expect result_for(4).text_at("name") == "Di" and correction_count() == 2
 
     // An entry isn't a correction if it's unchanged, or new with an unread chip.
     expect enter([(1, "Ann", "A"), (4, "Dinah", "D"), (5, "Ed", "E")]).int_at("field_size") == 5
-    expect total() == 3 and summary(2) == "4: Di D to Dinah D, null"
+    expect correction_count() == 3 and summary(2) == "4: Di D to Dinah D, null"
 
     // A list's reason is recorded with each of its corrections.
     expect enter([(2, "Bob", "A"), (1, "Ann", "B")], reason: "Chips were mixed up").status() == 200
     expect places() == "3:1 2:2 1:3 4:null 5:null"
     expect result_for(2).text_at("chip_time") == "0:20:00.000"
     expect result_for(1).text_at("chip_time") == "0:22:00.000"
-    expect record("?offset=2&limit=1").int_at("total") == 5
+    expect corrections("?offset=2&limit=1").int_at("total") == 5
     expect summary(3) == `2: Bob B to Bob A, "Chips were mixed up"`
     expect summary(4) == `1: Ann A to Ann B, "Chips were mixed up"`
 
@@ -147,25 +145,25 @@ test "no result is taken away without a trace" {
     expect refusal(withdraw(5)) == "409 ruled_on"
     expect refusal(enter([(5, "Flo", "F")])) == "409 reason_needed"
     expect enter([(5, "Flo", "F")], reason: "Bib was handed on").status() == 200
-    expect total() == 6 and summary(5) == `5: Ed E to Flo F, "Bib was handed on"`
+    expect correction_count() == 6 and summary(5) == `5: Ed E to Flo F, "Bib was handed on"`
     expect referee().get("/races/city/entrants/5/rulings").int_at("rulings.size") == 2
 
     // The other refusals come first.
-    expect refusal(enter([(1, "Ann", "A")])) == "409 chip_taken" and total() == 6
+    expect refusal(enter([(1, "Ann", "A")])) == "409 chip_taken" and correction_count() == 6
 
     // The record outlasts a crash, and any role can read it.
-    saved = record().body
+    saved = corrections().body
     kill()
     start([])
-    expect record().body == saved and station().get("/races/city/corrections").body == saved
-    expect anonymous().get("/races/city/corrections").status() == 401
-    expect refusal(referee().get("/races/nope/corrections")) == "404 unknown_race"
+    expect corrections().body == saved and corrections(client: station()).body == saved
+    expect corrections(client: anonymous()).status() == 401
+    expect refusal(corrections(race: "nope")) == "404 unknown_race"
   })
 }
 
 fn bibs_on_record() -> List<Text> {
-  page = record()
-  List.filled_by(total(), i => {
+  page = corrections()
+  List.filled_by(correction_count(), i => {
     page.json_at("corrections.{i}.bib") + " to " + page.json_at("corrections.{i}.new_bib")
   })
 }
@@ -204,11 +202,12 @@ test "a runner keeps their result under a new bib, and both numbers stay on reco
     expect bibs_on_record() == ["3 to 30", "1 to 10"]
     expect summary(1) == `1: Ann A to Ann A, "Wore a spare"`
     for side in ["before", "after"] {
-      expect record().json_at("corrections.1.{side}") == `{"name":"Ann","chip":"A","wave":"red"}`
+      expect corrections().json_at("corrections.1.{side}")
+        == `{"name":"Ann","chip":"A","wave":"red"}`
     }
 
     // Whoever gets the old bib starts afresh.
-    expect enter([(1, "Di", "D")]).int_at("field_size") == 4 and total() == 2
+    expect enter([(1, "Di", "D")]).int_at("field_size") == 4 and correction_count() == 2
     expect result_for(1).text_at("status") == "no_time"
     expect result_for(1).json_at("problems")
       == `[{"kind":"missing","mat":"start"},{"kind":"missing","mat":"finish"}]`
@@ -242,15 +241,14 @@ fn set_up_red_wave() {
 }
 
 fn waves_on_record(offset: Int) -> List<Text> {
-  ["before", "after"].map(side => record().json_at("corrections.{offset}.{side}.wave"))
+  ["before", "after"].map(side => corrections().json_at("corrections.{offset}.{side}.wave"))
 }
 
 // Only a wave that's null takes a runner out of theirs.
 fn fix_name_and_leave_wave() {
   for _ in 0..2 {
-    anne = `{"entrants":[{"bib":1,"name":"Anne","chip":"A"}]}`
-    expect organizer().post("/races/city/entrants", anne).status() == 200
-    expect total() == 1 and waves_on_record(0) == [`"red"`, `"red"`]
+    expect enter([(1, "Anne", "A")]).status() == 200
+    expect correction_count() == 1 and waves_on_record(0) == [`"red"`, `"red"`]
   }
 
   expect result_for(1).text_at("status") == "no_time"
@@ -259,9 +257,8 @@ fn fix_name_and_leave_wave() {
   _ = upload([("A", "start", "09:01:00"), ("A", "finish", "09:41:00")])
   expect result_for(1).int_at("place") == 1 and result_for(1).text_at("chip_time") == "0:40:00.000"
 
-  bob = `{"entrants":[{"bib":2,"name":"Bob","chip":"B","wave":null}]}`
-  expect organizer().post("/races/city/entrants", bob).status() == 200
-  expect result_for(2).json_at("wave") == "null" and total() == 2
+  expect enter([(2, "Bob", "B")], wave: null_wave).status() == 200
+  expect result_for(2).json_at("wave") == "null" and correction_count() == 2
 }
 
 // Giving out a chip that has been read needs a reason, as does taking one back.
@@ -275,8 +272,10 @@ fn hand_out_read_chips() {
 
   expect enter(late, reason: "Entered on the day").int_at("field_size") == 6
   expect result_for(5).int_at("place") == 1 and result_for(5).text_at("chip_time") == "0:25:00.000"
-  expect total() == 3
-  expect record().json_at("corrections.2").replace(record().text_at("corrections.2.at"), "T")
+  expect correction_count() == 3
+  expect corrections()
+      .json_at("corrections.2")
+      .replace(corrections().text_at("corrections.2.at"), "T")
     == `{"bib":5,"new_bib":null,"before":null,"after":{"name":"Ed","chip":"CAR","wave":null},`
       + `"organizer":"olga","at":"T","reason":"Entered on the day"}`
 
@@ -307,7 +306,7 @@ test "a name fix keeps its wave, and a chip that has been read only changes hand
     kill()
     start([])
     expect places() == "5:1 1:2 2:null"
-    expect List.filled_by(total(), i => summary(i)) == [
+    expect List.filled_by(correction_count(), i => summary(i)) == [
       "1: Ann A to Anne A, null",
       "2: Bob B to Bob B, null",
       `5: nobody to Ed CAR, "Entered on the day"`,

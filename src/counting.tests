@@ -1,7 +1,7 @@
 import server/scenarios { kill, start }
 import ./scenes {
-  add_void, city_race, enter, lift_void, organizer, places, referee, refusal, result_for, rule_on,
-  set_wave, station, upload, with_server,
+  add_void, city_race, corrections, enter, lift_void, organizer, places, referee, refusal,
+  result_for, rule_on, set_wave, station, upload, with_server,
 }
 
 with scenarios
@@ -67,8 +67,8 @@ test "waves and voids decide which reads count" {
     expect refusal(enter([(3, "Cy", "C")], wave: "red")) == "409 reason_needed"
     expect enter([(3, "Cy", "C")], reason: "Entered in red", wave: "red").status() == 200
     expect summary(3) == "no_time red null null" and problems(3) == "[{outside_window}]"
-    expect shown("corrections").text_at("corrections.0.before.wave") == "blue"
-    expect shown("corrections").text_at("corrections.0.after.wave") == "red"
+    expect corrections().text_at("corrections.0.before.wave") == "blue"
+    expect corrections().text_at("corrections.0.after.wave") == "red"
     expect enter([(3, "Cy", "C")], wave: "blue").status() == 200 and places() == "3:1 1:2 2:3 4:4"
     fair_results = shown("results").body
 

@@ -1,7 +1,8 @@
 import tasks
 import server/scenarios
 import ./scenes {
-  city_race, organizer, referee, refusal, set_up_city, set_wave, station, with_server,
+  city_race, correction_count, corrections, null_wave, organizer, places, referee, refusal,
+  result_for, rule_on, set_up_city, set_wave, station, upload, upload_run, with_server,
 }
 
 with scenarios
@@ -40,14 +41,14 @@ test "when two requests give out one chip, only one succeeds" {
 test "a chip can be used again in another race, or once its runner is withdrawn" {
   with_server(() => {
     set_up_city()
-    di = `{"entrants":[{"bib":4,"name":"Di","chip":"A"}]}`
-    expect organizer().post("/races/park/entrants", di).text_at("error") == "unknown_race"
+    di: List<(Int, Str, Str)> = [(4, "Di", "A")]
+    expect scenes.enter(di, race: "park").text_at("error") == "unknown_race"
     expect organizer().put("/races/park", city_race).status() == 201
-    expect organizer().post("/races/park/entrants", di).int_at("field_size") == 1
+    expect scenes.enter(di, race: "park").int_at("field_size") == 1
 
-    expect organizer().delete("/races/city/entrants/1").status() == 204
-    expect organizer().delete("/races/city/entrants/1").status() == 404
-    expect organizer().post("/races/city/entrants", di).int_at("field_size") == 3
+    expect scenes.withdraw(1).status() == 204
+    expect scenes.withdraw(1).status() == 404
+    expect scenes.enter(di).int_at("field_size") == 3
   })
 }
 
@@ -56,7 +57,7 @@ test "only an organizer enters or withdraws a runner" {
     set_up_city()
     for client in [referee(), station()] {
       expect scenes.enter([(1, "Ann", "Z")], client).status() == 403
-      expect client.delete("/races/city/entrants/1").status() == 403
+      expect scenes.withdraw(1, client: client).status() == 403
     }
 
     expect chip_of(1) == "A"
@@ -66,19 +67,19 @@ test "only an organizer enters or withdraws a runner" {
 test "the winner can't be withdrawn" {
   with_server(() => {
     set_up_city()
-    scenes.upload_run("A", "08:00:00", "09:00:00")
-    scenes.upload_run("B", "08:00:00", "09:10:00")
-    reply = organizer().delete("/races/city/entrants/1")
+    upload_run("A", "08:00:00", "09:00:00")
+    upload_run("B", "08:00:00", "09:10:00")
+    reply = scenes.withdraw(1)
     expect reply.status() == 409 and reply.text_at("error") == "has_time"
-    expect scenes.places() == "1:1 2:2 3:null"
+    expect places() == "1:1 2:2 3:null"
   })
 }
 
 test "a runner whose reads give no time can be withdrawn" {
   with_server(() => {
     set_up_city()
-    _ = scenes.upload([("A", "start", "08:00:00"), ("A", "finish", "09:00:00")])
-    scenes.upload_run("B", "08:00:00", "08:40:00")  // The finish ties with the last checkpoint.
+    _ = upload([("A", "start", "08:00:00"), ("A", "finish", "09:00:00")])
+    upload_run("B", "08:00:00", "08:40:00")  // The finish ties with the last checkpoint.
     for bib in [1, 2] {
       expect refusal(scenes.withdraw(bib)) == "409 reason_needed"
       expect scenes.withdraw(bib, "Cut the course").status() == 204
@@ -94,10 +95,10 @@ test "a withdrawal has no reason if it has no body, an empty object or a null on
   body = each("", `{}`, `{"reason":null}`)
   with_server(() => {
     set_up_city()
-    _ = scenes.upload([("A", "start", "08:00:00")])
+    _ = upload([("A", "start", "08:00:00")])
     expect refusal(withdraw_with(1, body)) == "409 reason_needed"
     expect withdraw_with(2, body).status() == 204
-    expect referee().get("/races/city/corrections").json_at("corrections.0.reason") == "null"
+    expect corrections().json_at("corrections.0.reason") == "null"
   })
 }
 
@@ -111,8 +112,8 @@ test "a withdrawal is refused if its body can't be recorded, and a reason lifts 
     expect scenes.withdraw(1, "r".repeat(2001)).status() == 400
     expect scenes.withdraw(1, "r".repeat(2000)).status() == 204
 
-    scenes.upload_run("B", "08:00:00", "09:00:00")
-    for decision in ["disqualify", "reinstate"] { _ = scenes.rule_on(2, decision, "Report") }
+    upload_run("B", "08:00:00", "09:00:00")
+    for decision in ["disqualify", "reinstate"] { _ = rule_on(2, decision, "Report") }
     for reply in [scenes.withdraw(2), scenes.withdraw(2, "Fell ill")] {
       expect refusal(reply) == "409 ruled_on"
     }
@@ -123,18 +124,17 @@ test "joining or leaving a wave is a correction" {
   with_server(() => {
     set_up_city()
     _ = set_wave("red", "08:00:00", "08:05:00")
-    scenes.upload_run("A", "08:00:00", "09:00:00")
+    upload_run("A", "08:00:00", "09:00:00")
     expect refusal(scenes.enter([(1, "Ann", "A")], wave: "red")) == "409 reason_needed"
     expect scenes.enter([(1, "Ann", "A")], reason: "Seeded", wave: "red").status() == 200
     expect referee().get("/races/city/entrants/1").text_at("wave") == "red"
-    expect scenes.result_for(1).text_at("wave") == "red"
+    expect result_for(1).text_at("wave") == "red"
 
     expect scenes.enter([(1, "Ann", "A")], wave: "red").status() == 200
-    expect refusal(scenes.enter([(1, "Ann", "A")])) == "409 reason_needed"
-    no_wave = `{"entrants":[{"bib":1,"name":"Ann","chip":"A","wave":null}],"reason":"Unseeded"}`
-    expect organizer().post("/races/city/entrants", no_wave).status() == 200
+    expect refusal(scenes.enter([(1, "Ann", "A")], wave: null_wave)) == "409 reason_needed"
+    expect scenes.enter([(1, "Ann", "A")], reason: "Unseeded", wave: null_wave).status() == 200
 
-    record = referee().get("/races/city/corrections")
+    record = corrections()
     waves = ["0.before", "0.after", "1.before", "1.after"].map(
       side => record.json_at("corrections.{side}.wave")
     )
@@ -145,7 +145,7 @@ test "joining or leaving a wave is a correction" {
 test "an unknown wave is refused before any conflict, wherever it is in the list" {
   with_server(() => {
     set_up_city()
-    _ = scenes.rule_on(1, "disqualify", "Bus")
+    _ = rule_on(1, "disqualify", "Bus")
     list = `{"entrants":[{"bib":1,"name":"Ann","chip":"B"},`
       + `{"bib":4,"name":"Di","chip":"D","wave":"red"}]}`
     expect refusal(organizer().post("/races/city/entrants", list)) == "422 unknown_wave"
@@ -155,11 +155,11 @@ test "an unknown wave is refused before any conflict, wherever it is in the list
 test "a finisher has the same result under a new bib" {
   with_server(() => {
     set_up_city()
-    scenes.upload_run("A", "08:00:00", "09:00:00")
-    before = scenes.result_for(1).body
+    upload_run("A", "08:00:00", "09:00:00")
+    before = result_for(1).body
     expect scenes.renumber(1, 10).body == `{"bib":10,"name":"Ann","chip":"A","wave":null}`
-    expect scenes.result_for(10).body == before.replace(`"bib":1,`, `"bib":10,`)
-    expect scenes.places() == "10:1 2:null 3:null"
+    expect result_for(10).body == before.replace(`"bib":1,`, `"bib":10,`)
+    expect places() == "10:1 2:null 3:null"
     expect refusal(scenes.enter([(1, "Di", "A")])) == "409 chip_taken"
   })
 }
@@ -178,7 +178,7 @@ test "a renumbering needs both fields, and then a race, a runner and a free bib"
     expect refusal(elsewhere) == "404 unknown_race"
     expect refusal(scenes.renumber(9, 2)) == "404 unknown_bib"
     expect refusal(scenes.renumber(1, 2)) == "409 bib_taken"
-    expect chip_of(1) == "A" and referee().get("/races/city/corrections").int_at("total") == 0
+    expect chip_of(1) == "A" and correction_count() == 0
   })
 }
 
@@ -201,15 +201,15 @@ fn rulings_on(bib: Int) -> Text { referee().get("/races/city/entrants/{bib}/ruli
 test "a disqualified runner keeps their bib, and a reinstated one takes their rulings along" {
   with_server(() => {
     set_up_city()
-    _ = scenes.rule_on(1, "disqualify", "Bus")
+    _ = rule_on(1, "disqualify", "Bus")
     expect refusal(scenes.renumber(1, 10)) == "409 disqualified"
     for taken in [1, 2] { expect refusal(scenes.renumber(1, taken)) == "409 bib_taken" }
 
-    _ = scenes.rule_on(1, "reinstate", "Twin")
+    _ = rule_on(1, "reinstate", "Twin")
     history = rulings_on(1)
     expect scenes.renumber(1, 10).status() == 200
-    expect rulings_on(10) == history and scenes.result_for(10).text_at("ruling.reason") == "Twin"
-    expect refusal(organizer().delete("/races/city/entrants/10")) == "409 ruled_on"
+    expect rulings_on(10) == history and result_for(10).text_at("ruling.reason") == "Twin"
+    expect refusal(scenes.withdraw(10)) == "409 ruled_on"
 
     expect scenes.enter([(1, "Di", "D")]).status() == 200
     expect rulings_on(1) == `{"rulings":[]}`
@@ -220,7 +220,7 @@ test "on a full disk, a renumbering is refused as other corrections are" {
   with_server(() => {
     set_up_city()
     if each(false, true) {
-      for decision in ["disqualify", "reinstate"] { _ = scenes.rule_on(1, decision, "Report") }
+      for decision in ["disqualify", "reinstate"] { _ = rule_on(1, decision, "Report") }
     }
 
     scenarios.set_disk_fault(:full)
@@ -228,7 +228,7 @@ test "on a full disk, a renumbering is refused as other corrections are" {
     expect scenes.enter([(1, "Anne", "A")], reason: "Misspelled").status() == 507
     expect scenes.renumber(1, 10).status() == 507
     scenarios.set_disk_fault(:ok)
-    expect chip_of(1) == "A" and referee().get("/races/city/corrections").int_at("total") == 0
+    expect chip_of(1) == "A" and correction_count() == 0
   })
 }
 
@@ -239,12 +239,12 @@ test "a renumbering doesn't use the disk's reserve" {
     set_up_city()
     if each(false, true) {
       reason = "r".repeat(each(1, 2000))
-      for decision in ["disqualify", "reinstate"] { _ = scenes.rule_on(1, decision, reason) }
+      for decision in ["disqualify", "reinstate"] { _ = rule_on(1, decision, reason) }
     }
 
     scenarios.main_host().edit_disk(disk => { disk.free_bytes = 0 })
     for _ in 0..2 { expect scenes.renumber(1, 10, "Lost").status() == 507 }
-    expect chip_of(1) == "A" and referee().get("/races/city/corrections").int_at("total") == 0
-    expect scenes.rule_on(2, "disqualify", "Bus").status() == 201
+    expect chip_of(1) == "A" and correction_count() == 0
+    expect rule_on(2, "disqualify", "Bus").status() == 201
   })
 }

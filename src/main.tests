@@ -7,8 +7,8 @@ import server/request_search
 import server/scenarios { anonymous, Reply }
 import ./model
 import ./scenes {
-  organizer, places, referee, result_for, rule_on, set_up_city, signed_in, station, upload,
-  upload_run, with_server,
+  correction_count, organizer, places, referee, result_for, rule_on, set_up_city, signed_in,
+  station, upload, upload_run, with_server, withdraw,
 }
 
 with scenarios
@@ -143,11 +143,7 @@ test "whatever fails, an entry changes just if its correction is kept, as an ack
   with_server(() => {
     set_up_city()
     replies = simulate(() => tasks.map_index(2, i => {
-      if i == 0 {
-        scenes.enter([(1, "Anne", "A")])
-      } else {
-        organizer().delete("/races/city/entrants/2")
-      }
+      if i == 0 { scenes.enter([(1, "Anne", "A")]) } else { withdraw(2) }
     }))
 
     is_renamed = result_for(1).text_at("name") == "Anne"
@@ -155,7 +151,7 @@ test "whatever fails, an entry changes just if its correction is kept, as an ack
     expect is_renamed or replies[0].end is not :status(200)
     expect is_withdrawn or replies[1].end is not :status(204)
 
-    record = referee().get("/races/city/corrections")
+    record = scenes.corrections()
     expect record.contains(`"Ann"`) == is_renamed and record.contains(`"Bo"`) == is_withdrawn
   })
 }
@@ -167,7 +163,7 @@ test "whatever fails, a runner has one bib, with their time, their rulings and a
     for decision in ["disqualify", "reinstate"] { _ = rule_on(1, decision, "Report") }
     reply = simulate(() => scenes.renumber(1, 10))
 
-    is_recorded = referee().get("/races/city/corrections").int_at("total") == 1
+    is_recorded = correction_count() == 1
     expect is_recorded or reply.end is not :status(200)
     bib = if is_recorded { 10 } else { 1 }
     expect places() == "{bib}:1 2:null 3:null"
@@ -219,7 +215,7 @@ fn set_up_customer(name: Str) -> Customer {
   _ = referee().post("{race}/voids/1/lift", `{"reason":"Sent twice"}`)
   _ = referee().get("{race}/chips/A/reads")
   _ = organizer().post("{race}/entrants/2/renumber", `{"bib":3,"reason":"Lost"}`)
-  _ = organizer().delete("{race}/entrants/3")
+  _ = withdraw(3, race: name)
   voids = "/races/:race/voids /races/:race/voids/:id/lift"
   Customer {
     people: [organizer(), referee(), station()],

@@ -1,7 +1,9 @@
 // Each limit in NOTES.md on what a caller sends, tried at the limit and just past it.
 import json
 import server/scenarios
-import ./scenes { city_race, enter, organizer, referee, rule_on, set_up_city, upload, with_server }
+import ./scenes {
+  city_race, enter, organizer, referee, rule_on, set_up_city, upload, with_server, withdraw,
+}
 
 with scenarios
 
@@ -76,8 +78,7 @@ fn round_trip(wording: Wording, text: Str) -> Text? {
     :reason => (rule_on(1, "disqualify", text), "/races/city/results/1", "ruling.reason")
     :list_reason =>
       (enter([(1, "Anne", "A")], reason: text), "/races/city/corrections", "corrections.0.reason")
-    :withdrawal_reason =>
-      (scenes.withdraw(1, text), "/races/city/corrections", "corrections.0.reason")
+    :withdrawal_reason => (withdraw(1, text), "/races/city/corrections", "corrections.0.reason")
     :new_bib_reason =>
       (scenes.renumber(1, 10, text), "/races/city/corrections", "corrections.0.reason")
   }

@@ -155,9 +155,7 @@ fn request(name: Str, action: Action) -> Reply {
       "/races/{name}/entrants",
       json.object().put("entrants", entries).put("reason", reason).finish(),
     )
-    :withdraw(bib, none) => organizer().delete("/races/{name}/entrants/{bib}")
-    :withdraw(bib, some(reason)) => organizer()
-      .call("DELETE", "/races/{name}/entrants/{bib}", json.object().put("reason", reason).finish())
+    :withdraw(bib, reason) => scenes.withdraw(bib, reason, race: name)
     :renumber(bib, new_bib, reason) => organizer().post(
       "/races/{name}/entrants/{bib}/renumber",
       json.object().put("bib", new_bib).put("reason", reason).finish(),
@@ -180,7 +178,7 @@ fn results(name: Str, query: Str = "") -> Page {
 data Corrections is Json { total: Int, corrections: List<Correction> }
 
 fn corrections(name: Str) -> List<Correction> {
-  page = json.decode<Corrections>(referee().get("/races/{name}/corrections").body)
+  page = json.decode<Corrections>(scenes.corrections(race: name).body)
   expect page.total == page.corrections.size
   page.corrections
 }

@@ -2,7 +2,7 @@
 import json
 import tasks
 import server/scenarios { Reply, TestClient, kill, start, wait }
-import ./scenes { city_race, organizer, referee, with_server }
+import ./scenes { city_race, enter, organizer, referee, with_server }
 
 with scenarios
 
@@ -31,7 +31,7 @@ fn on_record() -> Text {
 // Bib 1 has had two rulings, and the race has a void, all with this reason.
 fn set_up(reason: Str) {
   _ = organizer().put(race, city_race.replace("5k", longest))
-  _ = organizer().post("{race}/entrants", `{"entrants":[{"bib":1,"name":"Ann","chip":"A"}]}`)
+  _ = enter([(1, "Ann", "A")], race: longest)
   for decision in ["disqualify", "reinstate"] { _ = send(:ruling, reason, referee(), decision) }
   expect send(:void, reason, referee()).status() == 201
 }
@@ -71,14 +71,14 @@ test "on a full disk, any reason of up to 900 bytes is saved, and its repeat get
 test "a repeat gets the first reply, even after a lift, a new bib and a crash" {
   with_server(() => {
     _ = organizer().put(race, city_race.replace("5k", longest))
-    _ = organizer().post("{race}/entrants", `{"entrants":[{"bib":1,"name":"Ann","chip":"A"}]}`)
+    _ = enter([(1, "Ann", "A")], race: longest)
     firsts = Write.all.map(write => send(write, "Report", with_key(write.name)))
     expect firsts.map(reply => reply.status()) == [201, 201, 200]
 
     wait(1h)
     _ = send(:ruling, "Twin", referee(), "reinstate")
     _ = organizer().post("{race}/entrants/1/renumber", `{"bib":2,"reason":"Lost"}`)
-    _ = organizer().post("{race}/entrants", `{"entrants":[{"bib":1,"name":"Bo","chip":"B"}]}`)
+    _ = enter([(1, "Bo", "B")], race: longest)
     saved = on_record()
     kill()
     start([])

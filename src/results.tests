@@ -1,6 +1,7 @@
 import server/scenarios
 import ./scenes {
   enter, places, referee, result_for, set_up_city, set_wave, upload, upload_run, with_server,
+  withdraw,
 }
 
 expect clock_text(1h + 2m + 3s + 50ms) == "1:02:03.050"
@@ -59,8 +60,7 @@ test "a chip's reads in one race don't count in another" with scenarios {
     set_up_city()
     upload_run("A", "08:00:00", "09:00:00")
     _ = scenes.organizer().put("/races/cit", scenes.city_race)
-    _ = scenes.organizer()
-      .post("/races/cit/entrants", `{"entrants":[{"bib":1,"name":"Ann","chip":"A"}]}`)
+    _ = enter([(1, "Ann", "A")], race: "cit")
     page = referee().get("/races/cit/results")
     expect page.int_at("field_size") == 1 and page.int_at("results.0.problems.size") == 4
   })
@@ -92,7 +92,7 @@ test "a start counts from the gun until the wave closes, including both" with sc
   with_ann_in_wave(() => {
     upload_run("A", started, "09:00:00")
     shown = ["gun_time", "gun_time_ms", "problems"].map(field => result_for(1).json_at(field))
-    withdrawal = scenes.withdraw(1, "Missed her wave")
+    withdrawal = withdraw(1, "Missed her wave")
     if counts {
       expect shown.join(" ") == `"1:00:00.000" 3600000 []` and withdrawal.status() == 409
     } else {

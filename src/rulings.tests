@@ -2,7 +2,7 @@ import tasks
 import server/scenarios { kill, start }
 import ./scenes {
   enter, organizer, places, referee, result_for, rule_on, set_up_city, signed_in, station, upload,
-  upload_run, with_server,
+  upload_run, with_server, withdraw,
 }
 
 with scenarios
@@ -100,7 +100,7 @@ test "when two referees disqualify a runner at once, one ruling is recorded" {
 test "an organizer can't get round a ruling by changing the entry" {
   with_two_finishers(() => {
     _ = rule_on(1, "disqualify", "Took a bus")
-    expect organizer().delete("/races/city/entrants/1").text_at("error") == "ruled_on"
+    expect withdraw(1).text_at("error") == "ruled_on"
     expect enter([(1, "Ann", "Z"), (4, "Ann", "A")]).text_at("error") == "disqualified"
     expect enter([(1, "Someone else", "A")]).text_at("error") == "disqualified"
     expect enter([(4, "Ann", "A")]).text_at("error") == "chip_taken"
@@ -109,6 +109,6 @@ test "an organizer can't get round a ruling by changing the entry" {
     _ = rule_on(1, "reinstate", "That was her twin")
     expect enter([(1, "Anne", "A")]).text_at("error") == "reason_needed"
     expect enter([(1, "Anne", "A")], reason: "Misspelled").status() == 200
-    expect organizer().delete("/races/city/entrants/1").text_at("error") == "ruled_on"
+    expect withdraw(1).text_at("error") == "ruled_on"
   })
 }

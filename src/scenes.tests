@@ -28,28 +28,36 @@ pub fn set_up_city() {
   expect enter([(1, "Ann", "A"), (2, "Bo", "B"), (3, "Cy", "C")]).status() == 200
 }
 
+// The `wave` that takes a runner out of theirs.
+pub const null_wave: Text?? = some(none)
+
+// Each entry is a bib, a name and a chip. Unless there's a `wave`, they leave that field out.
 pub fn enter(
   entries: [(Int, Str, Str)],
   client: TestClient = organizer(),
   reason: Str? = none,
-  wave: Text? = none,
+  wave: Text?? = none,
+  race: Str = "city",
 ) -> Reply {
-  items = entries.map(
-    ((bib, name, chip)) => json.object()
-      .put("bib", bib)
-      .put("name", name)
-      .put("chip", chip)
-      .put("wave", wave)
-      .finish()
-  )
+  items = entries.map(((bib, name, chip)) => {
+    entry = json.object().put("bib", bib).put("name", name).put("chip", chip)
+    if wave is some(sent) { entry.put("wave", sent).finish() } else { entry.finish() }
+  })
+
   rest = if reason is some(text) { `,"reason":` + json.quote(text) } else { "" }
-  client.post("/races/city/entrants", `{"entrants":[` + items.join(",") + "]" + rest + "}")
+  client.post("/races/{race}/entrants", `{"entrants":[` + items.join(",") + "]" + rest + "}")
 }
 
 // With no reason, the request has no body.
-pub fn withdraw(bib: Int, reason: Str? = none) -> Reply {
-  body = if reason is some(text) { json.object().put("reason", text).finish() } else { "" }
-  organizer().call("DELETE", "/races/city/entrants/{bib}", body)
+pub fn withdraw(
+  bib: Int,
+  reason: Str? = none,
+  client: TestClient = organizer(),
+  race: Str = "city",
+) -> Reply {
+  path = "/races/{race}/entrants/{bib}"
+  text = reason else return client.delete(path)
+  client.call("DELETE", path, json.object().put("reason", text).finish())
 }
 
 pub fn renumber(
@@ -61,6 +69,12 @@ pub fn renumber(
   body = json.object().put("bib", new_bib).put("reason", reason).finish()
   client.post("/races/city/entrants/{bib}/renumber", body)
 }
+
+pub fn corrections(query: Str = "", client: TestClient = referee(), race: Str = "city") -> Reply {
+  client.get("/races/{race}/corrections{query}")
+}
+
+pub fn correction_count() -> Int { corrections().int_at("total") }
 
 // Each read is a chip, a mat and a time of day on race day.
 pub fn upload(reads: [(Str, Str, Str)], client: TestClient = station()) -> Reply {

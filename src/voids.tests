@@ -2,7 +2,7 @@ import tasks
 import server/scenarios { Reply }
 import ./scenes {
   add_void, enter, lift_void, organizer, refusal, result_for, set_up_city, set_wave, signed_in,
-  station, upload_run, with_server,
+  station, upload_run, with_server, withdraw,
 }
 
 with scenarios
@@ -96,11 +96,11 @@ test "while a runner's time is voided, they can be renamed with no reason, or wi
     for chip in ["A", "B"] { upload_run(chip, "08:00:00", "09:00:00") }
     _ = add_void("5k", "08:20:00", "08:20:00")
     expect enter([(1, "Anne", "A")]).status() == 200
-    expect refusal(scenes.withdraw(2)) == "409 reason_needed"
-    expect scenes.withdraw(2, "Fell ill").status() == 204
+    expect refusal(withdraw(2)) == "409 reason_needed"
+    expect withdraw(2, "Fell ill").status() == 204
 
     _ = lift_void(1)
     expect refusal(enter([(1, "Ann", "A")])) == "409 reason_needed"
-    expect refusal(organizer().delete("/races/city/entrants/1")) == "409 has_time"
+    expect refusal(withdraw(1)) == "409 has_time"
   })
 }

@@ -1,7 +1,5 @@
 import server/scenarios { Reply }
-import ./scenes {
-  city_race, organizer, referee, refusal, set_up_city, set_wave, station, upload, with_server,
-}
+import ./scenes { organizer, referee, refusal, set_up_city, set_wave, station, upload, with_server }
 
 with scenarios
 
