@@ -28,6 +28,12 @@ pub fn set_up_city() {
   expect enter([(1, "Ann", "A"), (2, "Bo", "B"), (3, "Cy", "C")]).status() == 200
 }
 
+// Sets up "city" with these checkpoints, and with nobody entered.
+pub fn set_up_course(checkpoints: [Text]) {
+  race = city_race.replace(`["5k","10k"]`, json.encode(checkpoints))
+  expect organizer().put("/races/city", race).status() == 201
+}
+
 // The `wave` that takes a runner out of theirs.
 pub const null_wave: Text?? = some(none)
 
@@ -100,6 +106,8 @@ pub fn upload_run(chip: Str, started: Str, finished: Str) {
 }
 
 pub fn result_for(bib: Int) -> Reply { referee().get("/races/city/results/{bib}") }
+
+pub fn problems(bib: Int) -> Text { result_for(bib).json_at("problems") }
 
 // The results in their order, each written as bib:place.
 pub fn places(query: Str = "") -> Text {
