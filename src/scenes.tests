@@ -34,6 +34,8 @@ pub fn set_up_course(checkpoints: [Text]) {
   expect organizer().put("/races/city", race).status() == 201
 }
 
+pub fn chip_of(bib: Int) -> Text { referee().get("/races/city/entrants/{bib}").text_at("chip") }
+
 // The `wave` that takes a runner out of theirs.
 pub const null_wave: Text?? = some(none)
 
