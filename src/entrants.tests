@@ -1,8 +1,9 @@
 import tasks
 import server/scenarios
 import ./scenes {
-  chip_of, city_race, corrections, null_wave, organizer, referee, refusal, result_for, rule_on,
-  set_up_city, set_wave, station, upload_run, with_server,
+  chip_of, city_race, corrections, corrections_in_brief, null_wave, organizer, problems, referee,
+  refusal, result_for, rule_on, set_up_city, set_up_course, set_wave, station, upload, upload_run,
+  with_server,
 }
 
 with scenarios
@@ -81,6 +82,45 @@ test "joining or leaving a wave is a correction" {
       side => record.json_at("corrections.{side}.wave")
     )
     expect record.int_at("total") == 2 and waves.join(" ") == `null "red" "red" null`
+  })
+}
+
+// Ann and Bob are in the wave "red". Ann has warmed up over both mats.
+fn with_red_wave(scene: fn()) {
+  with_server(() => {
+    set_up_course([])
+    _ = set_wave("red", "09:00:00", "09:05:00")
+    _ = scenes.enter([(1, "Ann", "A"), (2, "Bob", "B")], wave: "red")
+    _ = upload([("A", "start", "08:00:00"), ("A", "finish", "08:05:00")])
+    scene()
+  })
+}
+
+test "an entry that leaves out its wave keeps it, so a warm-up still doesn't count" {
+  with_red_wave(() => {
+    for _ in 0..2 {
+      expect scenes.enter([(1, "Anne", "A")]).status() == 200
+      expect corrections_in_brief() == ["1: Ann A to Anne A, null"]
+    }
+
+    for side in ["before", "after"] {
+      expect corrections().text_at("corrections.0.{side}.wave") == "red"
+    }
+
+    expect result_for(1).text_at("status") == "no_time"
+    expect problems(1)
+      == `[{"kind":"outside_window","mat":"start"},{"kind":"missing","mat":"finish"}]`
+    _ = upload([("A", "start", "09:01:00"), ("A", "finish", "09:41:00")])
+    expect result_for(1).int_at("place") == 1
+    expect result_for(1).text_at("chip_time") == "0:40:00.000"
+  })
+}
+
+test "a null wave takes a runner out of theirs" {
+  with_red_wave(() => {
+    expect scenes.enter([(2, "Bob", "B")], wave: null_wave).status() == 200
+    expect result_for(2).json_at("wave") == "null"
+    expect corrections_in_brief() == ["2: Bob B to Bob B, null"]
   })
 }
 

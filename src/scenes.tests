@@ -36,6 +36,18 @@ pub fn set_up_course(checkpoints: [Text]) {
 
 pub fn chip_of(bib: Int) -> Text { referee().get("/races/city/entrants/{bib}").text_at("chip") }
 
+// On a course with no checkpoints, Ann, Bob, Cy and Di are bibs 1 to 4, wearing chips A to D. Ann
+// has finished in 20 minutes and Bob in 22. Cy has only started, and Di's chip hasn't been read.
+pub fn with_race_under_way(scene: fn()) {
+  with_server(() => {
+    set_up_course([])
+    _ = enter([(1, "Ann", "A"), (2, "Bob", "B"), (3, "Cy", "C"), (4, "Di", "D")])
+    for chip in ["A", "B", "C"] { _ = upload([(chip, "start", "09:00:00")]) }
+    _ = upload([("A", "finish", "09:20:00"), ("B", "finish", "09:22:00")])
+    scene()
+  })
+}
+
 // The `wave` that takes a runner out of theirs.
 pub const null_wave: Text?? = some(none)
 
@@ -83,6 +95,25 @@ pub fn corrections(query: Str = "", client: TestClient = referee(), race: Str = 
 }
 
 pub fn correction_count() -> Int { corrections().int_at("total") }
+
+// Each correction in a few words, such as `1: Ann A to Ann B, "Mix-up"`. A renumbering's begins
+// with both bibs, as in `1 to 10:`. They're fetched a page of one at a time, and all have to be
+// Olga's.
+pub fn corrections_in_brief() -> List<Text> {
+  List.filled_by(correction_count(), offset => {
+    page = corrections("?offset={offset}&limit=1")
+    expect page.int_at("corrections.size") == 1
+      and page.text_at("corrections.0.organizer") == "olga"
+    bibs = ["bib", "new_bib"].map(field => page.json_at("corrections.0.{field}"))
+    holders = ["corrections.0.before", "corrections.0.after"].map(path => {
+      if page.json_at(path) == "null" { return "nobody" }
+      page.text_at("{path}.name") + " " + page.text_at("{path}.chip")
+    })
+
+    reason = page.json_at("corrections.0.reason")
+    "{bibs.join(" to ").trim_suffix(" to null")}: {holders.join(" to ")}, {reason}"
+  })
+}
 
 // Each read is a chip, a mat and a time of day on race day.
 pub fn upload(reads: [(Str, Str, Str)], client: TestClient = station()) -> Reply {

@@ -116,7 +116,7 @@ test "a time keeps its runner in the race" {
   expect not is_allowed(:organizer, state => correct(edit state, 4, none))
 }
 
-test "an entry is added with no record, but doesn't change or go without its own" {
+test "an entry with an unread chip is added with no record, but none changes or goes without one" {
   expect is_allowed(:organizer, state => state.entrants.put(("city", 5), di))
   expect not is_allowed(:organizer, state => state.entrants.put(("city", 3), di))
   expect not is_allowed(:organizer, state => state.entrants.remove(("city", 3)))

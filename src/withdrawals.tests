@@ -1,6 +1,7 @@
 import server/scenarios
 import ./scenes {
-  corrections, organizer, places, refusal, rule_on, set_up_city, upload, upload_run, with_server,
+  corrections, corrections_in_brief, enter, organizer, places, refusal, result_for, rule_on,
+  set_up_city, upload, upload_run, with_race_under_way, with_server,
 }
 
 with scenarios
@@ -25,6 +26,45 @@ test "a runner whose reads give no time can be withdrawn" {
       expect refusal(scenes.withdraw(bib)) == "409 reason_needed"
       expect scenes.withdraw(bib, "Cut the course").status() == 204
     }
+  })
+}
+
+test "a finisher can't be withdrawn even with a reason, and the refusal isn't recorded" {
+  with_race_under_way(() => {
+    for reply in [scenes.withdraw(1), scenes.withdraw(1, "Fell ill")] {
+      expect refusal(reply) == "409 has_time"
+    }
+
+    expect result_for(1).int_at("place") == 1
+    expect result_for(1).text_at("chip_time") == "0:20:00.000"
+    expect corrections().body == `{"total":0,"corrections":[]}`
+  })
+}
+
+test "a withdrawal keeps its reason, and needs one if the runner's chip has been read" {
+  with_race_under_way(() => {
+    _ = enter([(5, "Ed", "E")])
+    expect refusal(scenes.withdraw(3)) == "409 reason_needed"
+    expect scenes.withdraw(3, " ").status() == 400
+    expect scenes.withdraw(3, "Fell ill").status() == 204
+    expect scenes.withdraw(4).status() == 204
+    expect scenes.withdraw(5, "Deferred").status() == 204
+    expect corrections_in_brief() == [
+      `3: Cy C to nobody, "Fell ill"`,
+      "4: Di D to nobody, null",
+      `5: Ed E to nobody, "Deferred"`,
+    ]
+  })
+}
+
+test "a runner who was withdrawn before their finish was uploaded can be entered again" {
+  with_race_under_way(() => {
+    expect scenes.withdraw(3, "Dropped out").status() == 204
+    _ = upload([("C", "finish", "09:19:00")])
+    expect enter([(3, "Cy", "C")], reason: "He finished").status() == 200
+    expect places() == "3:1 1:2 2:3 4:null"
+    expect corrections_in_brief()
+      == [`3: Cy C to nobody, "Dropped out"`, `3: nobody to Cy C, "He finished"`]
   })
 }
 
