@@ -3,7 +3,7 @@ import server/scenarios
 import ./scenes {
   chip_of, city_race, corrections, corrections_in_brief, null_wave, organizer, problems, referee,
   refusal, result_for, rule_on, set_up_city, set_up_course, set_wave, station, upload, upload_run,
-  with_server,
+  with_field_in_red, with_server,
 }
 
 with scenarios
@@ -15,6 +15,16 @@ test "entering a bib again corrects it, and two runners can swap chips" {
     expect referee().get("/races/city/entrants/1").body
       == `{"bib":1,"name":"Anne","chip":"B","wave":null}`
     expect chip_of(2) == "A"
+  })
+}
+
+test "an empty list changes nothing, and gives the size of the field" {
+  with_field_in_red(() => {
+    _ = scenes.enter([(4, "Dinah", "D"), (5, "Ed", "E"), (9, "Gus", "G")])
+    saved = corrections().body
+    empty = scenes.enter([])
+    expect empty.status() == 200 and empty.int_at("field_size") == 6
+    expect corrections().body == saved
   })
 }
 

@@ -21,6 +21,18 @@ test "a caller needs a token that the operator issued" {
   })
 }
 
+test "a restart with no stations revokes their tokens, and keeps their reads" {
+  with_server(() => {
+    set_up_city()
+    upload_run("A", "08:00:00", "09:00:00")
+    page = referee().get("/races/city/results").body
+
+    scenarios.start([`STATION_TOKENS={}`])
+    expect referee().get("/races/city/results").body == page
+    expect upload([("B", "start", "08:00:00")]).status() == 401
+  })
+}
+
 const token_lists: [Str] = ["ORGANIZER_TOKENS", "REFEREE_TOKENS", "STATION_TOKENS"]
 
 fn expect_no_start(settings: [Text], complaint: Str) {

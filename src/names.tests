@@ -1,6 +1,6 @@
 // Each limit in NOTES.md on what a caller sends, tried at the limit and just past it.
 import json
-import server/scenarios
+import server/scenarios { anonymous }
 import ./scenes {
   city_race, enter, organizer, referee, rule_on, set_up_city, upload, with_server, withdraw,
 }
@@ -118,6 +118,13 @@ test "setting up a race or a wave with a bad name says what a name may hold" {
     expect_bad_name(organizer().put("/races/21.1k", city_race), "race")
     expect_bad_name(organizer().put("/races/city/waves/a%20b", nine_to_ten), "wave")
     expect organizer().get("/races/21.1k").status() == 404
+  })
+}
+
+test "a bad name for a race is refused before a broken body, but after a missing token" {
+  with_server(() => {
+    expect_bad_name(organizer().put("/races/21.1k", `{`), "race")
+    expect anonymous().put("/races/21.1k", `{`).status() == 401
   })
 }
 

@@ -1,8 +1,8 @@
 import tasks
 import server/scenarios { kill, start }
 import ./scenes {
-  enter, organizer, places, referee, result_for, rule_on, set_up_city, signed_in, station, upload,
-  upload_run, with_server, withdraw,
+  enter, organizer, places, problems, referee, result_for, rule_on, set_up_city, set_wave,
+  signed_in, station, upload, upload_run, with_field_in_red, with_server, withdraw,
 }
 
 with scenarios
@@ -110,5 +110,26 @@ test "an organizer can't get round a ruling by changing the entry" {
     expect enter([(1, "Anne", "A")]).text_at("error") == "reason_needed"
     expect enter([(1, "Anne", "A")], reason: "Misspelled").status() == 200
     expect withdraw(1).text_at("error") == "ruled_on"
+  })
+}
+
+test "moving a wave can take a disqualified runner's time and give it back, but not their place" {
+  with_field_in_red(() => {
+    _ = upload([("A", "start", "09:01:00"), ("A", "5k", "09:21:00"), ("A", "finish", "09:41:00")])
+    _ = upload([("B", "start", "09:02:00"), ("B", "5k", "09:24:00"), ("B", "finish", "09:47:00")])
+    _ = rule_on(1, "disqualify", "Took a bus")
+
+    expect set_wave("red", "09:01:30", "09:05:00", "Gun went late").status() == 200
+    expect result_for(1).text_at("status") == "disqualified"
+    expect result_for(1).json_at("chip_time") == "null"
+    expect problems(1) == `[{"kind":"outside_window","mat":"start"}]`
+    bob = result_for(2)
+    expect bob.int_at("place") == 1 and bob.text_at("chip_time") == "0:45:00.000"
+    expect bob.text_at("gun_time") == "0:45:30.000"
+
+    expect set_wave("red", "09:00:00", "09:05:00", "It was on time").status() == 200
+    ann = result_for(1)
+    expect ann.text_at("chip_time") == "0:40:00.000"
+    expect ann.text_at("status") == "disqualified" and ann.json_at("place") == "null"
   })
 }

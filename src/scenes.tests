@@ -48,6 +48,23 @@ pub fn with_race_under_way(scene: fn()) {
   })
 }
 
+// On a course with the one checkpoint "5k", Ann, Bob, Cy and Di are bibs 1 to 4, wearing chips A to
+// D. They're all in the wave "red", which goes at 09:00 and closes at 09:05. There are no reads.
+pub fn with_field_in_red(scene: fn()) {
+  with_server(() => {
+    set_up_course(["5k"])
+    expect set_wave("red", "09:00:00", "09:05:00").status() == 201
+    field: List<(Int, Str, Str)> = [
+      (1, "Ann", "A"),
+      (2, "Bob", "B"),
+      (3, "Cy", "C"),
+      (4, "Di", "D"),
+    ]
+    expect enter(field, wave: "red").status() == 200
+    scene()
+  })
+}
+
 // The `wave` that takes a runner out of theirs.
 pub const null_wave: Text?? = some(none)
 

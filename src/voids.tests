@@ -1,8 +1,8 @@
 import tasks
 import server/scenarios { Reply }
 import ./scenes {
-  add_void, enter, lift_void, organizer, refusal, result_for, set_up_city, set_wave, signed_in,
-  station, upload_run, with_server, withdraw,
+  add_void, city_race, enter, lift_void, organizer, refusal, result_for, set_up_city, set_wave,
+  signed_in, station, upload_run, with_field_in_red, with_server, withdraw,
 }
 
 with scenarios
@@ -102,5 +102,17 @@ test "while a runner's time is voided, they can be renamed with no reason, or wi
     _ = lift_void(1)
     expect refusal(enter([(1, "Ann", "A")])) == "409 reason_needed"
     expect refusal(withdraw(1)) == "409 has_time"
+  })
+}
+
+test "a void whose mat is taken off the course is still listed, and can be lifted" {
+  with_field_in_red(() => {
+    added = add_void("5k", "09:00:00", "10:00:00")
+    expect added.status() == 201
+    expect organizer().put("/races/city", city_race.replace(`"5k","10k"`, "")).status() == 200
+
+    expect listed().body == `{"voids":[` + added.body + "]}"
+    expect lift_void(1).status() == 200
+    expect refusal(add_void("5k", "09:00:00", "10:00:00")) == "422 unknown_mat"
   })
 }
