@@ -1,6 +1,10 @@
-// These break each rule in `State.rules` on purpose. The routes never do, so nothing else would
+// These break each rule on purpose. The routes never do, so nothing else would
 // notice if a rule were weakened.
+import server/saved_state
 import ./access { Role }
+import ./course { Course }
+import ./names { Code }
+import ./state { Decision, Entrant, Lift, Race, Wave }
 
 const now = Moment.from_seconds(1000)
 
