@@ -1,16 +1,33 @@
-// The route that shows how organizers have changed a race's entries.
+// The record of how organizers have changed a race's entries: adding to it, and the route that
+// shows it.
 import json { Json }
 import server/http { Request, Response, SignedIn }
+import server/saved_state { Tx }
 import server/verbs { Verbs }
-import ./names { Code }
+import ./names { Bib, Code, Reason }
 import ./results { Wanted }
-import ./state { Correction, database, State }
+import ./state { Correction, database, Entrant, State }
 
 pub fn add_routes(edit router: http.Router<Text>) {
   // A full page with long reasons takes more than a request's usual CPU time and memory.
   router.with(http.Options { slow: :finish, memory: 512 << 20 }, group => {
     group.read("GET /races/:race/corrections", list)
   })
+}
+
+// Puts a correction at the end of the race's record, in the caller's name and at the present time.
+pub fn add(
+  edit state: State,
+  tx: Tx,
+  race: Str,
+  bib: Bib,
+  before: Entrant?,
+  after: Entrant?,
+  reason: Reason?,
+  new_bib: Bib? = none,
+) {
+  correction = Correction { bib, new_bib, before, after, organizer: tx.user_id, at: tx.now, reason }
+  state.corrections.insert((race, state.corrections.count_under(race)), correction)
 }
 
 data CorrectionsPage is Json { total: Int, corrections: List<Correction> }

@@ -1,29 +1,26 @@
-// The routes that say who is running, with which bib and chip, and in which wave.
+// The routes that take a list of who is running, with which bib and chip and in which wave, and
+// show one of its entries.
 import error
 import json { Json }
-import runtime
 import server/http { Request, Response, SignedIn }
 import server/saved_state { Tx }
 import server/verbs { Verbs }
 import ./access
+import ./corrections
 import ./cover { Cover }
 import ./names { Bib, Code, Name, NewName, NewReason, Reason }
 import ./results
-import ./state { Correction, database, Entrant, has_new_correction, State }
+import ./rulings
+import ./state { database, Entrant, has_new_correction, State }
 
 const max_field_size = 100_000
 
 pub fn add_routes(edit router: http.Router<Text>) {
   // Finding out who has a time may mean going through all of a race's reads.
-  router.with(http.Options { cpu: 30s }, group => {
-    group.with(http.Options { max_body: 4 << 20 }, lists => {
-      lists.write("POST /races/:race/entrants", enter)
-    })
-
-    group.write("DELETE /races/:race/entrants/:bib", withdraw)
+  router.with(http.Options { cpu: 30s, max_body: 4 << 20 }, group => {
+    group.write("POST /races/:race/entrants", enter)
   })
 
-  router.write("POST /races/:race/entrants/:bib/renumber", renumber)
   router.read("GET /races/:race/entrants/:bib", show)
 }
 
@@ -253,32 +250,12 @@ fn save(edit state: State, tx: Tx, race: Str, entry: Entry, reason: Reason?) {
   current = state.entrants.get((race, entry.bib))
   entrant = entry.applied_to(current)
   if current == some(entrant) { return }
-  check_not_disqualified(state, race, entry.bib)
+  rulings.check_not_disqualified(state, race, entry.bib)
   _ = state.window_of(race, entrant)  // This panics unless their wave exists, as the rules require.
 
   state.entrants.put((race, entry.bib), entrant)
   if current is not none or state.is_read(race, entry.chip) {
-    record(edit state, tx, race, entry.bib, current, entrant, reason)
-  }
-}
-
-fn record(
-  edit state: State,
-  tx: Tx,
-  race: Str,
-  bib: Bib,
-  before: Entrant?,
-  after: Entrant?,
-  reason: Reason?,
-  new_bib: Bib? = none,
-) {
-  correction = Correction { bib, new_bib, before, after, organizer: tx.user_id, at: tx.now, reason }
-  state.corrections.insert((race, state.corrections.count_under(race)), correction)
-}
-
-fn check_not_disqualified(state: State, race: Str, bib: Bib) {
-  if state.is_disqualified(race, bib) {
-    fail error.conflict("Bib {bib} can't change while it's disqualified.", code: "disqualified")
+    corrections.add(edit state, tx, race, entry.bib, current, entrant, reason)
   }
 }
 
@@ -298,182 +275,14 @@ fn check_chip(state: State, race: Str, entry: Entry) {
   }
 }
 
-data SavedEntry { bib: Bib, name: Name, chip: Code, wave: Code? }
-SavedEntry is Json { writes_null = true }
+pub data SavedEntry { bib: Bib, name: Name, chip: Code, wave: Code? }
+pub SavedEntry is Json { writes_null = true }
 
 fn show(_: SignedIn<Text>, race: Code, bib: Bib) -> SavedEntry {
   entry_of(database.state(), race, bib)
 }
 
-fn entry_of(state: State, race: Str, bib: Bib) -> SavedEntry {
+pub fn entry_of(state: State, race: Str, bib: Bib) -> SavedEntry {
   Entrant { name, chip, wave } = state.entrant(race, bib)
   SavedEntry { bib, name, chip, wave }
-}
-
-data NewBib is Json { bib: Bib, reason: NewReason }
-
-fn renumber(
-  caller: SignedIn<Text>,
-  request: Request,
-  race: Code,
-  bib: Bib,
-  new: NewBib,
-) -> Response {
-  is_full = is_store_full()
-  database.write(request, caller, (state, tx) => {
-    move_runner(edit state, tx, race, bib, new, is_full)
-    http.json_of(200, entry_of(state, race, new.bib))
-  })
-}
-
-fn move_runner(edit state: State, tx: Tx, race: Str, bib: Bib, new: NewBib, is_full: Bool) {
-  // While there's room, an organizer can give any free bib to any runner who isn't disqualified.
-  claim succeeds
-    == (access.is_by(tx, :organizer)
-      and (old state).races.has(race)
-      and (old state).entrants.has((race, bib))
-      and not (old state).entrants.has((race, new.bib))
-      and not (old state).rulings.has((race, new.bib))
-      and not (old state).is_disqualified(race, bib)
-      and not is_full)
-  claim if fails { identical(state, old state) }
-
-  // Their entry and rulings are under the new bib and not the old, and nobody else's change.
-  claim if succeeds {
-    every key: (Text, Bib) {
-      if key.0 == race and key.1 == bib {
-        not state.entrants.has(key) and not state.rulings.has(key)
-      } else if key.0 == race and key.1 == new.bib {
-        state.entrants.row(key) == (old state).entrants.row((race, bib))
-          and state.rulings.row(key) == (old state).rulings.row((race, bib))
-      } else {
-        state.entrants.row(key) == (old state).entrants.row(key)
-          and state.rulings.row(key) == (old state).rulings.row(key)
-      }
-    }
-  }
-
-  // It adds one correction, with the reason that was sent.
-  spec position = (old state).corrections.count_under(race)
-  claim state.corrections.differs_only_at((old state).corrections, (race, position))
-  claim if succeeds {
-    state.corrections.row((race, position)) is some(added)
-      and added.reason is some(reason)
-      and reason == new.reason
-  }
-
-  claim identical(state, State {
-    ..old state,
-    entrants: state.entrants,
-    rulings: state.rulings,
-    corrections: state.corrections,
-  })
-
-  // The harm to rule out: my result under the new bib isn't the one that I had.
-  claim if succeeds
-      and results.look_up(old state, race, bib) returns was
-      and results.look_up(state, race, new.bib) returns now {
-    results.is_same_but_for_bib_and_place(was, now)
-  }
-
-  access.permit(tx, :organizer)
-  entrant = state.entrant(race, bib)
-  _ = state.window_of(race, entrant)  // This panics unless their wave exists, as the rules require.
-  if not state.is_free(race, new.bib) {
-    fail error.conflict("Bib {new.bib} is in use.", code: "bib_taken")
-  }
-
-  check_not_disqualified(state, race, bib)
-  check_room(is_full)
-
-  state.entrants.remove((race, bib))
-  state.entrants.insert((race, new.bib), entrant)
-  if state.rulings.get((race, bib)) is some(history) {
-    state.rulings.remove((race, bib))
-    state.rulings.insert((race, new.bib), history)
-  }
-
-  record(edit state, tx, race, bib, entrant, entrant, new.reason, new.bib)
-}
-
-data Withdrawal is Json { reason: NewReason? }
-
-fn withdraw(
-  caller: SignedIn<Text>,
-  request: Request,
-  race: Code,
-  bib: Bib,
-  body: http.Body,
-  withdrawal: http.Later<Withdrawal>,
-) -> Response {
-  reason: Reason? = if body.bytes.is_empty() { none } else { withdrawal.read().reason }
-  is_full = is_store_full()
-  database.write(request, caller, (state, tx) => {
-    remove_runner(edit state, tx, race, bib, reason, is_full)
-    http.empty(204)
-  })
-}
-
-fn remove_runner(edit state: State, tx: Tx, race: Str, bib: Bib, reason: Reason?, is_full: Bool) {
-  // While there's room, an organizer can withdraw any runner who has no time or ruling, with a
-  // reason if their chip has been read. Nothing else changes.
-  claim succeeds
-    == (access.is_by(tx, :organizer)
-      and (old state).races.has(race)
-      and (old state).entrants.row((race, bib)) is some(was)
-      and not (old state).rulings.has((race, bib))
-      and not results.has_time(old state, race, bib, Cover(old state, race))
-      and (reason is not none or not (old state).is_read(race, was.chip))
-      and not is_full)
-  claim if succeeds { not state.entrants.has((race, bib)) }
-  claim state.entrants.differs_only_at((old state).entrants, (race, bib))
-  claim identical(state, State {
-    ..old state,
-    entrants: state.entrants,
-    corrections: state.corrections,
-  })
-
-  // It adds one correction, with the reason that was sent.
-  spec position = (old state).corrections.count_under(race)
-  claim state.corrections.differs_only_at((old state).corrections, (race, position))
-  claim if succeeds {
-    state.corrections.row((race, position)) is some(added) and added.reason == reason
-  }
-
-  access.permit(tx, :organizer)
-  entrant = state.entrant(race, bib)
-  if state.rulings.has((race, bib)) {
-    fail error.conflict("Bib {bib} has a ruling, which has to stay on record.", code: "ruled_on")
-  }
-
-  if results.has_time(state, race, bib, Cover(state, race)) {
-    fail error.conflict("Bib {bib} has a chip time, so it can't be withdrawn.", code: "has_time")
-  }
-
-  if reason is none and state.is_read(race, entrant.chip) {
-    fail error.conflict(
-      "Bib {bib}'s chip has been read, so withdrawing it needs a reason.",
-      code: "reason_needed",
-    )
-  }
-
-  check_room(is_full)
-  state.entrants.remove((race, bib))
-  record(edit state, tx, race, bib, entrant, after: none, reason: reason)
-}
-
-// The store lets any change that removes a row use the referees' reserve of memory, even one that
-// also adds a correction.
-fn check_room(is_full: Bool) {
-  if is_full {
-    fail error.new_with_cause(507, "memory is full", :no_memory, code: "memory")
-  }
-}
-
-// The store refuses new data at 75% of the memory limit. This says so at 74%, since the measure
-// wavers by a few tenths.
-fn is_store_full() -> Bool {
-  runtime.read(:memory_long_lived) is some(used)
-    and runtime.read(:memory_limit) is some(limit)
-    and used >= limit / 100 * 74
 }

@@ -1,9 +1,9 @@
 import tasks
 import server/scenarios
 import ./scenes {
-  chip_of, city_race, corrections, corrections_in_brief, null_wave, organizer, problems, referee,
-  refusal, result_for, rule_on, set_up_city, set_up_course, set_wave, station, upload, upload_run,
-  with_field_in_red, with_server,
+  chip_of, city_race, corrections_in_brief, null_wave, organizer, problems, referee, refusal,
+  result_for, rule_on, set_up_city, set_up_course, set_wave, station, upload, upload_run,
+  with_field_in_red, with_server, withdraw,
 }
 
 with scenarios
@@ -21,10 +21,10 @@ test "entering a bib again corrects it, and two runners can swap chips" {
 test "an empty list changes nothing, and gives the size of the field" {
   with_field_in_red(() => {
     _ = scenes.enter([(4, "Dinah", "D"), (5, "Ed", "E"), (9, "Gus", "G")])
-    saved = corrections().body
+    saved = scenes.corrections().body
     empty = scenes.enter([])
     expect empty.status() == 200 and empty.int_at("field_size") == 6
-    expect corrections().body == saved
+    expect scenes.corrections().body == saved
   })
 }
 
@@ -55,8 +55,8 @@ test "a chip can be used again in another race, or once its runner is withdrawn"
     expect organizer().put("/races/park", city_race).status() == 201
     expect scenes.enter(di, race: "park").int_at("field_size") == 1
 
-    expect scenes.withdraw(1).status() == 204
-    expect scenes.withdraw(1).status() == 404
+    expect withdraw(1).status() == 204
+    expect withdraw(1).status() == 404
     expect scenes.enter(di).int_at("field_size") == 3
   })
 }
@@ -66,7 +66,7 @@ test "only an organizer enters or withdraws a runner" {
     set_up_city()
     for client in [referee(), station()] {
       expect scenes.enter([(1, "Ann", "Z")], client).status() == 403
-      expect scenes.withdraw(1, client: client).status() == 403
+      expect withdraw(1, client: client).status() == 403
     }
 
     expect chip_of(1) == "A"
@@ -87,7 +87,7 @@ test "joining or leaving a wave is a correction" {
     expect refusal(scenes.enter([(1, "Ann", "A")], wave: null_wave)) == "409 reason_needed"
     expect scenes.enter([(1, "Ann", "A")], reason: "Unseeded", wave: null_wave).status() == 200
 
-    record = corrections()
+    record = scenes.corrections()
     waves = ["0.before", "0.after", "1.before", "1.after"].map(
       side => record.json_at("corrections.{side}.wave")
     )
@@ -114,7 +114,7 @@ test "an entry that leaves out its wave keeps it, so a warm-up still doesn't cou
     }
 
     for side in ["before", "after"] {
-      expect corrections().text_at("corrections.0.{side}.wave") == "red"
+      expect scenes.corrections().text_at("corrections.0.{side}.wave") == "red"
     }
 
     expect result_for(1).text_at("status") == "no_time"

@@ -10,16 +10,20 @@ import ./corrections
 import ./entrants
 import ./races
 import ./reads
+import ./renumbering
 import ./results
 import ./rulings
 import ./state { database }
 import ./voids
 import ./waves
+import ./withdrawals
 
 fn add_routes(edit router: http.Router<Text>) {
   races.add_routes(edit router)
   waves.add_routes(edit router)
   entrants.add_routes(edit router)
+  withdrawals.add_routes(edit router)
+  renumbering.add_routes(edit router)
   corrections.add_routes(edit router)
   reads.add_routes(edit router)
   results.add_routes(edit router)

@@ -1,9 +1,9 @@
 import tasks
 import server/scenarios { kill, start }
 import ./scenes {
-  add_void, chip_of, correction_count, corrections, corrections_in_brief, enter, lift_void,
-  organizer, places, problems, referee, refusal, result_for, rule_on, set_up_city, set_up_course,
-  set_wave, station, upload, upload_run, with_server,
+  add_void, chip_of, correction_count, corrections_in_brief, enter, lift_void, organizer, places,
+  problems, referee, refusal, result_for, rule_on, set_up_city, set_up_course, set_wave, station,
+  upload, upload_run, with_server,
 }
 
 with scenarios
@@ -60,7 +60,7 @@ test "a renumbering's correction has both bibs, the whole entry and the reason" 
     _ = scenes.renumber(1, 10, "Wore a spare")
     expect corrections_in_brief() == [`1 to 10: Ann A to Ann A, "Wore a spare"`]
     for side in ["before", "after"] {
-      expect corrections().json_at("corrections.0.{side}")
+      expect scenes.corrections().json_at("corrections.0.{side}")
         == `{"name":"Ann","chip":"A","wave":"red"}`
     }
   })

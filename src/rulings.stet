@@ -78,6 +78,12 @@ fn record(edit state: State, tx: Tx, race: Str, bib: Bib, new: NewRuling) -> Rul
   ruling
 }
 
+pub fn check_not_disqualified(state: State, race: Str, bib: Bib) {
+  if state.is_disqualified(race, bib) {
+    fail error.conflict("Bib {bib} can't change while it's disqualified.", code: "disqualified")
+  }
+}
+
 fn list(_: SignedIn<Text>, request: Request, race: Code, bib: Bib) -> RulingList {
   database.read(request, state => {
     _ = state.entrant(race, bib)

@@ -1,7 +1,7 @@
 import server/scenarios
 import ./scenes {
-  corrections, corrections_in_brief, enter, organizer, places, refusal, result_for, rule_on,
-  set_up_city, upload, upload_run, with_race_under_way, with_server,
+  corrections_in_brief, enter, organizer, places, refusal, result_for, rule_on, set_up_city, upload,
+  upload_run, with_race_under_way, with_server,
 }
 
 with scenarios
@@ -37,7 +37,7 @@ test "a finisher can't be withdrawn even with a reason, and the refusal isn't re
 
     expect result_for(1).int_at("place") == 1
     expect result_for(1).text_at("chip_time") == "0:20:00.000"
-    expect corrections().body == `{"total":0,"corrections":[]}`
+    expect scenes.corrections().body == `{"total":0,"corrections":[]}`
   })
 }
 
@@ -79,7 +79,7 @@ test "a withdrawal has no reason if it has no body, an empty object or a null on
     _ = upload([("A", "start", "08:00:00")])
     expect refusal(withdraw_with(1, body)) == "409 reason_needed"
     expect withdraw_with(2, body).status() == 204
-    expect corrections().json_at("corrections.0.reason") == "null"
+    expect scenes.corrections().json_at("corrections.0.reason") == "null"
   })
 }
 
