@@ -11,7 +11,7 @@ import ./cover { Cover }
 import ./names { Bib, Code, Name, NewName, NewReason, Reason }
 import ./results
 import ./rulings
-import ./state { database, Entrant, has_new_correction, State }
+import ./state { Correction, database, Entrant, has_new_correction, State }
 
 const max_field_size = 100_000
 
@@ -24,28 +24,29 @@ pub fn add_routes(edit router: http.Router<Text>) {
   router.read("GET /races/:race/entrants/:bib", show)
 }
 
+// An entry as a list sends it, to be applied to its bib's stored `Entrant`.
 // `wave` is none if it's left out, and some(none) if it's null.
-data Entry is Json { bib: Bib, name: NewName, chip: Code, wave: Code?? }
+data SentEntrant is Json { bib: Bib, name: NewName, chip: Code, wave: Code?? }
 
 // What its bib's entrant becomes. A wave that's left out stays as it is.
-fn Entry.applied_to(self, current: Entrant?) -> Entrant {
+fn SentEntrant.applied_to(self, current: Entrant?) -> Entrant {
   Entrant { name: @name, chip: @chip, wave: @wave else current?.wave }
 }
 
-type Entries = List<Entry> where it.size <= 10_000, "can have at most 10,000 entrants"
+type SentEntrants = List<SentEntrant> where it.size <= 10_000, "can have at most 10,000 entrants"
 
-data EntryList is Json { entrants: Entries, reason: NewReason? }
+data EntrantList is Json { entrants: SentEntrants, reason: NewReason? }
   where Set.of(entrants.map(entry => entry.bib)).size == entrants.size, "can't have a bib twice"
 
 data FieldSize is Json { field_size: Int }
 
-fn enter(caller: SignedIn<Text>, request: Request, race: Code, list: EntryList) -> Response {
+fn enter(caller: SignedIn<Text>, request: Request, race: Code, list: EntrantList) -> Response {
   database.write(request, caller, (state, tx) => {
     http.json_of(200, save_all(edit state, tx, race, list))
   })
 }
 
-spec fn is_saved(state: State, race: Str, entry: Entry) -> Bool {
+spec fn is_saved(state: State, race: Str, entry: SentEntrant) -> Bool {
   state.entrants.row((race, entry.bib)) is some(saved)
     and saved.name == entry.name
     and saved.chip == entry.chip
@@ -54,7 +55,7 @@ spec fn is_saved(state: State, race: Str, entry: Entry) -> Bool {
 
 // Whether an organizer is sending a list, for a race that exists, that names only that race's waves
 // and changes nobody who's disqualified.
-spec fn is_valid(state: State, tx: Tx, race: Str, list: EntryList) -> Bool {
+spec fn is_valid(state: State, tx: Tx, race: Str, list: EntrantList) -> Bool {
   access.is_by(tx, :organizer)
     and state.races.has(race)
     and are_waves_known(state, race, list.entrants)
@@ -63,14 +64,14 @@ spec fn is_valid(state: State, tx: Tx, race: Str, list: EntryList) -> Bool {
     }
 }
 
-spec fn are_waves_known(state: State, race: Str, entries: [Entry]) -> Bool {
+spec fn are_waves_known(state: State, race: Str, entries: [SentEntrant]) -> Bool {
   every entry in entries {
     if entry.wave is some(some(wave)) { state.waves.has((race, wave)) }
   }
 }
 
 // Whether saving an entry changes its bib's, or adds a bib whose chip has been read.
-spec fn is_correction(state: State, race: Str, entry: Entry) -> Bool {
+spec fn is_correction(state: State, race: Str, entry: SentEntrant) -> Bool {
   if state.entrants.has((race, entry.bib)) {
     not is_saved(state, race, entry)
   } else {
@@ -80,7 +81,7 @@ spec fn is_correction(state: State, race: Str, entry: Entry) -> Bool {
 
 // Whether the list gives a reason, or else each of its corrections is of a runner who has no time
 // and has had no ruling, and who either keeps their chip or swaps one that's unread for another.
-spec fn is_explained(state: State, race: Str, list: EntryList) -> Bool {
+spec fn is_explained(state: State, race: Str, list: EntrantList) -> Bool {
   list.reason is not none or every entry in list.entrants {
     if is_correction(state, race, entry) {
       state.entrants.row((race, entry.bib)) is some(was)
@@ -92,8 +93,23 @@ spec fn is_explained(state: State, race: Str, list: EntryList) -> Bool {
   }
 }
 
+// Whether a bib's entry has changed, or is new and has a chip that had been read.
+spec fn calls_for_correction(before: State, after: State, race: Str, bib: Bib) -> Bool {
+  match before.entrants.row((race, bib)) {
+    some(was) => after.entrants.row((race, bib)) != some(was)
+    none => after.entrants.row((race, bib)) is some(new) and before.is_read(race, new.chip)
+  }
+}
+
+// Whether a correction moves no read chip, and its bib had no time or ruling.
+spec fn may_lack_reason(before: State, race: Str, correction: Correction) -> Bool {
+  not before.moves_read_chip(race, correction.before, correction.after)
+    and not before.rulings.has((race, correction.bib))
+    and not results.has_time(before, race, correction.bib, Cover(before, race))
+}
+
 // Adds each entrant, or corrects the one who already has that bib.
-fn save_all(edit state: State, tx: Tx, race: Str, list: EntryList) -> FieldSize {
+fn save_all(edit state: State, tx: Tx, race: Str, list: EntrantList) -> FieldSize {
   // A list is accepted just if it's valid and explained, and leaves its chips unshared and the
   // field within its limit.
   claim succeeds
@@ -120,20 +136,11 @@ fn save_all(edit state: State, tx: Tx, race: Str, list: EntryList) -> FieldSize 
       or any entry in list.entrants { entry.bib == bib and entry.wave is not none }
   }
 
-  // Each entry that it changes gets a correction, as does each new one whose chip has been read.
+  // Each bib that it corrects gets a correction.
   claim if succeeds {
     every bib: Bib {
-      if (old state).entrants.row((race, bib)) is some(was)
-          and state.entrants.row((race, bib)) != some(was) {
+      if calls_for_correction(old state, state, race, bib) {
         has_new_correction(old state, state, race, bib)
-      }
-    }
-  }
-
-  claim if succeeds {
-    every entry in list.entrants {
-      if is_correction(old state, race, entry) {
-        has_new_correction(old state, state, race, entry.bib)
       }
     }
   }
@@ -145,16 +152,13 @@ fn save_all(edit state: State, tx: Tx, race: Str, list: EntryList) -> FieldSize 
     }
   }
 
-  // It edits no correction. It only adds one with no reason if that moves no read chip, and its bib
-  // had no time or ruling.
+  // It edits no correction, and only adds one with no reason if that needs none.
   claim if succeeds {
     every key: (Text, Int) {
       if (old state).corrections.has(key) {
         state.corrections.row(key) == (old state).corrections.row(key)
       } else if state.corrections.row(key) is some(added) and added.reason is none {
-        not (old state).moves_read_chip(race, added.before, added.after)
-          and not (old state).rulings.has((race, added.bib))
-          and not results.has_time(old state, race, added.bib, Cover(old state, race))
+        may_lack_reason(old state, race, added)
       }
     }
   }
@@ -170,15 +174,48 @@ fn save_all(edit state: State, tx: Tx, race: Str, list: EntryList) -> FieldSize 
   check_waves(state, race, list.entrants)
 
   // This goes by the entries as they are before the list, though it's the last refusal.
-  unexplained = if list.reason is none {
-    cover = Cover(state, race)
-    list.entrants.first_where(entry => needs_reason(state, race, entry, cover))
-  } else {
-    none
-  }
+  unexplained = first_unexplained(state, race, list)
 
   // No bib is in the list twice, so saving one entry leaves the others as they were.
   prove list.entrants.all_distinct(entry => entry.bib)
+  save_each(edit state, tx, race, list)
+
+  // This comes after all of the edits, so that two runners can swap chips.
+  for entry in list.entrants { check_chip(state, race, entry) }
+
+  field_size = state.entrants.count_under(race)
+  if field_size > max_field_size {
+    fail error.conflict("A race has room for {max_field_size} entrants.", code: "race_full")
+  }
+
+  if unexplained is some(bib) {
+    fail error.conflict(
+      "Bib {bib} needs a reason: it has a time or a ruling, or gains or loses a read chip.",
+      code: "reason_needed",
+    )
+  }
+
+  FieldSize { field_size }
+}
+
+// The first bib in the list that needs a reason, if the list gives none.
+fn first_unexplained(state: State, race: Str, list: EntrantList) -> Bib? {
+  if list.reason is not none { return none }
+  cover = Cover(state, race)
+  list.entrants.first_where(entry => needs_reason(state, race, entry, cover))?.bib
+}
+
+fn needs_reason(state: State, race: Str, entry: SentEntrant, cover: Cover) -> Bool {
+  current = state.entrants.get((race, entry.bib))
+  entrant = entry.applied_to(current)
+  if state.moves_read_chip(race, current, entrant) { return true }
+  current is some(before)
+    and before != entrant
+    and (state.rulings.has((race, entry.bib)) or results.has_time(state, race, entry.bib, cover))
+}
+
+// The invariants are what the claims on `save_all` need.
+fn save_each(edit state: State, tx: Tx, race: Str, list: EntrantList) {
   spec var positions: [Size] = []  // Where each entry's correction goes, if it makes one.
   for done, entry in list.entrants {
     // The entries so far are saved, and none of them changed a disqualified runner.
@@ -218,48 +255,21 @@ fn save_all(edit state: State, tx: Tx, race: Str, list: EntryList) -> FieldSize 
     spec positions += [state.corrections.count_under(race)]
     save(edit state, tx, race, entry, list.reason)
   }
-
-  // This comes after all of the edits, so that two runners can swap chips.
-  for entry in list.entrants { check_chip(state, race, entry) }
-
-  field_size = state.entrants.count_under(race)
-  if field_size > max_field_size {
-    fail error.conflict("A race has room for {max_field_size} entrants.", code: "race_full")
-  }
-
-  if unexplained is some(entry) {
-    fail error.conflict(
-      "Bib {entry.bib} needs a reason: it has a time or a ruling, or gains or loses a read chip.",
-      code: "reason_needed",
-    )
-  }
-
-  FieldSize { field_size }
 }
 
-fn needs_reason(state: State, race: Str, entry: Entry, cover: Cover) -> Bool {
-  current = state.entrants.get((race, entry.bib))
-  entrant = entry.applied_to(current)
-  if state.moves_read_chip(race, current, entrant) { return true }
-  current is some(before)
-    and before != entrant
-    and (state.rulings.has((race, entry.bib)) or results.has_time(state, race, entry.bib, cover))
-}
-
-fn save(edit state: State, tx: Tx, race: Str, entry: Entry, reason: Reason?) {
+fn save(edit state: State, tx: Tx, race: Str, entry: SentEntrant, reason: Reason?) {
   current = state.entrants.get((race, entry.bib))
   entrant = entry.applied_to(current)
   if current == some(entrant) { return }
   rulings.check_not_disqualified(state, race, entry.bib)
-  _ = state.window_of(race, entrant)  // This panics unless their wave exists, as the rules require.
 
-  state.entrants.put((race, entry.bib), entrant)
+  state.put_entrant(race, entry.bib, entrant)
   if current is not none or state.is_read(race, entry.chip) {
     corrections.add(edit state, tx, race, entry.bib, current, entrant, reason)
   }
 }
 
-fn check_waves(state: State, race: Str, entries: [Entry]) {
+fn check_waves(state: State, race: Str, entries: [SentEntrant]) {
   claim succeeds == are_waves_known(state, race, entries)
 
   stray =
@@ -269,20 +279,21 @@ fn check_waves(state: State, race: Str, entries: [Entry]) {
   }
 }
 
-fn check_chip(state: State, race: Str, entry: Entry) {
+fn check_chip(state: State, race: Str, entry: SentEntrant) {
   if state.entrants.count_by(it => it.chip, (race, entry.chip)) > 1 {
     fail error.conflict("Bib {entry.bib} would share a chip with another.", code: "chip_taken")
   }
 }
 
-pub data SavedEntry { bib: Bib, name: Name, chip: Code, wave: Code? }
-pub SavedEntry is Json { writes_null = true }
+// A stored `Entrant` as a reply shows it, with its bib. Its wave is null if it has none.
+pub data ShownEntrant { bib: Bib, name: Name, chip: Code, wave: Code? }
+pub ShownEntrant is Json { writes_null = true }
 
-fn show(_: SignedIn<Text>, race: Code, bib: Bib) -> SavedEntry {
-  entry_of(database.state(), race, bib)
+fn show(_: SignedIn<Text>, race: Code, bib: Bib) -> ShownEntrant {
+  shown_entrant(database.state(), race, bib)
 }
 
-pub fn entry_of(state: State, race: Str, bib: Bib) -> SavedEntry {
+pub fn shown_entrant(state: State, race: Str, bib: Bib) -> ShownEntrant {
   Entrant { name, chip, wave } = state.entrant(race, bib)
-  SavedEntry { bib, name, chip, wave }
+  ShownEntrant { bib, name, chip, wave }
 }

@@ -29,7 +29,7 @@ fn renumber(
   is_full = reserve.is_memory_full()
   database.write(request, caller, (state, tx) => {
     move_runner(edit state, tx, race, bib, new, is_full)
-    http.json_of(200, entrants.entry_of(state, race, new.bib))
+    http.json_of(200, entrants.shown_entrant(state, race, new.bib))
   })
 }
 
@@ -85,7 +85,6 @@ fn move_runner(edit state: State, tx: Tx, race: Str, bib: Bib, new: NewBib, is_f
 
   access.permit(tx, :organizer)
   entrant = state.entrant(race, bib)
-  _ = state.window_of(race, entrant)  // This panics unless their wave exists, as the rules require.
   if not state.is_free(race, new.bib) {
     fail error.conflict("Bib {new.bib} is in use.", code: "bib_taken")
   }
@@ -94,7 +93,7 @@ fn move_runner(edit state: State, tx: Tx, race: Str, bib: Bib, new: NewBib, is_f
   reserve.check_room(is_full)
 
   state.entrants.remove((race, bib))
-  state.entrants.insert((race, new.bib), entrant)
+  state.put_entrant(race, new.bib, entrant)
   if state.rulings.get((race, bib)) is some(history) {
     state.rulings.remove((race, bib))
     state.rulings.insert((race, new.bib), history)

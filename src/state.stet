@@ -26,6 +26,7 @@ pub fn Wave.window(self) -> Window {
   Window { gun: latest.gun, closes: latest.closes }
 }
 
+// A runner's entry as it's stored, under their race and bib.
 pub data Entrant { name: Name, chip: Code, wave: Code? = none }
 pub Entrant is Json { writes_null = true }
 pub data EntrantIndexes { chip: store.Index<(Text, Text)> }
@@ -109,6 +110,14 @@ pub fn State.race(self, race: Str) -> Race {
 pub fn State.entrant(self, race: Str, bib: Bib) -> Entrant {
   _ = @race(race)
   @entrants.get((race, bib)) else fail error.new(404, "Nobody has bib {bib}.", code: "unknown_bib")
+}
+
+pub fn State.put_entrant(edit self, race: Str, bib: Bib, entrant: Entrant) {
+  // A wave that's carried over from a stored entry exists too, but a proof can't know that of old
+  // rows.
+  require entrant.wave is not some(wave) or @waves.has((race, wave))
+
+  @entrants.put((race, bib), entrant)
 }
 
 pub fn State.is_free(self, race: Str, bib: Bib) -> Bool {
