@@ -6,6 +6,7 @@ import server/saved_state { Tx }
 import server/verbs { Verbs }
 import ./access
 import ./names { Bib, Code, NewReason }
+import ./reserve
 import ./state { database, Decision, Ruling, State }
 import ./stubs
 
@@ -26,7 +27,8 @@ fn add(caller: SignedIn<Text>, request: Request, race: Code, bib: Bib, new: NewR
   }
 
   saved = database.write(request, caller, (state, tx) => {
-    // The ruling that was sent is saved, on this runner's record and no other.
+    // That change has the ruling that was sent, on this runner's record and no other, and only
+    // `save` can refuse it.
     claim if succeeds {
       state.rulings.row((race, bib))?.last() is some(latest)
         and latest.decision == new.decision
@@ -34,10 +36,11 @@ fn add(caller: SignedIn<Text>, request: Request, race: Code, bib: Bib, new: NewR
     }
 
     claim state.rulings.differs_only_at((old state).rulings, (race, bib))
-    claim if fails { record(race: race, bib: bib, new: new) failed _ }
+    claim if fails { save(race: race, bib: bib, new: new) failed _ }
 
-    tx.allow_when_full()  // so that stations can't lock referees out by filling the store
-    http.json_of(201, Stub { at: record(edit state, tx, race, bib, new).at })
+    reserve.draw_on(edit tx)
+    save(edit state, tx, race, bib, new)
+    http.json_of(201, Stub { at: tx.now })
   })
 
   // A repeat has the same caller and body, though the ruling may since have moved to another bib.
@@ -46,7 +49,7 @@ fn add(caller: SignedIn<Text>, request: Request, race: Code, bib: Bib, new: NewR
   })
 }
 
-fn record(edit state: State, tx: Tx, race: Str, bib: Bib, new: NewRuling) -> Ruling {
+fn save(edit state: State, tx: Tx, race: Str, bib: Bib, new: NewRuling) {
   // A referee can always disqualify a runner who isn't, and reinstate one who is. Nobody else can.
   claim succeeds
     == (access.is_by(tx, :referee)
@@ -75,7 +78,6 @@ fn record(edit state: State, tx: Tx, race: Str, bib: Bib, new: NewRuling) -> Rul
   history.reserve_exact(1)  // Spare capacity would count against the store's reserve.
   history.push(ruling)
   state.rulings.put((race, bib), Frozen.of(history))
-  ruling
 }
 
 pub fn check_not_disqualified(state: State, race: Str, bib: Bib) {

@@ -7,6 +7,7 @@ import server/saved_state { Tx }
 import server/verbs { Verbs }
 import ./access
 import ./names { Code, NewReason, SentTime, to_millisecond }
+import ./reserve
 import ./state { database, Lift, State, Void }
 import ./stubs
 
@@ -29,11 +30,8 @@ data VoidList is Json { voids: List<SavedVoid> }
 
 fn add(caller: SignedIn<Text>, request: Request, race: Code, new: NewVoid) -> Response {
   saved = database.write(request, caller, (state, tx) => {
-    // Nothing but the voids changes, so no read is lost and nobody is disqualified or reinstated.
-    claim identical(state, State { ..old state, voids: state.voids })
-
-    tx.allow_when_full()
-    http.json_of(201, Stub { id: record(edit state, tx, race, new) })
+    reserve.draw_on(edit tx)
+    http.json_of(201, Stub { id: save(edit state, tx, race, new) })
   })
 
   // A repeat shows the void as it was added, even if it has since been lifted.
@@ -47,7 +45,7 @@ fn saved_void(race: Str, id: Int) -> Void {
 }
 
 // Returns the new void's id.
-fn record(edit state: State, tx: Tx, race: Str, new: NewVoid) -> Int {
+fn save(edit state: State, tx: Tx, race: Str, new: NewVoid) -> Int {
   // A referee can void any mat on the course, while there's room.
   claim succeeds
     == (access.is_by(tx, :referee)
@@ -64,6 +62,9 @@ fn record(edit state: State, tx: Tx, race: Str, new: NewVoid) -> Int {
       and (saved.from, saved.to) == (to_millisecond(new.from), to_millisecond(new.to))
       and saved.lifted is none
   }
+
+  // Nothing but the voids changes, so no read is lost and nobody is disqualified or reinstated.
+  claim identical(state, State { ..old state, voids: state.voids })
 
   access.permit(tx, :referee)
   if not state.race(race).course.mats().has(new.mat) {
@@ -92,36 +93,40 @@ fn record(edit state: State, tx: Tx, race: Str, new: NewVoid) -> Int {
 
 fn lift(caller: SignedIn<Text>, request: Request, race: Code, id: Int, new: NewLift) -> Response {
   saved = database.write(request, caller, (state, tx) => {
-    // A referee can always lift a void that isn't lifted. Its reason is saved, and nothing else
-    // changes.
-    claim succeeds
-      == (access.is_by(tx, :referee)
-        and (old state).races.has(race)
-        and (old state).voids.row((race, id)) is some(was)
-        and was.lifted is none)
-    claim if succeeds {
-      state.voids.row((race, id))?.lifted is some(added) and added.reason == new.reason
-    }
-
-    claim state.voids.differs_only_at((old state).voids, (race, id))
-    claim identical(state, State { ..old state, voids: state.voids })
-
-    access.permit(tx, :referee)
-    _ = state.race(race)
-    var void = state.voids.get((race, id))
-      else fail error.new(404, "There's no void {id}.", code: "unknown_void")
-    if void.lifted is not none {
-      fail error.conflict("Void {id} is already lifted.", code: "already_lifted")
-    }
-
-    tx.allow_when_full()
-    void.lifted = Lift { referee: tx.user_id, at: tx.now, reason: new.reason }
-    state.voids.put((race, id), void)
+    reserve.draw_on(edit tx)
+    save_lift(edit state, tx, race, id, new)
     http.json_of(200, Stub { id })
   })
 
   // A lifted void never changes again.
   stubs.fill_in<Stub, SavedVoid>(saved, _ => SavedVoid { id, void: Flat(saved_void(race, id)) })
+}
+
+fn save_lift(edit state: State, tx: Tx, race: Str, id: Int, new: NewLift) {
+  // A referee can always lift a void that isn't lifted. Its reason is saved, and nothing else
+  // changes.
+  claim succeeds
+    == (access.is_by(tx, :referee)
+      and (old state).races.has(race)
+      and (old state).voids.row((race, id)) is some(was)
+      and was.lifted is none)
+  claim if succeeds {
+    state.voids.row((race, id))?.lifted is some(added) and added.reason == new.reason
+  }
+
+  claim state.voids.differs_only_at((old state).voids, (race, id))
+  claim identical(state, State { ..old state, voids: state.voids })
+
+  access.permit(tx, :referee)
+  _ = state.race(race)
+  var void = state.voids.get((race, id))
+    else fail error.new(404, "There's no void {id}.", code: "unknown_void")
+  if void.lifted is not none {
+    fail error.conflict("Void {id} is already lifted.", code: "already_lifted")
+  }
+
+  void.lifted = Lift { referee: tx.user_id, at: tx.now, reason: new.reason }
+  state.voids.put((race, id), void)
 }
 
 fn list(_: SignedIn<Text>, request: Request, race: Code) -> Response {
