@@ -5,7 +5,7 @@ import server/http { Request, Response, SignedIn }
 import server/saved_state { Tx }
 import server/verbs { Verbs }
 import ./names { Bib, Code, Reason }
-import ./results { Wanted }
+import ./paging { Paging }
 import ./state { Correction, database, Entrant, State }
 
 pub fn add_routes(edit router: http.Router<Text>) {
@@ -32,11 +32,11 @@ pub fn add(
 
 data CorrectionsPage is Json { total: Int, corrections: List<Correction> }
 
-fn list(_: SignedIn<Text>, request: Request, race: Code, wanted: Wanted) -> Response {
+fn list(_: SignedIn<Text>, request: Request, race: Code, wanted: Paging) -> Response {
   database.read(request, state => http.json_of(200, page_of(state, race, wanted)))
 }
 
-fn page_of(state: State, race: Str, wanted: Wanted) -> CorrectionsPage {
+fn page_of(state: State, race: Str, wanted: Paging) -> CorrectionsPage {
   _ = state.race(race)
   rows = state.corrections.all().under(race).from((race, wanted.offset)).limit(wanted.limit)
   CorrectionsPage { total: state.corrections.count_under(race), corrections: rows.values() }

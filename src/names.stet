@@ -1,5 +1,6 @@
 // The names, numbers and times that callers send.
 import error
+import json
 import time
 import unicode
 
@@ -13,7 +14,11 @@ pub type Code = Text
 // For a name in a path that's being set up. A parameter that's a Code gets 404 if it doesn't fit,
 // which is only right for looking something up.
 pub fn new_code(field: Str, text: Str) -> Code {
-  error.check_field(field, Code.of(text), "must be 1 to 64 letters, digits, hyphens or underscores")
+  // Reading it as a body's field would be read gives the type's own message, which `Code.of`
+  // doesn't.
+  json.decode<Code>(json.quote(text)) catch e {
+    fail error.with_field(error.bad_request(e.reason_as_sentence()), field)
+  }
 }
 
 // The number that identifies a runner within a race.

@@ -55,9 +55,9 @@ fn save(edit state: State, tx: Tx, race: Str, new: NewRace) {
   state.races.put(race, Race { name: new.name, course: new.course })
 }
 
-data SavedRace is Json { name: Name, course: Course }
+data ShownRace is Json { name: Name, course: Course }
 
-fn show(_: SignedIn<Text>, race: Code) -> SavedRace {
+fn show(_: SignedIn<Text>, race: Code) -> ShownRace {
   Race { name, course } = database.state().race(race)
-  SavedRace { name, course }
+  ShownRace { name, course }
 }

@@ -125,21 +125,21 @@ fn key_of(race: Str, sent: Read) -> ReadKey {
   (race, sent.chip, sent.mat, to_millisecond(sent.at))
 }
 
-data Wanted is http.Query { from: Text = "" }
-data SavedRead { chip: Text, mat: Text, at: Moment, voided: Bool }
-data ReadsPage { reads: List<SavedRead>, next: Text? }
+data Cursor is http.Query { from: Text = "" }
+data ShownRead { chip: Text, mat: Text, at: Moment, voided: Bool }
+data ReadsPage { reads: List<ShownRead>, next: Text? }
 ReadsPage is Json { writes_null = true }
 
 const page_size = 1000
 
 // Every read of a chip, including those that didn't count, by mat and then by time.
-fn list(_: SignedIn<Text>, request: Request, race: Code, chip: Code, wanted: Wanted) -> ReadsPage {
+fn list(_: SignedIn<Text>, request: Request, race: Code, chip: Code, cursor: Cursor) -> ReadsPage {
   database.read(request, state => {
     _ = state.race(race)
     cover = Cover(state, race)
     rows = state.reads.all().under((race, chip))
-    page = rows.page(wanted.from, page_size, ((_, _, mat, at), _) => {
-      SavedRead { chip, mat, at, voided: cover.has(chip, mat, at) }
+    page = rows.page(cursor.from, page_size, ((_, _, mat, at), _) => {
+      ShownRead { chip, mat, at, voided: cover.has(chip, mat, at) }
     })
 
     ReadsPage { reads: page.items, next: page.next }

@@ -7,6 +7,7 @@ import ./counting { counts, has_unvoided, reads_of }
 import ./course { Course }
 import ./cover { Cover }
 import ./names { Bib, Code }
+import ./paging { Paging }
 import ./ranking { Leaderboard, Standing }
 import ./state { database, Entrant, Ruling, State, Window }
 import ./timing { Fault, Timing }
@@ -44,11 +45,9 @@ pub data RunnerResult {
 
 RunnerResult is Json { writes_null = true }
 
-pub type PageSize = Int where 1 <= it <= 10_000
-pub data Wanted is http.Query { offset: Size = 0, limit: PageSize = 1000 }
 data ResultsPage is Json { field_size: Int, results: List<RunnerResult> }
 
-fn list(_: SignedIn<Text>, request: Request, race: Code, wanted: Wanted) -> Response {
+fn list(_: SignedIn<Text>, request: Request, race: Code, wanted: Paging) -> Response {
   // The reply is the JSON of the page that was asked for.
   claim before http.json_of<ResultsPage>(_, sent) {
     any page_of(_, of, part) returned page { of == race and part == wanted and page == sent }
@@ -70,7 +69,7 @@ fn show(_: SignedIn<Text>, request: Request, race: Code, bib: Bib) -> RunnerResu
   database.read(request, state => look_up(state, race, bib))
 }
 
-fn page_of(state: State, race: Str, wanted: Wanted) -> ResultsPage {
+fn page_of(state: State, race: Str, wanted: Paging) -> ResultsPage {
   claim succeeds == state.races.has(race)
 
   // A page is its part of the board, so the pages together list every entrant once.
@@ -95,7 +94,7 @@ fn page_of(state: State, race: Str, wanted: Wanted) -> ResultsPage {
   ResultsPage { field_size: board.order.size, results }
 }
 
-spec fn is_page(page: ResultsPage, board: Leaderboard, wanted: Wanted) -> Bool {
+spec fn is_page(page: ResultsPage, board: Leaderboard, wanted: Paging) -> Bool {
   page.field_size == board.order.size
     and page.results.size == min(wanted.limit, max(board.order.size - wanted.offset, 0))
     and every i, shown in page.results { shown.bib == board.order[wanted.offset + i].bib }

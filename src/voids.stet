@@ -24,9 +24,9 @@ data NewVoid is Json { mat: Code, from: SentTime, to: SentTime, reason: NewReaso
 
 data NewLift is Json { reason: NewReason }
 data Stub is Json { id: Int }
-data SavedVoid { id: Int, void: Flat<Void> }
-SavedVoid is Json { writes_null = true }
-data VoidList is Json { voids: List<SavedVoid> }
+data ShownVoid { id: Int, void: Flat<Void> }
+ShownVoid is Json { writes_null = true }
+data VoidList is Json { voids: List<ShownVoid> }
 
 fn add(caller: SignedIn<Text>, request: Request, race: Code, new: NewVoid) -> Response {
   saved = database.write(request, caller, (state, tx) => {
@@ -35,8 +35,8 @@ fn add(caller: SignedIn<Text>, request: Request, race: Code, new: NewVoid) -> Re
   })
 
   // A repeat shows the void as it was added, even if it has since been lifted.
-  stubs.fill_in<Stub, SavedVoid>(saved, stub => {
-    SavedVoid { id: stub.id, void: Flat(Void { ..saved_void(race, stub.id), lifted: none }) }
+  stubs.fill_in<Stub, ShownVoid>(saved, stub => {
+    ShownVoid { id: stub.id, void: Flat(Void { ..saved_void(race, stub.id), lifted: none }) }
   })
 }
 
@@ -99,7 +99,7 @@ fn lift(caller: SignedIn<Text>, request: Request, race: Code, id: Int, new: NewL
   })
 
   // A lifted void never changes again.
-  stubs.fill_in<Stub, SavedVoid>(saved, _ => SavedVoid { id, void: Flat(saved_void(race, id)) })
+  stubs.fill_in<Stub, ShownVoid>(saved, _ => ShownVoid { id, void: Flat(saved_void(race, id)) })
 }
 
 fn save_lift(edit state: State, tx: Tx, race: Str, id: Int, new: NewLift) {
@@ -133,7 +133,7 @@ fn list(_: SignedIn<Text>, request: Request, race: Code) -> Response {
   database.read(request, state => {
     _ = state.race(race)
     rows = state.voids.all().under(race).to_list()
-    voids = rows.map((((_, id), void)) => SavedVoid { id, void: Flat(void) })
+    voids = rows.map((((_, id), void)) => ShownVoid { id, void: Flat(void) })
     http.json_of(200, VoidList { voids })
   })
 }

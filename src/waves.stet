@@ -25,12 +25,12 @@ fn NewSetting.window(self) -> Window {
   Window { gun: to_millisecond(@gun), closes: to_millisecond(@closes) }
 }
 
-data SavedWave is Json { wave: Text, gun: Moment, closes: Moment, history: List<Setting> }
-data WaveList is Json { waves: List<SavedWave> }
+data ShownWave is Json { wave: Text, gun: Moment, closes: Moment, history: List<Setting> }
+data WaveList is Json { waves: List<ShownWave> }
 
-fn SavedWave.new(name: Str, wave: Wave) -> SavedWave {
+fn ShownWave.new(name: Str, wave: Wave) -> ShownWave {
   Window { gun, closes } = wave.window()
-  SavedWave { wave: name, gun, closes, history: wave.history }
+  ShownWave { wave: name, gun, closes, history: wave.history }
 }
 
 fn set_up(
@@ -45,7 +45,7 @@ fn set_up(
   database.write(request, caller, (state, tx) => {
     is_new = not state.waves.has((race, name))
     saved = save(edit state, tx, race, name, new)
-    http.json_of(if is_new { 201 } else { 200 }, SavedWave(name, saved))
+    http.json_of(if is_new { 201 } else { 200 }, ShownWave(name, saved))
   })
 }
 
@@ -103,7 +103,7 @@ fn list(_: SignedIn<Text>, request: Request, race: Code) -> Response {
   database.read(request, state => {
     _ = state.race(race)
     waves =
-      state.waves.all().under(race).to_list().map((((_, name), wave)) => SavedWave(name, wave))
+      state.waves.all().under(race).to_list().map((((_, name), wave)) => ShownWave(name, wave))
     http.json_of(200, WaveList { waves: waves.sorted_by(it => (it.gun, it.wave[..])) })
   })
 }
