@@ -3,39 +3,25 @@
 
 It takes about a minute. Set PROGRAM to the built server's full path, and PORT to a free port.
 """
-import http.client, json, os, subprocess, tempfile
+import pathlib, sys, tempfile
 from concurrent.futures import ThreadPoolExecutor
+
+sys.path.insert(0, str(pathlib.Path(__file__).resolve().parent.parent / "test"))
+from harness import Race, connect, running_server
 
 READS, CONNECTIONS = 100_100, 16
 
 
-def connect():
-    return http.client.HTTPConnection("127.0.0.1", int(os.environ["PORT"]))
-
-
-def call(connection, role, method, path, body, key):
-    headers = {"authorization": f"Bearer {role}-0123456789abcdef", "content-type": "application/json"}
-    connection.request(method, "/races/big" + path, json.dumps(body), headers | {"idempotency-key": key})
-    return json.loads(connection.getresponse().read())
-
-
 def send_share(first):
-    connection = connect()
+    race = Race("big", connect())
     for n in range(first, READS, CONNECTIONS):
         read = {"chip": f"chip{n}", "mat": "finish", "at": "2027-03-01T09:00:00Z"}
-        reply = call(connection, "station", "POST", "/reads", {"reads": [read]}, f"upload-{n}")
+        reply = race.call("station", "POST", "/reads", {"reads": [read]}, key=f"upload-{n}")
         assert reply == {"added": 1, "duplicates": 0}, (n, reply)
 
 
-tokens = {f"{role.upper()}_TOKENS": f"{role}:{role}-0123456789abcdef" for role in ("organizer", "referee", "station")}
-with tempfile.TemporaryDirectory() as data:
-    server = subprocess.Popen([os.environ["PROGRAM"]], env=os.environ | tokens | {"DATA": data}, stdout=subprocess.PIPE)
-    try:
-        assert server.stdout.readline(), "the server didn't start"
-        race = {"name": "Big", "course": {"start": "start", "checkpoints": [], "finish": "finish"}}
-        assert call(connect(), "organizer", "PUT", "", race, "set-up") == race
-        with ThreadPoolExecutor(CONNECTIONS) as pool:
-            list(pool.map(send_share, range(CONNECTIONS)))
-    finally:
-        server.kill()
-        server.wait()
+with tempfile.TemporaryDirectory() as data, running_server(DATA=data):
+    body = {"name": "Big", "course": {"start": "start", "checkpoints": [], "finish": "finish"}}
+    assert Race("big").call("organizer", "PUT", "", body, 201, key="set-up") == body
+    with ThreadPoolExecutor(CONNECTIONS) as pool:
+        list(pool.map(send_share, range(CONNECTIONS)))

@@ -6,7 +6,9 @@ The arguments are the number of mats, and how many of them read each runner. Wit
 those, the first page's runners run the wrong way round and nobody else runs, which gives that page
 as many problems as one can have.
 """
-import http.client, json, os, random, subprocess, sys, time
+import random, sys, time
+
+from harness import Race, running_server
 
 RUNNERS, BATCH, MAX_READS = 100_000, 10_000, 5_000_000
 WAVES, VOIDS = 100, 1000
@@ -14,24 +16,8 @@ MAT_COUNT, READ_COUNT = map(int, sys.argv[1:3] or (3, 3))
 IS_BACKWARDS = sys.argv[3:] == ["backwards"]
 MATS = [f"mat{n}".ljust(64, "_") for n in range(MAT_COUNT)]
 LONGEST_REASON = "\x01" * 1999 + "r"  # JSON takes six bytes for a control character.
-ROLES = ("organizer", "referee", "station")
 
-
-def start():
-    tokens = {f"{role.upper()}_TOKENS": f"{role}:{role}-0123456789abcdef" for role in ROLES}
-    server = subprocess.Popen([os.environ["PROGRAM"]], env=os.environ | tokens, stdout=subprocess.PIPE)
-    assert server.stdout.readline(), "the server didn't start"
-    return server
-
-
-def call(role, method, path, body=None, status=200):
-    connection = http.client.HTTPConnection("127.0.0.1", int(os.environ["PORT"]))
-    headers = {"authorization": f"Bearer {role}-0123456789abcdef", "content-type": "application/json"}
-    connection.request(method, "/races/big" + path, body and json.dumps(body), headers)
-    reply = connection.getresponse()
-    text = reply.read()
-    assert reply.status == status, (path, reply.status, text[:300])
-    return json.loads(text)
+call = Race("big").call
 
 
 def chip(bib):
@@ -164,8 +150,7 @@ def check_results():
     review_without_ranking(RUNNERS - 1, "disqualified", ranking_time)
 
 
-server = start()
-try:
+with running_server():
     set_up()
     send_too_many()
     ruling = {"decision": "disqualify", "reason": "r" * 2000}
@@ -175,14 +160,12 @@ try:
     enter_late()
     correct_a_batch()
     renumber_and_back()
-    server.kill()
-    server.wait()
-    server = start()
+
+# That server was killed, so the checks are of what it had saved.
+with running_server() as server:
     check_results()
     check_corrections()
     assert len(call("station", "GET", "/waves")["waves"]) == WAVES
     assert len(call("station", "GET", "/voids")["voids"]) == VOIDS
     server.terminate()
     assert server.wait(30) == 0, "the server didn't stop cleanly"
-finally:
-    server.kill()

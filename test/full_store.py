@@ -1,55 +1,93 @@
 #!/usr/bin/env python3
-"""Has a station fill the built server's memory with reads, after which only referees can write."""
-import http.client, json, os, random, subprocess, uuid
+"""Has a station fill the built server's memory with reads, after which only referees can write.
 
-ROLES = ("organizer", "referee", "station")
-DECISIONS = ("disqualify", "reinstate")
+Nothing can be set up once it's full, so each check is first given a race of its own.
+"""
+import random, uuid
+
+from harness import Race, running_server
+
+ANN, BO = 1, 2
 FULL = (507, {"error": "memory", "message": "there's no room to save it"})
+SPAN = {"mat": "start", "from": "2027-03-01T08:00:00Z", "to": "2027-03-01T08:05:00Z"}
+LONGEST_REASON = "r" * 2000
+
+# The most that README.md says the reserve covers.
+RESERVE_REASON = "r" * 900
+HISTORY_LENGTHS = range(20 + 1)
+
+# The store only packs the rows of a large table, and a packed row takes more of the reserve.
+RUNNERS_PER_LENGTH = 30
+
 rng = random.Random(1)
 
 
-def call(role, method, path, body=None, key=None):
-    connection = http.client.HTTPConnection("127.0.0.1", int(os.environ["PORT"]))
-    headers = {"authorization": f"Bearer {role}-0123456789abcdef", "content-type": "application/json"}
-    if key:
-        headers["idempotency-key"] = key
-    connection.request(method, "/races/city" + path, body and json.dumps(body), headers)
-    reply = connection.getresponse()
-    return reply.status, json.loads(reply.read() or "null")
+def new_key():
+    return str(uuid.uuid4())
 
 
-def upload_strays(count):
-    reads = [{"chip": rng.randbytes(32).hex(), "mat": "start", "at": "2027-03-01T08:00:00Z"} for _ in range(count)]
-    return call("station", "POST", "/reads", {"reads": reads})
-
-
-def rule(decision, reason, bib=1, key=None):
-    return call("referee", "POST", f"/entrants/{bib}/rulings", {"decision": decision, "reason": reason}, key)
-
-
-def void(reason):
-    span = {"from": "2027-03-01T08:00:00Z", "to": "2027-03-01T08:05:00Z"}
-    return call("referee", "POST", "/voids", span | {"mat": "start", "chip": "c" * 64, "reason": reason})
-
-
-def set_wave(name, closes):
-    times = {"gun": "2027-03-01T08:00:00Z", "closes": f"2027-03-01T{closes}:00Z"}
-    return call("organizer", "PUT", f"/waves/{name}", times | {"reason": "Crowded"})
-
-
-def enter(bib, name):
+def enter(race, bib, name):
     entrants = [{"bib": bib, "name": name, "chip": f"chip{bib}"}]
-    return call("organizer", "POST", "/entrants", {"entrants": entrants, "reason": "As on the form"})
+    return race.send("organizer", "POST", "/entrants", {"entrants": entrants, "reason": "As on the form"})
 
 
-def renumber(bib, new_bib):
-    return call("organizer", "POST", f"/entrants/{bib}/renumber", {"bib": new_bib, "reason": "Lost"})
+def renumber(race, bib, new_bib):
+    return race.send("organizer", "POST", f"/entrants/{bib}/renumber", {"bib": new_bib, "reason": "Lost"})
 
 
-def upload_until_refused(count, times):
+def set_wave(race, name, closes):
+    times = {"gun": "2027-03-01T08:00:00Z", "closes": f"2027-03-01T{closes}:00Z"}
+    return race.send("organizer", "PUT", f"/waves/{name}", times | {"reason": "Crowded"})
+
+
+def rule(race, bib, earlier_count, reason, key=None):
+    """Disqualifies or reinstates, whichever is next for a runner who has had so many rulings."""
+    ruling = {"decision": "reinstate" if earlier_count % 2 else "disqualify", "reason": reason}
+    race.call("referee", "POST", f"/entrants/{bib}/rulings", ruling, 201, key)
+
+
+def add_void(race, reason):
+    race.call("referee", "POST", "/voids", SPAN | {"chip": "c" * 64, "reason": reason}, 201)
+
+
+def rulings_on(race, bib):
+    return race.call("referee", "GET", f"/entrants/{bib}/rulings")["rulings"]
+
+
+def voids_of(race):
+    return race.call("referee", "GET", "/voids")["voids"]
+
+
+def new_race(name):
+    """Ann has twice been disqualified and reinstated, and Bo never. There's a wave "red", and void 1."""
+    race = Race(name)
+    course = {"start": "start", "checkpoints": [], "finish": "finish"}
+    race.call("organizer", "PUT", "", {"name": "City", "course": course}, 201)
+    assert enter(race, ANN, "Ann")[0] == 200
+    assert enter(race, BO, "Bo")[0] == 200
+    assert set_wave(race, "red", "08:05")[0] == 201
+    add_void(race, LONGEST_REASON)
+    for earlier_count in range(4):
+        rule(race, ANN, earlier_count, LONGEST_REASON)
+    return race
+
+
+def give_histories(race):
+    """Enters runners with each length of history, and returns the bibs that have each length."""
+    bibs = {length: [] for length in HISTORY_LENGTHS}
+    for bib, length in enumerate(list(HISTORY_LENGTHS) * RUNNERS_PER_LENGTH, start=BO + 1):
+        assert enter(race, bib, "Cy")[0] == 200
+        for earlier_count in range(length):
+            rule(race, bib, earlier_count, "Report")
+        bibs[length].append(bib)
+    return bibs
+
+
+def upload_until_refused(race, count, times):
     in_a_row = 0
     for _ in range(50_000):
-        status, reply = upload_strays(count)
+        reads = [{"chip": rng.randbytes(32).hex(), "mat": "start", "at": SPAN["from"]} for _ in range(count)]
+        status, reply = race.send("station", "POST", "/reads", {"reads": reads})
         assert status in (200, 507), (status, reply)
         in_a_row = in_a_row + 1 if status == 507 else 0
         if in_a_row == times:
@@ -57,71 +95,70 @@ def upload_until_refused(count, times):
     assert False, "the memory never filled"
 
 
-def fill_memory():
+def fill_memory(race):
     """The server's measure of its memory wavers, so one refusal doesn't mean that it stays full."""
-    upload_until_refused(count=500, times=1)
-    upload_until_refused(count=5, times=500)
+    upload_until_refused(race, count=500, times=1)
+    upload_until_refused(race, count=5, times=500)
 
 
-def write_twice_with_keys():
-    """Bib 1 has had 4 rulings, and the race 2 voids."""
-    reason = {"reason": "r" * 900}
-    span = {"mat": "start", "from": "2027-03-01T08:00:00Z", "to": "2027-03-01T08:05:00Z"}
-    writes = [("/entrants/1/rulings", {"decision": "disqualify"}), ("/voids", span), ("/voids/3/lift", {})]
-    requests = [("referee", "POST", path, body | reason, str(uuid.uuid4())) for path, body in writes]
-    replies = [call(*request) for request in requests]
-    assert [status for status, _ in replies] == [201, 201, 200], replies
-    assert [call(*request) for request in requests] == replies
-    assert call("referee", "GET", "/entrants/1/rulings")[1]["rulings"][4:] == [replies[0][1]]
-    assert call("referee", "GET", "/voids")[1]["voids"][2:] == [replies[2][1]]
+def check_referee_can_rule(race):
+    for outcome in "disqualified", "no_time":
+        fill_memory(race)
+        rule(race, ANN, len(rulings_on(race, ANN)), RESERVE_REASON)
+        assert race.call("referee", "GET", f"/results/{ANN}")["status"] == outcome
 
 
-def give_histories():
-    """Returns each bib with how many rulings it has had. So many rows make the store pack them."""
-    histories = [(100 + n, n % 21) for n in range(630)]
-    for bib, count in histories:
-        assert enter(bib, "Cy")[0] == 200
-        for n in range(count):
-            assert rule(DECISIONS[n % 2], "Report", bib)[0] == 201
-    return histories
+def check_organizer_is_refused(race):
+    fill_memory(race)
+    assert enter(race, BO, "Bob") == FULL
+    assert race.send("organizer", "DELETE", f"/entrants/{BO}") == FULL
+    assert renumber(race, BO, 20) == FULL
+    assert renumber(race, ANN, 10) == FULL
+    assert race.call("referee", "GET", "/corrections")["total"] == 0
+    assert set_wave(race, "red", "08:06") == FULL
+    assert set_wave(race, "blue", "08:06") == FULL
+
+    # A request that would be refused anyway still says why.
+    assert race.send("organizer", "DELETE", f"/entrants/{ANN}")[1]["error"] == "ruled_on"
+    assert renumber(race, BO, ANN)[1]["error"] == "bib_taken"
 
 
-tokens = {f"{role.upper()}_TOKENS": f"{role}:{role}-0123456789abcdef" for role in ROLES}
-settings = os.environ | tokens | {"STET_MEMORY": "128M"}
-server = subprocess.Popen([os.environ["PROGRAM"]], env=settings, stdout=subprocess.PIPE)
-try:
-    assert server.stdout.readline(), "the server didn't start"
-    course = {"start": "start", "checkpoints": [], "finish": "finish"}
-    assert call("organizer", "PUT", "", {"name": "City", "course": course})[0] == 201
-    assert call("organizer", "POST", "/entrants", {"entrants": [{"bib": 1, "name": "Ann", "chip": "A"}]})[0] == 200
-    assert enter(2, "Bo")[0] == 200
-    histories = give_histories()
-    assert set_wave("red", "08:05")[0] == 201
-    assert void("r" * 2000)[0] == 201
-    for decision in "disqualify", "reinstate":
-        assert rule(decision, "r" * 2000)[0] == 201
-    for decision, outcome in ("disqualify", "disqualified"), ("reinstate", "no_time"):
-        fill_memory()
-        status, reply = rule(decision, "r" * 900)  # The store's reserve takes changes of up to about 1 KB.
-        assert status == 201, (status, reply)
-        assert call("referee", "GET", "/results/1")[1]["status"] == outcome
-    fill_memory()
-    assert enter(2, "Bob") == FULL
-    assert call("organizer", "DELETE", "/entrants/2") == FULL
-    assert call("organizer", "DELETE", "/entrants/1")[1]["error"] == "ruled_on"
-    assert renumber(2, 20) == FULL
-    assert renumber(1, 10) == FULL
-    assert renumber(2, 1)[1]["error"] == "bib_taken"
-    assert call("referee", "GET", "/corrections")[1]["total"] == 0
-    assert set_wave("red", "08:06") == FULL
-    assert set_wave("blue", "08:06") == FULL
-    assert void("r" * 900)[0] == 201
-    assert call("referee", "POST", "/voids/1/lift", {"reason": "r" * 900})[0] == 200
-    fill_memory()
-    write_twice_with_keys()
-    fill_memory()
-    for bib, count in histories[:42]:
-        status, reply = rule(DECISIONS[count % 2], "r" * 900, bib, str(uuid.uuid4()) if bib < 121 else None)
-        assert status == 201, (bib, count, status, reply)
-finally:
-    server.kill()
+def check_referee_can_void_and_lift(race):
+    fill_memory(race)
+    add_void(race, RESERVE_REASON)
+    race.call("referee", "POST", "/voids/1/lift", {"reason": RESERVE_REASON})
+
+
+def check_writes_with_keys_are_saved_once(race):
+    rulings, voids = rulings_on(race, ANN), voids_of(race)
+    writes = [
+        (f"/entrants/{ANN}/rulings", {"decision": "disqualify"}, 201),
+        ("/voids", SPAN, 201),
+        (f"/voids/{len(voids) + 1}/lift", {}, 200),
+    ]
+    requests = [(path, body | {"reason": RESERVE_REASON}, status, new_key()) for path, body, status in writes]
+
+    fill_memory(race)
+    replies = [race.call("referee", "POST", *request) for request in requests]
+    assert [race.call("referee", "POST", *request) for request in requests] == replies
+    ruling, _, lifted_void = replies
+    assert rulings_on(race, ANN) == rulings + [ruling]
+    assert voids_of(race) == voids + [lifted_void]
+
+
+def check_any_history_takes_another_ruling(race, bibs_by_length):
+    fill_memory(race)
+    for length, (one, other, *_) in bibs_by_length.items():
+        rule(race, one, length, RESERVE_REASON, new_key())
+        rule(race, other, length, RESERVE_REASON)
+
+
+with running_server(STET_MEMORY="128M"):
+    races = {name: new_race(name) for name in ("rulings", "refusals", "voids", "keys", "histories")}
+    bibs_by_length = give_histories(races["histories"])
+
+    check_referee_can_rule(races["rulings"])
+    check_organizer_is_refused(races["refusals"])
+    check_referee_can_void_and_lift(races["voids"])
+    check_writes_with_keys_are_saved_once(races["keys"])
+    check_any_history_takes_another_ruling(races["histories"], bibs_by_length)
