@@ -112,6 +112,7 @@ pub fn State.entrant(self, race: Str, bib: Bib) -> Entrant {
   @entrants.get((race, bib)) else fail error.new(404, "Nobody has bib {bib}.", code: "unknown_bib")
 }
 
+// allow(slow-guard): the guard is one lookup by key
 pub fn State.put_entrant(edit self, race: Str, bib: Bib, entrant: Entrant) {
   // A wave that's carried over from a stored entry exists too, but a proof can't know that of old
   // rows.
