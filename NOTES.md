@@ -26,50 +26,61 @@ There are no open questions.
 9. **Waves.** A list that doesn't mention my wave never changes it.
 
 ## Other rules
-- A role has only its own rights: an organizer can't rule or upload, and a referee can't set up.
-- A role holds for every race, and a station may send any mat's reads.
+**Callers**
+- A role has only its own rights, and has them in every race. A station may send any mat's reads.
 - The server won't start without all three lists of tokens, or if a token is in two of them.
   A list that's meant to be empty is written `{}`.
-- Times are kept to the millisecond, and anything finer is dropped. Two reads at the same
-  millisecond aren't in order. A wave's or a void's times are cut short before they're compared.
-- A read, a wave or a void may have any date in the years 0000 to 9999 in UTC, or else gets 400.
-- Crossing the start again before the first checkpoint, or before the finish if there's none,
-  restarts the clock, if that read counts.
-- A runner in no wave has no gun, so a run before the race counts unless it's voided.
-- Waves aren't deleted. Sending a wave's times again records nothing, even with a reason.
-- A runner is only known by their entry. So giving their name and chip to another bib by a list, or
-  withdrawing and entering them again, isn't a change of bib, and no correction has a `new_bib`.
-- A new name doesn't change who wears a chip. So while a runner has no time or ruling, their name can
-  change with no reason, even if their chip has been read.
-- A wave can be moved while a runner in it is disqualified, which may change the time that they show.
-- A void may name a chip that nobody wears, or repeat another void. If its mat is taken off the
-  course before the first read, it stays listed.
-- Runners who tie share a place (1, 2, 2, 4). They, and those with no place, are listed by bib.
-- A read of a chip that nobody wears is kept, and counts once a runner is given that chip.
-- An upload or a list of entrants is saved whole or not at all. A mat that isn't on the course
-  gets 422.
-- A race's name can always be corrected, but its course only until it has a read. So stations are
-  tested in a race of their own, and if a mat dies, nobody who it missed gets a time.
-- Races aren't deleted. There are no laps: a course names each mat once.
-- Results serve a few officials at once, and not a crowd.
-- A disqualified runner's result still shows their time. Reinstating a runner doesn't give them one.
+- An `idempotency-key` is its caller's own, and a refusal doesn't use it up. With a different request,
+  it gets 409 `key_reused`.
+
+**What's sent**
 - A name or a reason needs a visible character, so blank, zero-width or control ones alone get 400.
-- Disqualifying a runner who already is, or reinstating one who isn't, gets 409 and isn't recorded.
-- Once the data takes three quarters of the server's memory, new reads, entries, corrections and
-  waves get 507. A withdrawal or a renumbering is a correction, and gets it from 74%. Results are
-  still shown, and a ruling, a void or a lift is still saved, out of a reserve, if its reason has up
-  to 900 bytes, with or without an `idempotency-key`. The same goes for a full disk, where a
-  withdrawal may still use the store's reserve for removals. The reserve covers a runner with up to 20
-  earlier rulings, and a referee whose name has up to 32 bytes.
-- An entry can't be changed while it's disqualified, or withdrawn once it has had any ruling. The
-  latter gets `ruled_on`, even if the runner has a time.
-- A list only gets `reason_needed` if nothing else refuses it, and a reason lifts no other refusal.
-  The message names the first bib in the list that needs one.
-- A withdrawal's body gets 400 if it isn't JSON, or has a field other than `reason`.
-- Races, mats, waves and chips are named by 1 to 64 letters, digits, hyphens or underscores, and case
-  matters. A bib is a number from 0 to 999,999,999. A name has up to 200 bytes, and a reason 2,000.
+- The PUT that sets up a race or a wave gets 400 `bad_request` for a bad name, with `race` or `wave` as
+  its `field`. Anywhere else in a path, such a name gets 404.
 - A path with a control character, or `.` or `..` as a name, gets 400 `odd_path` on any route. So does
   one with an escaped slash, unless that's in the name of the race or the wave that's being set up.
-- A race has up to 100 checkpoints, 100 waves, 1,000 voids, 100,000 entrants and 5,000,000 reads.
-  Voided reads and lifted voids count toward those.
-  One request sends up to 10,000 entrants or reads, in up to 4 MiB, or gets up to 10,000 results.
+- Anything finer than a millisecond is dropped before times are compared. Two reads at the same
+  millisecond aren't in order.
+- An upload or a list of entrants is saved whole or not at all. A mat that isn't on the course
+  gets 422 `unknown_mat`.
+
+**Races and waves**
+- A race's name can always be corrected. Races and waves aren't deleted.
+- A wave's `history` has its first setting and each change, and sending the same times again records
+  nothing. Once the race has a read, a change needs a `reason`, or it gets 409 `reason_needed`.
+- An entry that names a wave that the race doesn't have gets 422 `unknown_wave`. Only `"wave": null`
+  takes a runner out of theirs, and a new bib that leaves out `wave` has none.
+
+**Reads and results**
+- A read of a chip that nobody wears is kept, and counts once a runner is given that chip.
+- A runner in no wave has no gun, so a run before the race counts unless it's voided.
+- A void covers its mat's reads in its span, of its chip or else of every chip, whenever they're
+  uploaded. They stay stored. A lifted void covers nothing.
+- A void may name a chip that nobody wears. If its mat is taken off the course before the first read,
+  it stays listed, and can be lifted.
+- A read is in sequence if it's later than an in-sequence read of each earlier mat that has one. A mat
+  whose reads all fail that is `out_of_sequence`, and `after` is the nearest earlier mat with no problem.
+- Runners who tie share a place (1, 2, 2, 4). They, and those with no place, are listed by bib.
+
+**Rulings**
+- A disqualified runner's result still shows their time, which a void or a move of their wave may
+  change. Reinstating a runner doesn't give them one.
+- Disqualifying a runner who already is, or reinstating one who isn't, gets 409 and isn't recorded.
+
+**Corrections**
+- A chip has been read if its race has any read of it, whether or not that counts.
+- A new name doesn't change who wears a chip. So while a runner has no time or ruling, their name can
+  change with no reason, even if their chip has been read.
+- A correction's `before` is null for a new entry, `after` is null for a withdrawal, and `reason` is null
+  if none was given. A renumbering's has the old `bib` and the `new_bib`, and the same `before` and
+  `after`. Earlier ones keep the bib that they were made under.
+- A list's `reason` goes beside `entrants`. A list that lacks one that it needs gets 409 `reason_needed`
+  if nothing else refuses it, and the message names the first bib that needs one. A reason lifts no
+  other refusal.
+- A withdrawal gets 409 `ruled_on` if the runner has had any ruling, or else `has_time` if they have a
+  chip time, or else `reason_needed` if their chip has been read and it has no reason.
+- A withdrawal's body is like `{"reason": "Fell ill"}`. No body, `{}` and a null reason all mean none.
+  One that isn't JSON, or has another field, gets 400.
+- A renumbering replies with the runner's entry, and frees the old bib. A new bib that's in use, even by
+  that runner, gets 409 `bib_taken`, and after that a disqualified runner gets 409 `disqualified`.
+- A withdrawal or a renumbering gets 507 from 74% of the server's memory, just before other writes do.

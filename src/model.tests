@@ -1,5 +1,5 @@
-// A slow, plain model of one race, written from SPEC.md and NOTES.md. It uses none of the server's
-// code, so that a slip there can't be in both.
+// A slow, plain model of one race, written from SPEC.md, README.md and NOTES.md. It uses none of
+// the server's code, so that a slip there can't be in both.
 import json { Json }
 
 pub data Entry { bib: Int, name: Text, chip: Text, wave: Text? = none }

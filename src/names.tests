@@ -1,4 +1,4 @@
-// Each limit in NOTES.md on what a caller sends, tried at the limit and just past it.
+// Each limit in README.md on what a caller sends, tried at the limit and just past it.
 import json
 import server/scenarios { anonymous }
 import ./scenes {
