@@ -216,7 +216,6 @@ fn needs_reason(state: State, race: Str, entry: SentEntrant, cover: Cover) -> Bo
 
 // The invariants are what the claims on `save_all` need.
 fn save_each(edit state: State, tx: Tx, race: Str, list: EntrantList) {
-  spec var positions: [Size] = []  // Where each entry's correction goes, if it makes one.
   for done, entry in list.entrants {
     // The entries so far are saved, and none of them changed a disqualified runner.
     invariant every i in 0..done { is_saved(state, race, list.entrants[i]) }
@@ -243,16 +242,6 @@ fn save_each(edit state: State, tx: Tx, race: Str, list: EntrantList) {
       }
     }
 
-    // Each correction so far is on record, at its entry's position.
-    invariant positions.size == done
-    invariant every i in 0..done {
-      if is_correction(old state, race, list.entrants[i]) {
-        not (old state).corrections.has((race, positions[i]))
-          and state.corrections.row((race, positions[i]))?.bib == some(list.entrants[i].bib)
-      }
-    }
-
-    spec positions += [state.corrections.count_under(race)]
     save(edit state, tx, race, entry, list.reason)
   }
 }
